@@ -1,0 +1,4 @@
+# size-budget
+
+Decides which teams' features fit in an app's limited initial download. So far it only checks a
+manifest.

@@ -1,0 +1,32 @@
+// size-budget [MANIFEST]
+//
+// Reads a manifest as JSON from the named file, or from standard input, and checks it.
+import cli
+import io
+import json
+import system
+import ./catalog { Catalog }
+import ./manifest { Manifest }
+
+// Decides which features fit in an app's initial download.
+data Options {
+  manifest: cli.FileOrDash?,  // a JSON file; standard input if it's left out
+}
+
+Options is cli.Cli { manifest as "MANIFEST" }
+
+fn report_error(exit_code: u8, message: Str) -> u8 {
+  io.report(exit_code, "size-budget: {system.unquoted_line(message)}")
+}
+
+fn main() -> u8 {
+  options = cli.read<Options>("size-budget") catch e { return cli.report(e) }
+  input = io.reader_or_stdin(options.manifest?.path()).read_all() catch e {
+    return report_error(2, "{e}")
+  }
+
+  // It's strict, since a misspelled "needs" would ship a component without what it needs.
+  manifest = json.decode_strict<Manifest>(input) catch e { return report_error(1, "{e}") }
+  _ = Catalog(manifest) catch e { return report_error(1, "{e}") }
+  0
+}

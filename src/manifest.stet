@@ -1,0 +1,49 @@
+// What a caller asks for: the limit, and the teams, components and features that compete for it.
+
+pub module
+
+import json { Json }
+
+pub type ByteCount = Int where it >= 0
+pub type Priority = Int where it >= 0
+
+pub data Manifest {
+  limit: ByteCount,
+  teams: List<Team>,
+  components: List<Component>,
+  features: List<Feature>,
+}
+
+pub data Team { name: Text, allowance: ByteCount }
+
+// `needs` names other components, which ship whenever this one does.
+pub data Component { name: Text, size: ByteCount, needs: List<Text> = [] }
+
+// A feature has no size of its own. Its code is one of the components that it `needs`.
+pub data Feature { name: Text, team: Text, priority: Priority, needs: List<Text> }
+
+pub Manifest is Json
+
+pub type Kind = team | component | feature
+
+// Why a manifest is refused.
+pub type Problem =
+  | repeated_name(kind: Kind, name: Text)
+  | unknown_team(feature: Text, team: Text)
+  | unknown_component(kind: Kind, name: Text, component: Text)
+  | allowances_over_limit
+  | sizes_too_large
+
+pub Problem is Shown {
+  fn text(self) -> Text {
+    match self {
+      :repeated_name(kind, name) => "two {kind.name}s are named {json.quote(name)}"
+      :unknown_team(feature, team) =>
+        "feature {json.quote(feature)} belongs to the unknown team {json.quote(team)}"
+      :unknown_component(kind, name, component) =>
+        "{kind.name} {json.quote(name)} needs the unknown component {json.quote(component)}"
+      :allowances_over_limit => "the teams' allowances add up to more than the limit"
+      :sizes_too_large => "the components' sizes add up to more than {Int.max_value()} bytes"
+    }
+  }
+}
