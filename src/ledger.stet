@@ -1,0 +1,140 @@
+// Keeps the package's size, and splits each component's bytes evenly among the teams that use it.
+
+import ./manifest { ByteCount }
+
+part lemmas/ledger
+
+// `payers` are the teams that use the component, in the order that they came to need it.
+pub data Account { size: ByteCount, payers: List<Size> }
+
+pub type Ledger {
+  pub readonly accounts: List<Account>,  // by component
+  pub readonly charges: List<Int>,       // by team
+  pub readonly size: Int,
+}
+  // A component is counted once if any team uses it, and otherwise not at all.
+  claim @size == @accounts.sum(account => if account.payers.is_empty() { 0 } else { account.size })
+
+  // The charges add up to the package's size.
+  claim @charges.sum() == @size
+
+  // A team is charged for its share of each component that it uses, and for nothing else.
+  claim every team in 0..@charges.size {
+    @charges[team] == @accounts.sum(account => share_of(account, team))
+  }
+
+  claim every account in @accounts {
+    account.payers.all_distinct(payer => payer)
+      and account.payers.all(payer => payer < @charges.size)
+  }
+
+pub spec fn share_of(account: Account, team: Int) -> Int {
+  rank = account.payers.find_where(payer => payer == team) else return 0
+  even_share(account.size, account.payers.size, rank)
+}
+
+// The bytes that are left over from an even split go one each to the earliest payers.
+pub spec fn even_share(size: Int, count: Int, rank: Int) -> Int {
+  if count <= 0 {
+    0
+  } else {
+    size / count + if rank < size % count { 1 } else { 0 }
+  }
+}
+
+pub fn Ledger.new(sizes: [ByteCount], team_count: Size) -> Ledger {
+  claim result.size == 0
+    and result.charges.size == team_count
+    and result.charges.all(charge => charge == 0)
+  claim result.accounts.size == sizes.size
+  claim every at, account in result.accounts {
+    account.size == sizes[at] and account.payers.is_empty()
+  }
+
+  Ledger {
+    accounts: sizes.map(size => Account { size, payers: [] }),
+    charges: List.filled(team_count, 0),
+    size: 0,
+  }
+}
+
+// How much the package would grow by shipping this component.
+pub fn Account.added_bytes(self) -> ByteCount {
+  if @payers.is_empty() { @size } else { 0 }
+}
+
+// How much a team's charge would grow by using this component.
+pub fn Account.added_charge(self, team: Size) -> ByteCount {
+  if @payers.has(team) { 0 } else { @size / (@payers.size + 1) }
+}
+
+// Records that a team uses a component. Those who use it already pay less from now on.
+pub fn Ledger.add_user(edit self, component: Size, team: Size) {
+  require component < @accounts.size, team < @charges.size
+  spec before = old @accounts[component]
+
+  claim @accounts.size == old @accounts.size
+  claim every other in 0..@accounts.size {
+    other == component or @accounts[other] == old @accounts[other]
+  }
+
+  claim @accounts[component].size == before.size
+  claim @accounts[component].payers
+    == if before.payers.has(team) { before.payers } else { before.payers + [team] }
+  claim @size == old @size + before.added_bytes()
+  claim @charges.size == old @charges.size
+  claim @charges[team] == old @charges[team] + before.added_charge(team)
+
+  // No team pays more because of another.
+  claim every other in 0..@charges.size { other == team or @charges[other] <= old @charges[other] }
+
+  account = @accounts[component]
+  if account.payers.has(team) { return }
+
+  @size += account.added_bytes()
+  @charges[team] += account.added_charge(team)
+  refund_payers(edit @charges, account)
+  @accounts[component].payers.push(team)
+  proof shares_after_joining(before, @accounts[component], team)
+}
+
+// Gives back to an account's payers the bytes that one more payer takes over from them.
+fn refund_payers(edit charges: List<Int>, account: Account) {
+  proved require account.payers.all_distinct(payer => payer)
+  spec size = account.size
+  spec count = account.payers.size
+
+  claim charges.size == old charges.size
+  claim charges.sum() == old charges.sum() - if count == 0 { 0 } else { size / (count + 1) }
+  claim every team in 0..charges.size {
+    charges[team] == old charges[team] - refund_of(account, team)
+  }
+
+  for rank, payer in account.payers {
+    invariant charges.size == old charges.size
+    invariant count == 0
+      or charges.sum()
+        == old charges.sum() - first_shares(size, count, rank) + first_shares(size, count + 1, rank)
+    invariant count > 0 or charges.sum() == old charges.sum()
+    invariant every team in 0..charges.size {
+      charges[team]
+        == old charges[team]
+          - if account.payers[..rank].has(team) { refund_of(account, team) } else { 0 }
+    }
+
+    proof one_more_share(size, count, rank)
+    proof one_more_share(size, count + 1, rank)
+    prove account.payers.find_where(other => other == payer) == rank
+    charges[payer] -= share(account.size, account.payers.size, rank)
+      - share(account.size, account.payers.size + 1, rank)
+  }
+
+  proof if count > 0 { all_shares(size, count) }
+}
+
+fn share(size: ByteCount, count: Int, rank: Int) -> Int {
+  require 0 <= rank < count
+  claim result == even_share(size, count, rank)
+
+  size / count + if rank < size % count { 1 } else { 0 }
+}
