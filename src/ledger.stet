@@ -68,6 +68,45 @@ pub fn Account.added_charge(self, team: Size) -> ByteCount {
   if @payers.has(team) { 0 } else { @size / (@payers.size + 1) }
 }
 
+// Records that a team uses all of these components.
+pub fn Ledger.add_user_to_all(edit self, components: [Size], team: Size) {
+  proved require components.all_distinct(component => component)
+  proved require components.all(component => component < @accounts.size), team < @charges.size
+  claim has_added(old self, self, components, team)
+
+  for at, component in components {
+    invariant has_added(old self, self, components[..at], team)
+
+    prove not components[..at].has(component)
+    @add_user(component, team)
+  }
+}
+
+// Whether `after` is `before` with a team added as a user of these components.
+pub spec fn has_added(before: Ledger, after: Ledger, components: [Size], team: Size) -> Bool {
+  after.accounts.size == before.accounts.size
+    and after.charges.size == before.charges.size
+    and team < before.charges.size
+    and components.all(component => component < before.accounts.size)
+    and after.size
+      == before.size + components.sum(component => before.accounts[component].added_bytes())
+    and after.charges[team]
+      == before.charges[team]
+        + components.sum(component => before.accounts[component].added_charge(team))
+    and (every other in 0..after.charges.size {
+      other == team or after.charges[other] <= before.charges[other]
+    })
+    and every component, account in before.accounts {
+      after.accounts[component].size == account.size
+        and after.accounts[component].payers
+          == if components.has(component) and not account.payers.has(team) {
+            account.payers + [team]
+          } else {
+            account.payers
+          }
+    }
+}
+
 // Records that a team uses a component. Those who use it already pay less from now on.
 pub fn Ledger.add_user(edit self, component: Size, team: Size) {
   require component < @accounts.size, team < @charges.size
