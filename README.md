@@ -1,4 +1,4 @@
 # size-budget
 
-Decides which teams' features fit in an app's limited initial download. So far it only checks a
-manifest.
+Decides which teams' features fit in an app's limited initial download. So far no team borrows
+another's allowance.

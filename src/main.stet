@@ -1,11 +1,12 @@
 // size-budget [MANIFEST]
 //
-// Reads a manifest as JSON from the named file, or from standard input, and checks it.
+// Reads a manifest as JSON from the named file, or from standard input, and prints its plan as
+// JSON.
 import cli
 import io
 import json
 import system
-import ./catalog { Catalog }
+import ./budget
 import ./manifest { Manifest }
 
 // Decides which features fit in an app's initial download.
@@ -27,6 +28,10 @@ fn main() -> u8 {
 
   // It's strict, since a misspelled "needs" would ship a component without what it needs.
   manifest = json.decode_strict<Manifest>(input) catch e { return report_error(1, "{e}") }
-  _ = Catalog(manifest) catch e { return report_error(1, "{e}") }
+  plan = budget.plan(manifest) catch e { return report_error(1, "{e}") }
+  io.write_stdout("{json.pretty(json.encode(plan))}\n") catch e {
+    return report_error(3, "the output is incomplete: {e}")
+  }
+
   0
 }

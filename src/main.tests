@@ -1,16 +1,22 @@
 // These tests run the real main on a simulated machine.
-import server/scenarios { CommandResult, run_command }
+import server/scenarios { CommandResult, run_command, start_command }
 
 const small = `
   {
     "limit": 100,
     "teams": [{"name": "maps", "allowance": 60}, {"name": "chat", "allowance": 40}],
-    "components": [{"name": "ui", "size": 70}, {"name": "video", "size": 90, "needs": ["ui"]}],
+    "components": [{"name": "ui", "size": 30}, {"name": "video", "size": 90, "needs": ["ui"]}],
     "features": [
       {"name": "inbox", "team": "chat", "priority": 5, "needs": ["ui"]},
       {"name": "tour", "team": "maps", "priority": 1, "needs": ["video"]}
     ]
   }
+  `
+
+const small_plan = `
+  {"limit":100,"size":30,"included":["inbox"],"components":["ui"],
+  "deferred":[{"name":"tour","team":"maps","added_bytes":90}],
+  "teams":[{"name":"maps","allowance":60,"charge":0},{"name":"chat","allowance":40,"charge":30}]}
   `
 
 fn with_tool(scene: fn()) {
@@ -22,16 +28,17 @@ fn expect_refusal(input: Str, message: Str) {
     == CommandResult { exit_code: 1, stderr: "size-budget: {message}\n" }
 }
 
-test "a manifest is read from a file or from standard input" with scenarios {
+test "it prints the plan for a file or for standard input" with scenarios {
   with_tool(() => {
-    expect run_command("app.json") == CommandResult {}
-    expect run_command(each("", "-"), input: small) == CommandResult {}
+    expected = CommandResult { stdout: json.pretty(small_plan.replace("\n", "")) + "\n" }
+    expect run_command("app.json") == expected
+    expect run_command(each("", "-"), input: small) == expected
   })
 }
 
 test "a bad manifest exits with 1, and says what's wrong" with scenarios {
   with_tool(() => {
-    expect_refusal(small.replace("70", "-70"), `"components[0].size": must be at least 0`)
+    expect_refusal(small.replace("30", "-30"), `"components[0].size": must be at least 0`)
     expect_refusal(
       small.replace(`90, "needs"`, `90, "need"`),
       `"components[1]": line 4: need isn't allowed here. Did you mean needs?`,
@@ -57,5 +64,13 @@ test "a missing file or a wrong option exits with 2" with scenarios {
     expect run_command("x")
       == CommandResult { exit_code: 2, stderr: "size-budget: \"x\": no such file or folder\n" }
     expect run_command("--fast").exit_code == 2
+  })
+}
+
+test "output that's lost exits with 3" with scenarios {
+  with_tool(() => {
+    process = start_command("app.json")
+    process.close_output()
+    expect process.wait_for_exit(1m) == 3
   })
 }

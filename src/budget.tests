@@ -1,0 +1,91 @@
+import ./manifest { ByteCount, Component, Feature }
+import ./samples { component, feature, team }
+
+// Plans for one team, "app", that has the whole limit.
+fn plan_alone(limit: ByteCount, components: [Component], features: [Feature]) -> Plan {
+  plan(Manifest { limit, teams: [team("app", limit)], components, features })
+}
+
+test "an empty manifest gives an empty plan" {
+  result = plan(Manifest { limit: 0, teams: [], components: [], features: [] })
+  expect result.size == 0 and result.included.is_empty() and result.teams.is_empty()
+}
+
+test "value per byte decides, and not priority alone" {
+  result = plan_alone(
+    100,
+    [component("a", 100), component("b", 50), component("c", 50)],
+    [feature("big", "app", 9, "a"), feature("good", "app", 5, "b"), feature("best", "app", 6, "c")],
+  )
+  expect result.included == ["best", "good"] and result.size == 100
+  expect result.deferred.map(each => (each.name, each.added_bytes)) == [("big", 100)]
+}
+
+test "a feature moves up once what it shares is in the package" {
+  result = plan_alone(
+    100,
+    [component("ui", 60), component("a", 10, "ui"), component("b", 40)],
+    [
+      feature("first", "app", 60, "ui"),
+      feature("rival", "app", 20, "b"),
+      feature("rider", "app", 6, "a"),
+    ],
+  )
+  expect result.included == ["first", "rider"] and result.components == ["ui", "a"]
+}
+
+test "a feature that's too large doesn't hold up a smaller one" {
+  result = plan_alone(
+    10,
+    [component("a", 11), component("b", 10)],
+    [feature("large", "app", 99, "a"), feature("small", "app", 1, "b")],
+  )
+  expect result.included == ["small"]
+}
+
+test "a tie goes to the higher priority, and then to the first one listed" {
+  result = plan_alone(
+    99,
+    [component("a", 10), component("b", 20), component("c", 20)],
+    [feature("low", "app", 1, "a"), feature("z", "app", 2, "b"), feature("y", "app", 2, "c")],
+  )
+  expect result.included == ["z", "y", "low"]
+}
+
+test "a free feature goes first, and one with no value goes last" {
+  result = plan_alone(
+    1,
+    [component("a", 1)],
+    [feature("idle", "app", 0, ""), feature("paid", "app", 99, "a"), feature("free", "app", 1, "")],
+  )
+  expect result.included == ["free", "paid", "idle"]
+}
+
+test "values that a float can't tell apart are compared exactly" {
+  size = (1 << 62) - 1
+  result = plan_alone(
+    size,
+    [component("a", size), component("b", size - 1)],
+    [
+      feature("worse", "app", Int.max_value(), "a"),
+      feature("better", "app", Int.max_value() - 1, "b"),
+    ],
+  )
+  expect result.included == ["better"]
+}
+
+test "a team's allowance is safe from another team's better features" {
+  result = plan(Manifest {
+    limit: 100,
+    teams: [team("maps", 50), team("chat", 50)],
+    components: [component("a", 50), component("b", 50), component("c", 50)],
+    features: [
+      feature("map", "maps", 99, "a"),
+      feature("route", "maps", 98, "b"),
+      feature("inbox", "chat", 1, "c"),
+    ],
+  })
+
+  expect result.included == ["map", "inbox"]
+  expect result.teams.map(each => each.charge) == [50, 50]
+}

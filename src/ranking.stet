@@ -1,0 +1,72 @@
+// Compares features by value per added byte.
+
+import ./bundle { Bundle }
+import ./manifest { Priority }
+
+// Whether `feature` has more value per added byte than `rival`, or the same and a higher priority.
+pub spec fn outranks(bundle: Bundle, feature: Int, rival: Int) -> Bool {
+  ours = bundle.catalog.features.get(feature) else return false
+  theirs = bundle.catalog.features.get(rival) else return false
+  is_better(ours.priority, bundle.bytes_for(feature), theirs.priority, bundle.bytes_for(rival))
+}
+
+// The ratios are cross-multiplied, so that it's exact and a feature may add no bytes.
+pub spec fn is_better(value: Int, bytes: Int, rival_value: Int, rival_bytes: Int) -> Bool {
+  value * rival_bytes > rival_value * bytes
+    or (value * rival_bytes == rival_value * bytes and value > rival_value)
+}
+
+// What a feature offers, and what it would cost now.
+pub data Bid { feature: Size, priority: Priority, added_bytes: Int }
+
+pub fn Bid.new(bundle: Bundle, feature: Size) -> Bid {
+  claim result.feature == feature and result.is_current(bundle)
+
+  priority = bundle.catalog.features[feature].priority
+  Bid { feature, priority, added_bytes: bundle.added_bytes(feature) }
+}
+
+pub spec fn Bid.is_current(self, bundle: Bundle) -> Bool {
+  wanted = bundle.catalog.features.get(@feature) else return false
+  @priority == wanted.priority and @added_bytes == bundle.bytes_for(@feature)
+}
+
+// Any bid beats none.
+pub fn Bid.beats(self, leader: Bid?) -> Bool {
+  claim result
+    == (leader is not some(rival)
+      or is_better(@priority, @added_bytes, rival.priority, rival.added_bytes))
+
+  rival = leader else return true
+  ours = i128(@priority) * rival.added_bytes
+  theirs = i128(rival.priority) * @added_bytes
+  ours > theirs or (ours == theirs and @priority > rival.priority)
+}
+
+// Whatever outranks a new leader also outranks the one before it, so one pass finds the best.
+pub proof fn new_leader(bundle: Bundle, leader: Int, previous: Int) {
+  require outranks(bundle, leader, previous)
+  claim every rival: Int {
+    not outranks(bundle, rival, leader) or outranks(bundle, rival, previous)
+  }
+
+  prove every rival in 0..bundle.catalog.features.size {
+    not outranks(bundle, rival, leader) or outranks(bundle, rival, previous)
+  } by {
+    better_is_transitive(
+      bundle.catalog.features[rival].priority,
+      bundle.bytes_for(rival),
+      bundle.catalog.features[leader].priority,
+      bundle.bytes_for(leader),
+      bundle.catalog.features[previous].priority,
+      bundle.bytes_for(previous),
+    )
+  }
+}
+
+proof fn better_is_transitive(a: Int, a_bytes: Int, b: Int, b_bytes: Int, c: Int, c_bytes: Int) {
+  require a >= 0, a_bytes >= 0, b >= 0, b_bytes >= 0, c >= 0, c_bytes >= 0
+  claim if is_better(a, a_bytes, b, b_bytes) and is_better(b, b_bytes, c, c_bytes) {
+    is_better(a, a_bytes, c, c_bytes)
+  }
+}
