@@ -1,4 +1,3 @@
 # size-budget
 
-Decides which teams' features fit in an app's limited initial download. So far no team borrows
-another's allowance.
+Decides which teams' features fit in an app's limited initial download.

@@ -89,3 +89,82 @@ test "a team's allowance is safe from another team's better features" {
   expect result.included == ["map", "inbox"]
   expect result.teams.map(each => each.charge) == [50, 50]
 }
+
+// Plans for "maps" and "chat", whose allowances add up to the limit of 100.
+fn plan_pair(maps_allowance: ByteCount, components: [Component], features: [Feature]) -> Plan {
+  teams = [team("maps", maps_allowance), team("chat", 100 - maps_allowance)]
+  plan(Manifest { limit: 100, teams, components, features })
+}
+
+test "unused allowance is lent, even if its owner has a feature that's too large for it" {
+  result = plan_pair(
+    60,
+    [component("a", 61), component("b", 70)],
+    [feature("map", "maps", 1, "a"), feature("calls", "chat", 9, "b")],
+  )
+  expect result.included == ["calls"]
+  expect result.loans == [Loan { lender: "maps", borrower: "chat", bytes: 30 }]
+  expect result.deferred[0].reason == :over_limit
+}
+
+test "the part of the limit that's in no allowance is lent too" {
+  result = plan(Manifest {
+    limit: 100,
+    teams: [team("maps", 10), team("chat", 0)],
+    components: [component("a", 95)],
+    features: [feature("calls", "chat", 1, "a")],
+  })
+
+  expect result.loans == [
+    Loan { lender: none, borrower: "chat", bytes: 90 },
+    Loan { lender: "maps", borrower: "chat", bytes: 5 },
+  ]
+}
+
+test "two teams share a library that neither could afford alone" {
+  result = plan_pair(
+    50,
+    [component("ui", 100)],
+    [feature("map", "maps", 1, "ui"), feature("inbox", "chat", 2, "ui")],
+  )
+  expect result.included == ["inbox", "map"] and result.loans.is_empty()
+}
+
+test "a lender's feature that comes to fit goes before the next borrower" {
+  result = plan_pair(
+    70,
+    [component("ui", 60), component("tiles", 40, "ui"), component("emoji", 40)],
+    [
+      feature("inbox", "chat", 90, "ui"),
+      feature("emoji", "chat", 50, "emoji"),
+      feature("map", "maps", 1, "tiles"),
+    ],
+  )
+  expect result.included == ["inbox", "map"] and result.loans.is_empty()
+}
+
+test "a loan is refused if it would leave out a lender's feature that fits" {
+  // With "inbox" in, "map" would cost its team 45 + 15, but the package would be 105 bytes.
+  result = plan_pair(
+    60,
+    [component("ui", 90), component("tiles", 15, "ui")],
+    [feature("inbox", "chat", 9, "ui"), feature("map", "maps", 1, "tiles")],
+  )
+  expect result.included.is_empty()
+  expect result.deferred.map(each => each.reason) == [:lender_first, :over_limit]
+}
+
+test "a feature that adds no bytes still needs allowance for its share" {
+  result = plan_pair(
+    100,
+    [component("ui", 100), component("tiles", 50)],
+    [
+      feature("menu", "maps", 9, "ui"),
+      feature("map", "maps", 1, "tiles"),
+      feature("inbox", "chat", 9, "ui"),
+    ],
+  )
+  expect result.included == ["menu"]
+  expect result.deferred[1]
+    == Deferred { name: "inbox", team: "chat", added_bytes: 0, reason: :lender_first }
+}

@@ -48,6 +48,9 @@ pub fn Bundle.new(catalog: Catalog) -> Bundle {
   }
 }
 
+// The bytes that are left under the limit, which is negative if the package is over it.
+pub fn Bundle.room(self) -> Int { @catalog.limit - @ledger.size }
+
 // How much the package would grow by including this feature.
 pub fn Bundle.added_bytes(self, feature: Size) -> Int {
   claim result == @bytes_for(feature)

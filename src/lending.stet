@@ -1,11 +1,30 @@
 // Works out who lends what to the teams that are over their allowances.
 
+import ./bundle { Bundle }
+
 // A loan with no lender comes from the part of the limit that's in no team's allowance.
 pub data Loan { lender: Size?, borrower: Size, bytes: Int }
 
+pub fn loans_for(bundle: Bundle) -> List<Loan> {
+  proved require bundle.ledger.size <= bundle.catalog.limit
+
+  // With its loans counted, a team's allowance covers its charge, and it borrows no more than that.
+  claim every team, charge in bundle.ledger.charges {
+    borrowed(result, team) == max(charge - bundle.catalog.allowances[team], 0)
+      and lent(result, team) <= max(bundle.catalog.allowances[team] - charge, 0)
+  }
+
+  claim lent_unassigned(result) <= bundle.catalog.limit - bundle.catalog.allowances.sum()
+  claim result.all(loan => is_between_teams(loan, bundle.ledger.charges.size))
+
+  allowances = bundle.catalog.allowances
+  spare = List.filled_by(allowances.size, team => allowances[team] - bundle.ledger.charges[team])
+  arrange(bundle.catalog.limit - allowances.sum(), spare)
+}
+
 // `spare` is each team's allowance less its charge, so it's negative for a borrower. The unassigned
 // bytes are lent first, and then each team's, in order.
-pub fn arrange(unassigned: Int, spare: [Int]) -> List<Loan> {
+fn arrange(unassigned: Int, spare: [Int]) -> List<Loan> {
   proved require unassigned >= 0, unassigned + spare.sum() >= 0
 
   // A team borrows exactly what it's short of, and nobody lends more than they have to spare.

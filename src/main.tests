@@ -5,7 +5,7 @@ const small = `
   {
     "limit": 100,
     "teams": [{"name": "maps", "allowance": 60}, {"name": "chat", "allowance": 40}],
-    "components": [{"name": "ui", "size": 30}, {"name": "video", "size": 90, "needs": ["ui"]}],
+    "components": [{"name": "ui", "size": 70}, {"name": "video", "size": 90, "needs": ["ui"]}],
     "features": [
       {"name": "inbox", "team": "chat", "priority": 5, "needs": ["ui"]},
       {"name": "tour", "team": "maps", "priority": 1, "needs": ["video"]}
@@ -14,9 +14,10 @@ const small = `
   `
 
 const small_plan = `
-  {"limit":100,"size":30,"included":["inbox"],"components":["ui"],
-  "deferred":[{"name":"tour","team":"maps","added_bytes":90}],
-  "teams":[{"name":"maps","allowance":60,"charge":0},{"name":"chat","allowance":40,"charge":30}]}
+  {"limit":100,"size":70,"included":["inbox"],"components":["ui"],
+  "deferred":[{"name":"tour","team":"maps","added_bytes":90,"reason":"over_limit"}],
+  "teams":[{"name":"maps","allowance":60,"charge":0},{"name":"chat","allowance":40,"charge":70}],
+  "loans":[{"lender":"maps","borrower":"chat","bytes":30}]}
   `
 
 fn with_tool(scene: fn()) {
@@ -38,7 +39,7 @@ test "it prints the plan for a file or for standard input" with scenarios {
 
 test "a bad manifest exits with 1, and says what's wrong" with scenarios {
   with_tool(() => {
-    expect_refusal(small.replace("30", "-30"), `"components[0].size": must be at least 0`)
+    expect_refusal(small.replace("70", "-70"), `"components[0].size": must be at least 0`)
     expect_refusal(
       small.replace(`90, "needs"`, `90, "need"`),
       `"components[1]": line 4: need isn't allowed here. Did you mean needs?`,
