@@ -168,3 +168,18 @@ test "a feature that adds no bytes still needs allowance for its share" {
   expect result.deferred[1]
     == Deferred { name: "inbox", team: "chat", added_bytes: 0, reason: :lender_first }
 }
+
+test "a refused loan is tried again after the others" {
+  // At first, sharing "ui" would make "route" fit. Once "pins" is in, it no longer would.
+  result = plan_pair(
+    90,
+    [component("pins", 40), component("ui", 60), component("roads", 50)],
+    [
+      feature("inbox", "chat", 6, "ui"),
+      feature("route", "maps", 3, "roads"),
+      feature("pins", "maps", 2, "pins"),
+      feature("map", "maps", 8, "ui"),
+    ],
+  )
+  expect result.included == ["map", "pins", "inbox"]
+}

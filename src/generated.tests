@@ -1,0 +1,100 @@
+// Tries the library on random manifests, which are small enough that features often share and tie.
+
+import random
+import ./budget { Plan, plan }
+import ./manifest { Component, Feature, Manifest, Team }
+import ./model
+
+fn random_manifest(seed: u64) -> Manifest {
+  var rng = random.new(seed)
+  component_count = 1 + rng.below(6)
+  teams = List.filled_by(1 + rng.below(4), at => Team { name: "t{at}", allowance: rng.below(25) })
+  components = List.filled_by(component_count, at => Component {
+    name: "c{at}",
+    size: rng.below(40),
+    needs: List.filled_by(rng.below(4) / 2, _ => "c{rng.below(component_count)}"),
+  })
+
+  features = List.filled_by(rng.below(9), at => Feature {
+    name: "f{at}",
+    team: "t{rng.below(teams.size)}",
+    priority: rng.below(6),
+    needs: List.filled_by(rng.below(4), _ => "c{rng.below(component_count)}"),
+  })
+
+  unassigned = if rng.below(3) == 0 { rng.below(30) } else { 0 }
+  Manifest { limit: teams.sum(team => team.allowance) + unassigned, teams, components, features }
+}
+
+fn expect_same_as_model(manifest: Manifest, result: Plan) {
+  included = model.choose(manifest)
+  expect result.included == included.map(feature => feature.name)
+  expect result.components == model.needed_by(manifest, included)
+  expect result.size == model.size(manifest, included) and result.limit == manifest.limit
+  expect result.teams.map(team => (team.name, team.allowance, team.charge)) == manifest.teams.map(
+    team => (team.name, Int(team.allowance), model.charge(manifest, included, team.name))
+  )
+
+  waiting = manifest.features.filter(feature => not included.has(feature))
+  expect result.deferred.size == waiting.size
+  for at, feature in waiting {
+    deferred = result.deferred[at]
+    size_with = model.size(manifest, included + [feature])
+    expect deferred.name == feature.name and deferred.team == feature.team
+    expect deferred.added_bytes == size_with - result.size
+    expect deferred.reason == if size_with > manifest.limit { :over_limit } else { :lender_first }
+  }
+}
+
+// These come from the spec alone, so they'd hold for any order of admission.
+fn expect_fair(manifest: Manifest, result: Plan) {
+  included = result.included.flat_map(name => manifest.features.filter(each => each.name == name))
+  expect result.teams.sum(team => team.charge) == result.size and result.size <= manifest.limit
+
+  for team in result.teams {
+    borrowed = result.loans.filter(loan => loan.borrower == team.name).sum(loan => loan.bytes)
+    lent = result.loans.filter(loan => loan.lender == team.name).sum(loan => loan.bytes)
+    expect team.charge <= team.allowance + borrowed - lent and (borrowed == 0 or lent == 0)
+  }
+
+  for loan in result.loans {
+    for feature in manifest.features {
+      if loan.lender == feature.team and not included.has(feature) {
+        expect not model.fits(manifest, included, feature)
+      }
+    }
+  }
+
+  // Allowances alone never keep a feature out of an app that fits whole.
+  if model.size(manifest, manifest.features) <= manifest.limit { expect result.deferred.is_empty() }
+}
+
+test "a plan is the same as the model's" (seed: u64) {
+  manifest = random_manifest(seed)
+  expect_same_as_model(manifest, plan(manifest))
+}
+
+test "a plan keeps the spec's promises" (seed: u64) {
+  manifest = random_manifest(seed)
+  expect_fair(manifest, plan(manifest))
+}
+
+// Only about one manifest in a thousand has a refused loan, so this looks for those.
+test "plans with a refused loan are right too" {
+  var found = 0
+  for seed in 0..100_000 {
+    manifest = random_manifest(u64(seed))
+    result = plan(manifest)
+    if not result.deferred.any(deferred => deferred.reason == :lender_first) { continue }
+    found += 1
+    expect_same_as_model(manifest, result)
+    expect_fair(manifest, result)
+  }
+
+  expect found >= 50
+}
+
+test "the random manifests often have loans between teams" {
+  plans = List.filled_by(500, seed => plan(random_manifest(u64(seed))))
+  expect plans.count(each => each.loans.any(loan => loan.lender is not none)) >= 50
+}

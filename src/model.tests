@@ -1,0 +1,82 @@
+// A slow and plain planner, written from the rules. It keeps only the list of included features,
+// works out everything else from the manifest each time, and calls none of the library's code.
+
+import ./manifest { Feature, Manifest }
+
+// The components that these features need, directly or not, in the manifest's order.
+pub fn needed_by(manifest: Manifest, features: [Feature]) -> List<Text> {
+  var names = Set.of(features.flat_map(feature => feature.needs))
+  for _ in manifest.components {
+    for component in manifest.components {
+      if names.has(component.name) { names.extend(component.needs) }
+    }
+  }
+
+  manifest.components.map(component => component.name).filter(name => names.has(name))
+}
+
+pub fn size(manifest: Manifest, features: [Feature]) -> Int {
+  names = needed_by(manifest, features)
+  manifest.components.sum(component => if names.has(component.name) { component.size } else { 0 })
+}
+
+// Deals out each component's bytes like cards, to its teams in the order that they came.
+pub fn charge(manifest: Manifest, features: [Feature], team: Str) -> Int {
+  needs = features.map(feature => needed_by(manifest, [feature]))
+  var total = 0
+  for component in manifest.components {
+    var users = List<Text>()
+    for at, feature in features {
+      if needs[at].has(component.name) { users.push_unique(feature.team) }
+    }
+
+    if users.is_empty() { continue }
+    for byte in 0..component.size {
+      if users[byte % users.size] == team { total += 1 }
+    }
+  }
+
+  total
+}
+
+pub fn fits(manifest: Manifest, included: [Feature], feature: Feature) -> Bool {
+  team = manifest.teams.first_where(team => team.name == feature.team) else panic("no such team")
+  charge(manifest, included + [feature], team.name) <= team.allowance
+}
+
+// The waiting features, best first.
+fn queue(manifest: Manifest, included: [Feature]) -> List<Feature> {
+  manifest.features.filter(feature => not included.has(feature)).sorted_by(feature => {
+    added = size(manifest, included + [feature]) - size(manifest, included)
+    value = if feature.priority == 0 { 0.0 } else { F64(feature.priority) / F64(added) }
+    (-value, -feature.priority)
+  })
+}
+
+fn with_all_that_fit(manifest: Manifest, take included: List<Feature>) -> List<Feature> {
+  loop {
+    waiting = queue(manifest, included)
+    next = waiting.first_where(feature => fits(manifest, included, feature)) else return included
+    included.push(next)
+  }
+}
+
+pub fn choose(manifest: Manifest) -> List<Feature> {
+  var included = with_all_that_fit(manifest, [])
+
+  // A round that admits nothing changes nothing, so one round for each feature is enough.
+  for _ in manifest.features {
+    var refused = List<Feature>()
+    loop {
+      waiting = queue(manifest, included)
+      next = waiting.first_where(feature => {
+        not refused.has(feature) and size(manifest, included + [feature]) <= manifest.limit
+      }) else break
+
+      trial = with_all_that_fit(manifest, included + [next])
+      if size(manifest, trial) <= manifest.limit { included = trial } else { refused.push(next) }
+    }
+  }
+
+  included
+}
