@@ -89,7 +89,6 @@ fn best_that_fits(bundle: Bundle) -> Size? {
         or best is some(leader) and not outranks(bundle, rival, leader.feature)
     }
 
-    // Testing the fit is the slow part, so it's only done for a feature that would take the lead.
     bid = Bid(bundle, feature)
     if bid.beats(best) and bundle.fits_allowance(feature) {
       proof if best is some(leader) { new_leader(bundle, feature, leader.feature) }

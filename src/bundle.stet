@@ -2,13 +2,16 @@
 
 import ./catalog { Catalog }
 import ./ledger { Ledger }
+import ./quotes { Quote }
 
 pub type Bundle {
   pub readonly catalog: read Catalog,
   pub readonly ledger: Ledger,
   pub readonly included: List<Size>,  // in the order that they were admitted
   pub readonly waiting: List<Size>,   // in the catalog's order
+  pub readonly quotes: List<Quote>,   // by feature
 }
+  claim quotes.are_current(@quotes, @catalog.features, @ledger.accounts)
   claim @ledger.charges.size == @catalog.allowances.size
   claim @ledger.accounts.size == @catalog.sizes.size
   claim every component, account in @ledger.accounts { account.size == @catalog.sizes[component] }
@@ -40,9 +43,11 @@ pub type Bundle {
 pub fn Bundle.new(catalog: Catalog) -> Bundle {
   claim result.catalog == catalog and result.ledger.charges.all(charge => charge == 0)
 
+  ledger = Ledger(catalog.sizes, catalog.allowances.size)
   Bundle {
     catalog,
-    ledger: Ledger(catalog.sizes, catalog.allowances.size),
+    quotes: quotes.work_out(catalog.features, ledger.accounts),
+    ledger,
     included: [],
     waiting: List.filled_by(catalog.features.size, feature => feature),
   }
@@ -55,27 +60,26 @@ pub fn Bundle.room(self) -> Int { @catalog.limit - @ledger.size }
 pub fn Bundle.added_bytes(self, feature: Size) -> Int {
   claim result == @bytes_for(feature)
 
-  @catalog.features[feature].needs.sum(component => @ledger.accounts[component].added_bytes())
+  @quotes[feature].added_bytes
 }
 
 // Whether a feature's team would be within its own allowance with the feature included.
 pub fn Bundle.fits_allowance(self, feature: Size) -> Bool {
   claim result == @would_fit(feature)
 
-  wanted = @catalog.features[feature]
-  added = wanted.needs.sum(component => @ledger.accounts[component].added_charge(wanted.team))
-  @ledger.charges[wanted.team] + added <= @catalog.allowances[wanted.team]
+  team = @catalog.features[feature].team
+  @ledger.charges[team] + @quotes[feature].added_charge <= @catalog.allowances[team]
 }
 
-// `added_bytes` and `fits_allowance` for claims, where a sum can't overflow.
+// What `added_bytes` and `fits_allowance` mean, worked out from the ledger and not from the quotes.
 pub spec fn Bundle.bytes_for(self, feature: Int) -> Int {
   wanted = @catalog.features.get(feature) else return 0
-  wanted.needs.sum(component => @ledger.accounts[component].added_bytes())
+  quotes.bytes_for(wanted.needs, @ledger.accounts)
 }
 
 pub spec fn Bundle.would_fit(self, feature: Int) -> Bool {
   wanted = @catalog.features.get(feature) else return false
-  added = wanted.needs.sum(component => @ledger.accounts[component].added_charge(wanted.team))
+  added = quotes.charge_for(wanted.needs, wanted.team, @ledger.accounts)
   @ledger.charges[wanted.team] + added <= @catalog.allowances[wanted.team]
 }
 
@@ -96,7 +100,42 @@ pub fn Bundle.include(edit self, feature: Size) {
   }
 
   wanted = @catalog.features[feature]
-  @ledger.add_user_to_all(wanted.needs, wanted.team)
+  for at, component in wanted.needs {
+    invariant has_added(old @ledger, @ledger, wanted.needs[..at], team)
+    invariant quotes.are_current(@quotes, @catalog.features, @ledger.accounts)
+
+    prove not wanted.needs[..at].has(component)
+    if @ledger.accounts[component].payers.has(wanted.team) { continue }
+    before = copy @ledger.accounts[component]
+    spec earlier = @ledger.accounts
+    @ledger.add_user(component, wanted.team)
+    prove @ledger.accounts.with_item_at(component, before) == earlier
+    quotes.adjust(edit @quotes, @catalog, @ledger.accounts, component, before)
+  }
+
   @included.push(feature)
   @waiting.retain(other => other != feature)
+}
+
+// Whether `after` is `before` with a team added as a user of these components.
+spec fn has_added(before: Ledger, after: Ledger, components: [Size], team: Size) -> Bool {
+  after.accounts.size == before.accounts.size
+    and after.charges.size == before.charges.size
+    and team < before.charges.size
+    and components.all(component => component < before.accounts.size)
+    and after.size == before.size + quotes.bytes_for(components, before.accounts)
+    and after.charges[team]
+      == before.charges[team] + quotes.charge_for(components, team, before.accounts)
+    and (every other in 0..after.charges.size {
+      other == team or after.charges[other] <= before.charges[other]
+    })
+    and every component, account in before.accounts {
+      after.accounts[component].size == account.size
+        and after.accounts[component].payers
+          == if components.has(component) and not account.payers.has(team) {
+            account.payers + [team]
+          } else {
+            account.payers
+          }
+    }
 }

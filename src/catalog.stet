@@ -11,7 +11,9 @@ pub type Catalog {
   pub readonly allowances: List<ByteCount>,  // by team
   pub readonly sizes: List<ByteCount>,       // by component
   pub readonly features: List<Feature>,
+  pub readonly users: List<List<Size>>,  // by component, the features that need it
 }
+  claim @users.size == @sizes.size and lists_users(@users, @features, @features.size)
   claim @allowances.sum() <= @limit
   claim every feature in @features { is_well_formed(feature, @allowances.size, @sizes.size) }
 
@@ -19,6 +21,16 @@ pub spec fn is_well_formed(feature: Feature, team_count: Int, component_count: I
   feature.team < team_count
     and feature.needs.all(need => need < component_count)
     and feature.needs.all_distinct(need => need)
+}
+
+// Whether each component's list has just those of the first `count` features that need it, once
+// each.
+pub spec fn lists_users(users: [List<Size>], features: [Feature], count: Int) -> Bool {
+  count <= features.size and every component, listed in users {
+    listed.all_distinct(user => user)
+      and listed.all(user => user < count)
+      and every user in 0..count { listed.has(user) == features[user].needs.has(component) }
+  }
 }
 
 pub fn Catalog.new(manifest: Manifest) -> Catalog fails Problem {
@@ -49,7 +61,30 @@ pub fn Catalog.new(manifest: Manifest) -> Catalog fails Problem {
     features.push(Feature { team, priority: feature.priority, needs: all_needed(direct, links) })
   }
 
-  Catalog { limit: manifest.limit, allowances, sizes, features }
+  users = users_by_component(features, sizes.size)
+  Catalog { limit: manifest.limit, allowances, sizes, features, users }
+}
+
+fn users_by_component(features: [Feature], component_count: Size) -> List<List<Size>> {
+  proved require features.all(feature => feature.needs.all_distinct(need => need))
+  claim result.size == component_count and lists_users(result, features, features.size)
+
+  var users = List.filled(component_count, List<Size>())
+  for user, feature in features {
+    invariant users.size == component_count and lists_users(users, features, user)
+
+    spec before = users
+    for at, need in feature.needs {
+      invariant users.size == component_count and every component, listed in before {
+        users[component]
+          == if feature.needs[..at].has(component) { listed + [user] } else { listed }
+      }
+
+      users[need].push(user)
+    }
+  }
+
+  users
 }
 
 // Returns the components in `direct` and all that they lead to.

@@ -68,43 +68,14 @@ pub fn Account.added_charge(self, team: Size) -> ByteCount {
   if @payers.has(team) { 0 } else { @size / (@payers.size + 1) }
 }
 
-// Records that a team uses all of these components.
-pub fn Ledger.add_user_to_all(edit self, components: [Size], team: Size) {
-  proved require components.all_distinct(component => component)
-  proved require components.all(component => component < @accounts.size), team < @charges.size
-  claim has_added(old self, self, components, team)
+// `added_charge` for every team at once, which saves searching the payers for each.
+pub fn Account.added_charges(self, team_count: Size) -> List<Int> {
+  claim result.size == team_count
+    and every team in 0..team_count { result[team] == @added_charge(team) }
 
-  for at, component in components {
-    invariant has_added(old self, self, components[..at], team)
-
-    prove not components[..at].has(component)
-    @add_user(component, team)
-  }
-}
-
-// Whether `after` is `before` with a team added as a user of these components.
-pub spec fn has_added(before: Ledger, after: Ledger, components: [Size], team: Size) -> Bool {
-  after.accounts.size == before.accounts.size
-    and after.charges.size == before.charges.size
-    and team < before.charges.size
-    and components.all(component => component < before.accounts.size)
-    and after.size
-      == before.size + components.sum(component => before.accounts[component].added_bytes())
-    and after.charges[team]
-      == before.charges[team]
-        + components.sum(component => before.accounts[component].added_charge(team))
-    and (every other in 0..after.charges.size {
-      other == team or after.charges[other] <= before.charges[other]
-    })
-    and every component, account in before.accounts {
-      after.accounts[component].size == account.size
-        and after.accounts[component].payers
-          == if components.has(component) and not account.payers.has(team) {
-            account.payers + [team]
-          } else {
-            account.payers
-          }
-    }
+  var charges = List.filled(team_count, @size / (@payers.size + 1))
+  for payer in @payers { charges[payer] = 0 }
+  charges
 }
 
 // Records that a team uses a component. Those who use it already pay less from now on.
