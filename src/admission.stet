@@ -2,7 +2,7 @@
 
 import ./bundle { Bundle }
 import ./catalog { Catalog }
-import ./ranking { Bid, new_leader, outranks }
+import ./ranking { best_of }
 
 // Teams spend their own allowances first, and then what's left is lent out.
 pub fn choose(catalog: Catalog) -> Bundle {
@@ -47,7 +47,9 @@ fn admit_all_that_fit(edit bundle: Bundle) {
   claim is_settled(bundle) or not is_within_limit(bundle)
   claim if has_no_borrower(old bundle) { has_no_borrower(bundle) }
 
-  while bundle.room() >= 0 and best_that_fits(bundle) is some(best) { bundle.include(best) }
+  while bundle.room() >= 0 and best_of(bundle, fitting(bundle)) is some(best) {
+    bundle.include(best)
+  }
 }
 
 // Gives each waiting feature that the package has room for one try at a loan, best first.
@@ -57,7 +59,7 @@ fn offer_loans(edit bundle: Bundle) {
   claim is_within_limit(bundle) and is_settled(bundle)
 
   var is_refused = List.filled(bundle.catalog.features.size, false)
-  while best_borrower(bundle, is_refused) is some(best) {
+  while best_of(bundle, borrowers(bundle, is_refused)) is some(best) {
     // Sharing the new feature's components can make a lender's own feature fit. That one has the
     // first call on the allowance, so the loan stands only if there's room for both.
     var trial = copy bundle
@@ -67,75 +69,21 @@ fn offer_loans(edit bundle: Bundle) {
   }
 }
 
-// In a tie, it returns the first one listed.
-fn best_that_fits(bundle: Bundle) -> Size? {
-  claim (result is none) == is_settled(bundle)
-  claim if result is some(best) {
-    bundle.waiting.has(best) and bundle.would_fit(best) and every rival in bundle.waiting {
-      not (bundle.would_fit(rival) and outranks(bundle, rival, best))
-    }
-  }
+// The waiting features that would fit in their own teams' allowances.
+fn fitting(bundle: Bundle) -> List<Size> {
+  claim result == bundle.waiting.filter(feature => bundle.would_fit(feature))
 
-  var best: Bid? = none
-  for at, feature in bundle.waiting {
-    invariant if best is some(leader) {
-      bundle.waiting.has(leader.feature)
-        and bundle.would_fit(leader.feature)
-        and leader.is_current(bundle)
-    }
-
-    invariant every rival in bundle.waiting[..at] {
-      not bundle.would_fit(rival)
-        or best is some(leader) and not outranks(bundle, rival, leader.feature)
-    }
-
-    bid = Bid(bundle, feature)
-    if bid.beats(best) and bundle.fits_allowance(feature) {
-      proof if best is some(leader) { new_leader(bundle, feature, leader.feature) }
-      best = bid
-    }
-  }
-
-  best?.feature
+  bundle.waiting.filter(feature => bundle.fits_allowance(feature))
 }
 
-// In a tie, it returns the first one listed.
-fn best_borrower(bundle: Bundle, is_refused: [Bool]) -> Size? {
-  claim (result is none)
-    == not bundle.waiting.any(feature => may_borrow(bundle, is_refused, feature))
-  claim if result is some(best) {
-    bundle.waiting.has(best)
-      and may_borrow(bundle, is_refused, best)
-      and every rival in bundle.waiting {
-        not (may_borrow(bundle, is_refused, rival) and outranks(bundle, rival, best))
-      }
-  }
+// The waiting features that the package has room for, and that may still ask for a loan.
+fn borrowers(bundle: Bundle, is_refused: [Bool]) -> List<Size> {
+  claim result == bundle.waiting.filter(feature => {
+    is_refused.get(feature) == false
+      and bundle.ledger.size + bundle.bytes_for(feature) <= bundle.catalog.limit
+  })
 
-  var best: Bid? = none
-  for at, feature in bundle.waiting {
-    invariant if best is some(leader) {
-      bundle.waiting.has(leader.feature)
-        and may_borrow(bundle, is_refused, leader.feature)
-        and leader.is_current(bundle)
-    }
-
-    invariant every rival in bundle.waiting[..at] {
-      not may_borrow(bundle, is_refused, rival)
-        or best is some(leader) and not outranks(bundle, rival, leader.feature)
-    }
-
-    if is_refused[feature] { continue }
-    bid = Bid(bundle, feature)
-    if bid.added_bytes <= bundle.room() and bid.beats(best) {
-      proof if best is some(leader) { new_leader(bundle, feature, leader.feature) }
-      best = bid
-    }
-  }
-
-  best?.feature
-}
-
-spec fn may_borrow(bundle: Bundle, is_refused: [Bool], feature: Int) -> Bool {
-  is_refused.get(feature) == false
-    and bundle.ledger.size + bundle.bytes_for(feature) <= bundle.catalog.limit
+  bundle.waiting.filter(
+    feature => not is_refused[feature] and bundle.added_bytes(feature) <= bundle.room()
+  )
 }
