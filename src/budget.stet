@@ -6,7 +6,7 @@ pub module
 import json { Json }
 import ./admission
 import ./bundle { Bundle }
-import ./catalog { Catalog }
+import ./catalog { Catalog, describes, describes_feature, has_named }
 import ./lending
 import ./manifest { Manifest, Problem }
 
@@ -36,6 +36,43 @@ pub Plan is Json
 pub Loan is Json { writes_null = true }
 
 pub fn plan(manifest: Manifest) -> Plan fails Problem {
+  claim if succeeds { result.size <= manifest.limit }
+
+  // A shipped component is counted once, and the charges add up to the same size.
+  claim if succeeds {
+    result.size == manifest.components.sum(component => if result.components.has(component.name) {
+      component.size
+    } else {
+      0
+    })
+  }
+
+  claim if succeeds { result.teams.sum(team => team.charge) == result.size }
+
+  // An included feature has all that it needs, and so does each shipped component.
+  claim if succeeds {
+    every feature in manifest.features {
+      if result.included.has(feature.name) {
+        feature.needs.all(need => result.components.has(need))
+      }
+    }
+  }
+
+  claim if succeeds {
+    every component in manifest.components {
+      if result.components.has(component.name) {
+        component.needs.all(need => result.components.has(need))
+      }
+    }
+  }
+
+  // Every feature is either included or deferred.
+  claim if succeeds {
+    every feature in manifest.features {
+      result.included.has(feature.name) != result.deferred.any(each => each.name == feature.name)
+    }
+  }
+
   catalog = Catalog(manifest)
   bundle = admission.choose(catalog)
   Plan {
@@ -50,8 +87,24 @@ pub fn plan(manifest: Manifest) -> Plan fails Problem {
 }
 
 fn shipped_components(manifest: Manifest, bundle: Bundle) -> List<Text> {
+  proved require describes(bundle.catalog, manifest)
+  proved require manifest.components.all_distinct(component => component.name)
+  claim every at, component in manifest.components {
+    result.has(component.name) == not bundle.ledger.accounts[at].payers.is_empty()
+  }
+
+  claim every at, component in manifest.components {
+    if result.has(component.name) { component.needs.all(need => result.has(need)) }
+  } by {
+    needs_are_shipped(manifest, bundle, at)
+  }
+
   var names = List<Text>()
   for component, account in bundle.ledger.accounts {
+    invariant every at, each in manifest.components {
+      names.has(each.name) == (at < component and not bundle.ledger.accounts[at].payers.is_empty())
+    }
+
     if not account.payers.is_empty() { names.push(manifest.components[component].name) }
   }
 
@@ -84,4 +137,25 @@ fn named_loans(manifest: Manifest, bundle: Bundle) -> List<Loan> {
     borrower: manifest.teams[loan.borrower].name,
     bytes: loan.bytes,
   })
+}
+
+proof fn needs_are_shipped(manifest: Manifest, bundle: Bundle, component: Int) {
+  require describes(bundle.catalog, manifest), 0 <= component < manifest.components.size
+  claim bundle.ledger.accounts[component].payers.is_empty()
+    or every name in manifest.components[component].needs {
+      any at, account in bundle.ledger.accounts {
+        manifest.components[at].name == name and not account.payers.is_empty()
+      }
+    }
+
+  team = bundle.ledger.accounts[component].payers.first() else return
+  prove bundle.ledger.accounts[component].payers.has(team)
+  if bundle.included.find_where(feature => bundle.catalog.features[feature].needs.has(component))
+      is some(at) {
+    feature = bundle.included[at]
+    needs = bundle.catalog.features[feature].needs
+    prove describes_feature(bundle.catalog.features[feature], manifest, feature)
+    prove has_named(needs, manifest.components[component].needs, manifest.components)
+    prove needs.all(need => not bundle.ledger.accounts[need].payers.is_empty())
+  }
 }

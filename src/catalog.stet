@@ -1,7 +1,7 @@
 // Checks a manifest, and turns its names into positions in its lists.
 
 import graph
-import ./manifest { ByteCount, Kind, Manifest, Priority, Problem }
+import ./manifest { ByteCount, Component, Kind, Manifest, Priority, Problem }
 
 // `needs` has every component that the feature needs, directly or not, once each.
 pub data Feature { team: Size, priority: Priority, needs: List<Size> }
@@ -33,7 +33,41 @@ pub spec fn lists_users(users: [List<Size>], features: [Feature], count: Int) ->
   }
 }
 
+// Whether a catalog says what its manifest does.
+pub spec fn describes(catalog: Catalog, manifest: Manifest) -> Bool {
+  catalog.limit == manifest.limit
+    and catalog.allowances == manifest.teams.map(team => team.allowance)
+    and catalog.sizes == manifest.components.map(component => component.size)
+    and catalog.features.size == manifest.features.size
+    and every at, feature in catalog.features { describes_feature(feature, manifest, at) }
+}
+
+pub spec fn describes_feature(feature: Feature, manifest: Manifest, position: Int) -> Bool {
+  named = manifest.features.get(position) else return false
+  team = manifest.teams.get(feature.team) else return false
+  team.name == named.team
+    and feature.priority == named.priority
+    and has_named(feature.needs, named.needs, manifest.components)
+    and every need in feature.needs {
+      need < manifest.components.size
+        and has_named(feature.needs, manifest.components[need].needs, manifest.components)
+    }
+}
+
+// Whether each of these names belongs to one of the chosen components.
+pub spec fn has_named(chosen: [Size], names: [Text], components: [Component]) -> Bool {
+  every name in names {
+    any at in chosen { at < components.size and components[at].name == name }
+  }
+}
+
 pub fn Catalog.new(manifest: Manifest) -> Catalog fails Problem {
+  claim if succeeds {
+    describes(result, manifest)
+      and manifest.components.all_distinct(component => component.name)
+      and manifest.features.all_distinct(feature => feature.name)
+  }
+
   teams = positions(:team, manifest.teams.map(team => team.name))
   components = positions(:component, manifest.components.map(component => component.name))
   _ = positions(:feature, manifest.features.map(feature => feature.name))
@@ -48,17 +82,32 @@ pub fn Catalog.new(manifest: Manifest) -> Catalog fails Problem {
   var links = List<List<Size>>()
   for at, component in manifest.components {
     invariant links.size == at and links.all(needs => needs.all(need => need < sizes.size))
+    invariant every done, needs in links {
+      has_named(needs, manifest.components[done].needs, manifest.components)
+    }
 
     links.push(find_components(components, component.needs, :component, component.name))
   }
 
   var features = List<Feature>()
-  for feature in manifest.features {
+  for at, feature in manifest.features {
+    invariant features.size == at
+      and every done, each in features { describes_feature(each, manifest, done) }
     invariant features.all(each => is_well_formed(each, allowances.size, sizes.size))
 
     team = teams.get(feature.team) else fail :unknown_team(feature.name, feature.team)
     direct = find_components(components, feature.needs, :feature, feature.name)
-    features.push(Feature { team, priority: feature.priority, needs: all_needed(direct, links) })
+    needs = all_needed(direct, links)
+    prove has_named(direct, feature.needs, manifest.components)
+    proof names_carry_over(direct, needs, feature.needs, manifest.components)
+    prove every need in needs {
+      has_named(needs, manifest.components[need].needs, manifest.components)
+    } by {
+      names_carry_over(links[need], needs, manifest.components[need].needs, manifest.components)
+    }
+
+    prove describes_feature(Feature { team, priority: feature.priority, needs }, manifest, at)
+    features.push(Feature { team, priority: feature.priority, needs })
   }
 
   users = users_by_component(features, sizes.size)
@@ -92,6 +141,13 @@ fn all_needed(direct: [Size], links: [List<Size>]) -> List<Size> {
   proved require direct.all(need => need < links.size)
   proved require links.all(needs => needs.all(need => need < links.size))
   claim result.all(need => need < links.size) and result.all_distinct(need => need)
+  claim direct.all(need => result.has(need))
+  claim every component in result { links[component].all(need => result.has(need)) }
+
+  // Nothing is there unless something else led to it.
+  claim every at, component in result {
+    direct.has(component) or any earlier in 0..at { links[result[earlier]].has(component) }
+  }
 
   graph.reachable(direct, component => links[component]).keys()
 }
@@ -101,8 +157,14 @@ fn positions(kind: Kind, names: [Text]) -> Map<Text, Size> fails Problem {
     every name, position in result { position < names.size and names[position] == name }
   }
 
+  claim succeeds == names.all_distinct(name => name)
+
   var found = Map<Text, Size>()
   for position, name in names {
+    invariant every known, at in found { at < position and names[at] == known }
+    invariant names[..position].all_distinct(each => each)
+      and names[..position].all(each => found.has(each))
+
     if found.has(name) { fail :repeated_name(kind, name) }
     found[name] = position
   }
@@ -135,4 +197,9 @@ fn sum_is_within(amounts: [ByteCount], limit: ByteCount) -> Bool {
   }
 
   true
+}
+
+proof fn names_carry_over(few: [Size], more: [Size], names: [Text], components: [Component]) {
+  require has_named(few, names, components), few.all(at => more.has(at))
+  claim has_named(more, names, components)
 }
