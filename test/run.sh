@@ -18,8 +18,9 @@ expect_text() {
   grep -qF -- "$2" "$1" || { echo "expected '$2' in $1, but got: $(cat "$1")"; exit 1; }
 }
 
-echo '{"limit": 0, "teams": [], "components": [], "features": []}' > in
-expect_exit 0 "$PROGRAM" in
+expect_exit 0 "$PROGRAM" "$(dirname "$0")/../examples/travel.json"
+expect_text out '"size": 8500000'
+expect_text out '"name": "video-tours"'
 
 echo '{"limit": 0}' > in
 expect_exit 1 "$PROGRAM" in

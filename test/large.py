@@ -1,0 +1,104 @@
+#!/usr/bin/env python3
+# Runs the built program, $PROGRAM, on large manifests, and checks each plan against the spec's rules.
+import json
+import os
+import random
+import subprocess
+
+
+def run(manifest):
+    done = subprocess.run(
+        [os.environ["PROGRAM"]], input=json.dumps(manifest).encode(), stdout=subprocess.PIPE, check=True
+    )
+    return json.loads(done.stdout)
+
+
+def large_app(feature_count, component_count, team_count):
+    """Half of the components are libraries, and the limit has room for half of all the bytes."""
+    rng = random.Random(1)
+    components = [
+        {
+            "name": f"c{at}",
+            "size": rng.randint(1_000, 200_000),
+            "needs": [f"c{rng.randrange(min(at, component_count // 2))}" for _ in range(min(at, 3))],
+        }
+        for at in range(component_count)
+    ]
+    features = [
+        {
+            "name": f"f{at}",
+            "team": f"t{rng.randrange(team_count)}",
+            "priority": rng.randint(1, 100),
+            "needs": [f"c{rng.randrange(component_count)}" for _ in range(4)],
+        }
+        for at in range(feature_count)
+    ]
+    limit = sum(component["size"] for component in components) // 2
+    weights = [rng.randint(1, 20) for _ in range(team_count)]
+    teams = [
+        {"name": f"t{at}", "allowance": limit * weight // sum(weights)}
+        for at, weight in enumerate(weights)
+    ]
+    return {"limit": limit, "teams": teams, "components": components, "features": features}
+
+
+def long_chain(length):
+    """One feature needs a cycle of components that's too long to follow by recursion."""
+    return {
+        "limit": length,
+        "teams": [{"name": "app", "allowance": length}],
+        "components": [
+            {"name": f"c{at}", "size": 1, "needs": [f"c{(at + 1) % length}"]} for at in range(length)
+        ],
+        "features": [{"name": "all", "team": "app", "priority": 1, "needs": ["c0"]}],
+    }
+
+
+def check(manifest, plan):
+    components = {component["name"]: component for component in manifest["components"]}
+    features = {feature["name"]: feature for feature in manifest["features"]}
+
+    def all_needed(feature):
+        found, queue = set(), list(feature["needs"])
+        while queue:
+            name = queue.pop()
+            if name not in found:
+                found.add(name)
+                queue += components[name]["needs"]
+        return found
+
+    users = {}
+    for name in plan["included"]:
+        for need in all_needed(features[name]):
+            users.setdefault(need, set()).add(features[name]["team"])
+
+    assert sorted(plan["components"]) == sorted(users)
+    assert plan["size"] == sum(components[name]["size"] for name in users) <= manifest["limit"]
+    assert plan["size"] == sum(team["charge"] for team in plan["teams"])
+
+    spare = {team["name"]: team["allowance"] - team["charge"] for team in plan["teams"]}
+    for deferred in plan["deferred"]:
+        team = deferred["team"]
+        added_charge = sum(
+            components[need]["size"] // (len(users.get(need, ())) + 1)
+            for need in all_needed(features[deferred["name"]])
+            if team not in users.get(need, ())
+        )
+        assert added_charge > spare[team], deferred
+
+    spare[None] = manifest["limit"] - sum(team["allowance"] for team in manifest["teams"])
+    for loan in plan["loans"]:
+        spare[loan["lender"]] -= loan["bytes"]
+        spare[loan["borrower"]] += loan["bytes"]
+    assert min(spare.values()) >= 0
+
+
+app = large_app(5_000, 20_000, 100)
+plan = run(app)
+check(app, plan)
+assert plan["loans"] and plan["deferred"]
+
+chain = long_chain(200_000)
+plan = run(chain)
+check(chain, plan)
+assert plan["included"] == ["all"]
