@@ -1,7 +1,7 @@
 // Tries the library on random manifests, which are small enough that features often share and tie.
 
 import random
-import ./budget { Plan, plan }
+import /size_budget { Plan, plan }
 import ./manifest { Component, Feature, Manifest, Team }
 import ./model
 

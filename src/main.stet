@@ -6,8 +6,7 @@ import cli
 import io
 import json
 import system
-import ./budget
-import ./manifest { Manifest }
+import /size_budget { Manifest }
 
 // Decides which features fit in an app's initial download.
 data Options {
@@ -28,7 +27,7 @@ fn main() -> u8 {
 
   // It's strict, since a misspelled "needs" would ship a component without what it needs.
   manifest = json.decode_strict<Manifest>(input) catch e { return report_error(1, "{e}") }
-  plan = budget.plan(manifest) catch e { return report_error(1, "{e}") }
+  plan = size_budget.plan(manifest) catch e { return report_error(1, "{e}") }
   io.write_stdout("{json.pretty(json.encode(plan))}\n") catch e {
     return report_error(3, "the output is incomplete: {e}")
   }

@@ -1,7 +1,5 @@
 // What a caller asks for: the limit, and the teams, components and features that compete for it.
 
-pub module
-
 import json { Json }
 
 pub type ByteCount = Int where it >= 0

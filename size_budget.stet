@@ -4,11 +4,21 @@
 pub module
 
 import json { Json }
-import ./admission
-import ./bundle { Bundle }
-import ./catalog { Catalog, describes, describes_feature, has_named }
-import ./lending
-import ./manifest { Manifest, Problem }
+import ./src/admission
+import ./src/bundle { Bundle }
+import ./src/catalog { Catalog, describes, describes_feature, has_named }
+import ./src/lending
+import ./src/manifest
+
+// What goes in, and why it may be refused. src/manifest.stet describes these.
+pub type Manifest = manifest.Manifest
+pub type Team = manifest.Team
+pub type Component = manifest.Component
+pub type Feature = manifest.Feature
+pub type ByteCount = manifest.ByteCount
+pub type Priority = manifest.Priority
+pub type Problem = manifest.Problem
+pub type Kind = manifest.Kind
 
 pub data Plan {
   limit: Int,
@@ -25,7 +35,7 @@ pub data Deferred { name: Text, team: Text, added_bytes: Int, reason: Reason }
 
 pub type Reason =
   | over_limit    // The package has no room for it.
-  | lender_first  // It has room, but only in allowance that its owner would then need.
+  | lender_first  // There's room, but only in allowance that a lender's own feature would need.
 
 pub data TeamCharge { name: Text, allowance: Int, charge: Int }
 
@@ -35,6 +45,8 @@ pub data Loan { lender: Text?, borrower: Text, bytes: Int }
 pub Plan is Json
 pub Loan is Json { writes_null = true }
 
+// Chooses the features for the initial download, and works out each team's charge. The same
+// manifest always gives the same plan.
 pub fn plan(manifest: Manifest) -> Plan fails Problem {
   claim if succeeds { result.size <= manifest.limit }
 

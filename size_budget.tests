@@ -1,5 +1,4 @@
-import ./manifest { ByteCount, Component, Feature }
-import ./samples { component, feature, team }
+import ./src/samples { component, feature, team }
 
 // Plans for one team, "app", that has the whole limit.
 fn plan_alone(limit: ByteCount, components: [Component], features: [Feature]) -> Plan {
