@@ -4,9 +4,11 @@
 - **Who are a component's "users"?** Teams, here. A team pays one share of a component however many of
   its features use it, so splitting a feature in two changes nobody's charge.
 - **When does a waiting feature "fit" in an allowance?** When its team's charge, with the feature
-  included, would be within that allowance. Bytes that were lent count as the lender's own. So a
-  feature can wait although the package has room for it, even one that adds no bytes, if its team
-  would have to borrow what the lender's own feature needs.
+  included, would be within that allowance. Bytes that were lent count as the lender's own.
+- **Should rule 5 hold even where it leaves room unused?** It does. A loan is refused if sharing the
+  borrower's components would make a lender's feature fit, and the package can't hold both. So a
+  feature can wait although there's room for it, even one that adds no bytes, while the lender's
+  feature waits too. At worst the package is empty. The plan marks these features `lender_first`.
 - **May the allowances add up to more than the limit?** No. They couldn't all be honored, so the
   manifest is refused.
 - **Who gets the part of the limit that's in no team's allowance?** It's lent out, before any team's
@@ -21,4 +23,15 @@
 5. No team borrows allowance while its lender has a waiting feature that would fit in it.
 6. Every byte that a team is charged over its allowance is a loan, and nobody lends a byte that they
    use or have lent already.
-7. Of the features that can go in next, the one with the most value per added byte does.
+7. Of the features whose turn it is, the one with the most value per added byte goes in first.
+
+## Other rules
+- A tie in value per added byte goes to the higher priority, and then to the feature listed first.
+- A feature that adds no bytes ranks first, unless its priority is 0. Those rank last, but still go
+  in if they fit.
+- When a component doesn't split evenly, the odd bytes go one each to the teams that needed it first.
+- Lenders are drawn on in the order that teams are listed. That doesn't affect what's included.
+- `included` is in the order of admission. The plan's other lists follow the manifest's order.
+- Names are compared exactly. Teams, components and features each have their own set of names.
+- A manifest is refused for a repeated or unknown name, an unknown field, a negative or fractional
+  number, or component sizes that add up to more than 2^63 - 1 bytes. A repeated need is accepted.
