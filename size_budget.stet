@@ -160,14 +160,10 @@ proof fn needs_are_shipped(manifest: Manifest, bundle: Bundle, component: Int) {
       }
     }
 
-  team = bundle.ledger.accounts[component].payers.first() else return
-  prove bundle.ledger.accounts[component].payers.has(team)
   if bundle.included.find_where(feature => bundle.catalog.features[feature].needs.has(component))
       is some(at) {
     feature = bundle.included[at]
     needs = bundle.catalog.features[feature].needs
-    prove describes_feature(bundle.catalog.features[feature], manifest, feature)
     prove has_named(needs, manifest.components[component].needs, manifest.components)
-    prove needs.all(need => not bundle.ledger.accounts[need].payers.is_empty())
   }
 }

@@ -14,6 +14,7 @@ pub fn choose(catalog: Catalog) -> Bundle {
 
   // A loan that was refused may be possible after others, so it goes on until a round adds nothing.
   loop {
+    // The rules hold between loans, and not just at the end.
     invariant bundle.catalog == catalog and is_within_limit(bundle) and is_settled(bundle)
     decreases bundle.waiting.size
 

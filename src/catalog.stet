@@ -93,7 +93,6 @@ pub fn Catalog.new(manifest: Manifest) -> Catalog fails Problem {
   for at, feature in manifest.features {
     invariant features.size == at
       and every done, each in features { describes_feature(each, manifest, done) }
-    invariant features.all(each => is_well_formed(each, allowances.size, sizes.size))
 
     team = teams.get(feature.team) else fail :unknown_team(feature.name, feature.team)
     direct = find_components(components, feature.needs, :feature, feature.name)
@@ -106,7 +105,6 @@ pub fn Catalog.new(manifest: Manifest) -> Catalog fails Problem {
       names_carry_over(links[need], needs, manifest.components[need].needs, manifest.components)
     }
 
-    prove describes_feature(Feature { team, priority: feature.priority, needs }, manifest, at)
     features.push(Feature { team, priority: feature.priority, needs })
   }
 
@@ -120,8 +118,6 @@ fn users_by_component(features: [Feature], component_count: Size) -> List<List<S
 
   var users = List.filled(component_count, List<Size>())
   for user, feature in features {
-    invariant users.size == component_count and lists_users(users, features, user)
-
     spec before = users
     for at, need in feature.needs {
       invariant users.size == component_count and every component, listed in before {

@@ -2,8 +2,6 @@
 
 import ./manifest { ByteCount }
 
-part lemmas/ledger
-
 // `payers` are the teams that use the component, in the order that they came to need it.
 pub data Account { size: ByteCount, payers: List<Size> }
 
@@ -105,7 +103,6 @@ pub fn Ledger.add_user(edit self, component: Size, team: Size) {
   @charges[team] += account.added_charge(team)
   refund_payers(edit @charges, account)
   @accounts[component].payers.push(team)
-  proof shares_after_joining(before, @accounts[component], team)
 }
 
 // Gives back to an account's payers the bytes that one more payer takes over from them.
@@ -121,25 +118,18 @@ fn refund_payers(edit charges: List<Int>, account: Account) {
   }
 
   for rank, payer in account.payers {
-    invariant charges.size == old charges.size
     invariant count == 0
       or charges.sum()
         == old charges.sum() - first_shares(size, count, rank) + first_shares(size, count + 1, rank)
-    invariant count > 0 or charges.sum() == old charges.sum()
     invariant every team in 0..charges.size {
       charges[team]
         == old charges[team]
           - if account.payers[..rank].has(team) { refund_of(account, team) } else { 0 }
     }
 
-    proof one_more_share(size, count, rank)
-    proof one_more_share(size, count + 1, rank)
-    prove account.payers.find_where(other => other == payer) == rank
     charges[payer] -= share(account.size, account.payers.size, rank)
       - share(account.size, account.payers.size + 1, rank)
   }
-
-  proof if count > 0 { all_shares(size, count) }
 }
 
 fn share(size: ByteCount, count: Int, rank: Int) -> Int {
@@ -147,4 +137,16 @@ fn share(size: ByteCount, count: Int, rank: Int) -> Int {
   claim result == even_share(size, count, rank)
 
   size / count + if rank < size % count { 1 } else { 0 }
+}
+
+// What a team gets back when an account gains one more payer.
+spec fn refund_of(account: Account, team: Int) -> Int {
+  rank = account.payers.find_where(payer => payer == team) else return 0
+  count = account.payers.size
+  even_share(account.size, count, rank) - even_share(account.size, count + 1, rank)
+}
+
+// The total of the first few shares.
+spec fn first_shares(size: Int, count: Int, how_many: Int) -> Int {
+  if count <= 0 { 0 } else { how_many * (size / count) + min(how_many, size % count) }
 }

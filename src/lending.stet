@@ -46,7 +46,6 @@ fn arrange(unassigned: Int, spare: [Int]) -> List<Loan> {
       invariant is_accounted_for(loans, spare, left)
         and pool >= 0
         and pool + lent_unassigned(loans) == unassigned
-      invariant every team in 0..borrower { left[team] >= 0 }
 
       if pool > 0 {
         bytes = min(pool, -left[borrower])

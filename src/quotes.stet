@@ -108,6 +108,7 @@ proof fn one_account_differs(
     }
 
   if feature.needs.find_where(need => need == component) is some(at) {
+    // The needs are distinct, so just one term of each sum has changed.
     sum_differs_at(feature.needs, at, need => bytes_at(after, need), need => bytes_at(before, need))
     sum_differs_at(
       feature.needs,

@@ -68,24 +68,4 @@ proof fn new_leader(bundle: Bundle, leader: Int, previous: Int) {
   claim every rival: Int {
     not outranks(bundle, rival, leader) or outranks(bundle, rival, previous)
   }
-
-  prove every rival in 0..bundle.catalog.features.size {
-    not outranks(bundle, rival, leader) or outranks(bundle, rival, previous)
-  } by {
-    better_is_transitive(
-      bundle.catalog.features[rival].priority,
-      bundle.bytes_for(rival),
-      bundle.catalog.features[leader].priority,
-      bundle.bytes_for(leader),
-      bundle.catalog.features[previous].priority,
-      bundle.bytes_for(previous),
-    )
-  }
-}
-
-proof fn better_is_transitive(a: Int, a_bytes: Int, b: Int, b_bytes: Int, c: Int, c_bytes: Int) {
-  require a >= 0, a_bytes >= 0, b >= 0, b_bytes >= 0, c >= 0, c_bytes >= 0
-  claim if is_better(a, a_bytes, b, b_bytes) and is_better(b, b_bytes, c, c_bytes) {
-    is_better(a, a_bytes, c, c_bytes)
-  }
 }
