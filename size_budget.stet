@@ -9,6 +9,7 @@ import ./src/bundle { Bundle }
 import ./src/catalog { Catalog, describes, describes_feature, has_named }
 import ./src/lending
 import ./src/manifest
+import ./src/rules
 
 // What goes in, and why it may be refused. src/manifest.stet describes these.
 pub type Manifest = manifest.Manifest
@@ -48,6 +49,9 @@ pub Loan is Json { writes_null = true }
 // Chooses the features for the initial download, and works out each team's charge. The same
 // manifest always gives the same plan.
 pub fn plan(manifest: Manifest) -> Plan fails Problem {
+  // Every valid manifest gets a plan, and no other does.
+  claim succeeds == rules.is_valid(manifest)
+
   claim if succeeds { result.size <= manifest.limit }
 
   // A shipped component is counted once, and the charges add up to the same size.

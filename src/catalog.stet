@@ -2,6 +2,7 @@
 
 import graph
 import ./manifest { ByteCount, Component, Kind, Manifest, Priority, Problem }
+import ./rules
 
 // `needs` has every component that the feature needs, directly or not, once each.
 pub data Feature { team: Size, priority: Priority, needs: List<Size> }
@@ -62,11 +63,8 @@ pub spec fn has_named(chosen: [Size], names: [Text], components: [Component]) ->
 }
 
 pub fn Catalog.new(manifest: Manifest) -> Catalog fails Problem {
-  claim if succeeds {
-    describes(result, manifest)
-      and manifest.components.all_distinct(component => component.name)
-      and manifest.features.all_distinct(feature => feature.name)
-  }
+  claim succeeds == rules.is_valid(manifest)
+  claim if succeeds { describes(result, manifest) }
 
   teams = positions(:team, manifest.teams.map(team => team.name))
   components = positions(:component, manifest.components.map(component => component.name))
@@ -153,6 +151,7 @@ fn positions(kind: Kind, names: [Text]) -> Map<Text, Size> fails Problem {
     every name, position in result { position < names.size and names[position] == name }
   }
 
+  claim if succeeds { names.all(name => result.has(name)) }
   claim succeeds == names.all_distinct(name => name)
 
   var found = Map<Text, Size>()
@@ -171,6 +170,7 @@ fn positions(kind: Kind, names: [Text]) -> Map<Text, Size> fails Problem {
 // `kind` and `name` say whose needs these are, for the error.
 fn find_components(components: Map<Text, Size>, needs: [Text], kind: Kind, name: Str) -> List<Size>
     fails Problem {
+  claim succeeds == needs.all(need => components.has(need))
   claim if succeeds {
     result.size == needs.size and every at, need in needs { components.get(need) == result[at] }
   }
