@@ -1,5 +1,7 @@
 // Checks a manifest, and turns its names into positions in its lists.
 
+part proofs/catalog
+
 import graph
 import ./manifest { ByteCount, Component, Kind, Manifest, Priority, Problem }
 import ./rules
@@ -45,9 +47,11 @@ pub spec fn describes(catalog: Catalog, manifest: Manifest) -> Bool {
 
 pub spec fn describes_feature(feature: Feature, manifest: Manifest, position: Int) -> Bool {
   named = manifest.features.get(position) else return false
-  team = manifest.teams.get(feature.team) else return false
-  team.name == named.team
+  feature.team == rules.team_of(manifest, position)
     and feature.priority == named.priority
+    and (every component in 0..manifest.components.size {
+      feature.needs.has(component) == rules.needs(manifest, position, component)
+    })
     and has_named(feature.needs, named.needs, manifest.components)
     and every need in feature.needs {
       need < manifest.components.size
@@ -79,10 +83,7 @@ pub fn Catalog.new(manifest: Manifest) -> Catalog fails Problem {
 
   var links = List<List<Size>>()
   for at, component in manifest.components {
-    invariant links.size == at and links.all(needs => needs.all(need => need < sizes.size))
-    invariant every done, needs in links {
-      has_named(needs, manifest.components[done].needs, manifest.components)
-    }
+    invariant links.size == at and are_links(links, manifest.components)
 
     links.push(find_components(components, component.needs, :component, component.name))
   }
@@ -95,14 +96,7 @@ pub fn Catalog.new(manifest: Manifest) -> Catalog fails Problem {
     team = teams.get(feature.team) else fail :unknown_team(feature.name, feature.team)
     direct = find_components(components, feature.needs, :feature, feature.name)
     needs = all_needed(direct, links)
-    prove has_named(direct, feature.needs, manifest.components)
-    proof names_carry_over(direct, needs, feature.needs, manifest.components)
-    prove every need in needs {
-      has_named(needs, manifest.components[need].needs, manifest.components)
-    } by {
-      names_carry_over(links[need], needs, manifest.components[need].needs, manifest.components)
-    }
-
+    proof search_finds_needs(manifest, at, direct, links, needs)
     features.push(Feature { team, priority: feature.priority, needs })
   }
 
@@ -134,16 +128,25 @@ fn users_by_component(features: [Feature], component_count: Size) -> List<List<S
 fn all_needed(direct: [Size], links: [List<Size>]) -> List<Size> {
   proved require direct.all(need => need < links.size)
   proved require links.all(needs => needs.all(need => need < links.size))
-  claim result.all(need => need < links.size) and result.all_distinct(need => need)
-  claim direct.all(need => result.has(need))
-  claim every component in result { links[component].all(need => result.has(need)) }
-
-  // Nothing is there unless something else led to it.
-  claim every at, component in result {
-    direct.has(component) or any earlier in 0..at { links[result[earlier]].has(component) }
-  }
+  claim is_in_search_order(result, direct, links) and is_closed(result, direct, links)
 
   graph.reachable(direct, component => links[component]).keys()
+}
+
+// Whether each component is there once, and only because something before it led to it.
+spec fn is_in_search_order(found: [Size], direct: [Size], links: [List<Size>]) -> Bool {
+  found.all(need => need < links.size)
+    and found.all_distinct(need => need)
+    and every at, component in found {
+      direct.has(component) or any earlier in 0..at { links[found[earlier]].has(component) }
+    }
+}
+
+// Whether nothing is missing.
+spec fn is_closed(found: [Size], direct: [Size], links: [List<Size>]) -> Bool {
+  direct.all(need => found.has(need)) and every component in found {
+    component < links.size and links[component].all(need => found.has(need))
+  }
 }
 
 fn positions(kind: Kind, names: [Text]) -> Map<Text, Size> fails Problem {
@@ -193,9 +196,4 @@ fn sum_is_within(amounts: [ByteCount], limit: ByteCount) -> Bool {
   }
 
   true
-}
-
-proof fn names_carry_over(few: [Size], more: [Size], names: [Text], components: [Component]) {
-  require has_named(few, names, components), few.all(at => more.has(at))
-  claim has_named(more, names, components)
 }
