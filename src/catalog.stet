@@ -2,7 +2,6 @@
 
 part proofs/catalog
 
-import graph
 import ./manifest { ByteCount, Component, Kind, Manifest, Priority, Problem }
 import ./rules
 
@@ -124,13 +123,35 @@ fn users_by_component(features: [Feature], component_count: Size) -> List<List<S
   users
 }
 
-// Returns the components in `direct` and all that they lead to.
+// Returns the components in `direct` and all that they lead to, nearest first. `graph.reachable`
+// does the same, but isn't proved to end.
 fn all_needed(direct: [Size], links: [List<Size>]) -> List<Size> {
   proved require direct.all(need => need < links.size)
   proved require links.all(needs => needs.all(need => need < links.size))
   claim is_in_search_order(result, direct, links) and is_closed(result, direct, links)
 
-  graph.reachable(direct, component => links[component]).keys()
+  var found = Set.of(direct), followed: Size = 0
+  while followed < found.size {
+    invariant followed <= found.size and is_in_search_order(found.keys(), direct, links)
+    invariant direct.all(need => found.has(need))
+    invariant every at in 0..followed { links[found.keys()[at]].all(need => found.has(need)) }
+    decreases links.size - followed
+
+    proof pigeonhole_in_range(found.keys(), need => need, 0, links.size)
+    spec before = found.keys()
+    needs = links[found.key_at(followed)]
+    for at, need in needs {
+      invariant before.is_prefix_of(found.keys())
+        and is_in_search_order(found.keys(), direct, links)
+      invariant before.all(each => found.has(each)) and needs[..at].all(each => found.has(each))
+
+      found.add(need)
+    }
+
+    followed += 1
+  }
+
+  found.keys()
 }
 
 // Whether each component is there once, and only because something before it led to it.
