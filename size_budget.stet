@@ -3,10 +3,12 @@
 
 pub module
 
+part src/proofs/size_budget
+
 import json { Json }
 import ./src/admission
 import ./src/bundle { Bundle }
-import ./src/catalog { Catalog, describes, describes_feature, has_named }
+import ./src/catalog { Catalog, has_named }
 import ./src/lending
 import ./src/manifest
 import ./src/rules
@@ -49,6 +51,8 @@ pub Loan is Json { writes_null = true }
 // Chooses the features for the initial download, and works out each team's charge. The same
 // manifest always gives the same plan.
 pub fn plan(manifest: Manifest) -> Plan fails Problem {
+  spec chosen = rules.chosen_from(manifest, result.included)
+
   // Every valid manifest gets a plan, and no other does.
   claim succeeds == rules.is_valid(manifest)
 
@@ -89,22 +93,75 @@ pub fn plan(manifest: Manifest) -> Plan fails Problem {
     }
   }
 
+  // No list has a name twice, or one that isn't in the manifest.
+  claim if succeeds {
+    lists_some(result.included, manifest.features.map(feature => feature.name))
+  }
+
+  claim if succeeds {
+    lists_some(
+      result.deferred.map(each => each.name),
+      manifest.features.map(feature => feature.name),
+    )
+  }
+
+  claim if succeeds {
+    lists_some(result.components, manifest.components.map(component => component.name))
+  }
+
+  // Nothing is shipped that no included feature needs.
+  claim if succeeds {
+    every at, component in manifest.components {
+      result.components.has(component.name) == rules.is_shipped(manifest, chosen, at)
+    }
+  }
+
   catalog = Catalog(manifest)
   bundle = admission.choose(catalog)
   Plan {
     limit: manifest.limit,
     size: bundle.ledger.size,
-    included: bundle.included.map(feature => manifest.features[feature].name),
+    included: included_features(manifest, bundle),
     components: shipped_components(manifest, bundle),
-    deferred: bundle.waiting.map(feature => deferral(manifest, bundle, feature)),
+    deferred: deferred_features(manifest, bundle),
     teams: team_charges(manifest, bundle),
     loans: named_loans(manifest, bundle),
   }
 }
 
+// Whether `names` has only `known` names, and none of them twice.
+spec fn lists_some(names: [Text], known: [Text]) -> Bool {
+  names.all_distinct(name => name) and names.all(name => known.has(name))
+}
+
+fn included_features(manifest: Manifest, bundle: Bundle) -> List<Text> {
+  proved require bundle.catalog.manifest == manifest
+  claim rules.chosen_from(manifest, result) == bundle.included
+  claim lists_some(result, manifest.features.map(feature => feature.name))
+  claim every at, feature in manifest.features {
+    result.has(feature.name) == bundle.included.has(at)
+  }
+
+  bundle.included.map(feature => manifest.features[feature].name)
+}
+
+fn deferred_features(manifest: Manifest, bundle: Bundle) -> List<Deferred> {
+  proved require bundle.catalog.manifest == manifest
+  claim lists_some(result.map(each => each.name), manifest.features.map(feature => feature.name))
+  claim every at, feature in manifest.features {
+    result.any(each => each.name == feature.name) == bundle.waiting.has(at)
+  }
+
+  bundle.waiting.map(feature => deferral(manifest, bundle, feature))
+}
+
 fn shipped_components(manifest: Manifest, bundle: Bundle) -> List<Text> {
-  proved require describes(bundle.catalog, manifest)
-  proved require manifest.components.all_distinct(component => component.name)
+  proved require bundle.catalog.manifest == manifest
+  claim lists_some(result, manifest.components.map(component => component.name))
+  claim every at, component in manifest.components {
+    result.has(component.name) == rules.is_shipped(manifest, bundle.included, at)
+  }
+
   claim every at, component in manifest.components {
     result.has(component.name) == not bundle.ledger.accounts[at].payers.is_empty()
   }
@@ -117,6 +174,7 @@ fn shipped_components(manifest: Manifest, bundle: Bundle) -> List<Text> {
 
   var names = List<Text>()
   for component, account in bundle.ledger.accounts {
+    invariant lists_some(names, manifest.components.map(each => each.name))
     invariant every at, each in manifest.components {
       names.has(each.name) == (at < component and not bundle.ledger.accounts[at].payers.is_empty())
     }
@@ -153,21 +211,4 @@ fn named_loans(manifest: Manifest, bundle: Bundle) -> List<Loan> {
     borrower: manifest.teams[loan.borrower].name,
     bytes: loan.bytes,
   })
-}
-
-proof fn needs_are_shipped(manifest: Manifest, bundle: Bundle, component: Int) {
-  require describes(bundle.catalog, manifest), 0 <= component < manifest.components.size
-  claim bundle.ledger.accounts[component].payers.is_empty()
-    or every name in manifest.components[component].needs {
-      any at, account in bundle.ledger.accounts {
-        manifest.components[at].name == name and not account.payers.is_empty()
-      }
-    }
-
-  if bundle.included.find_where(feature => bundle.catalog.features[feature].needs.has(component))
-      is some(at) {
-    feature = bundle.included[at]
-    needs = bundle.catalog.features[feature].needs
-    prove has_named(needs, manifest.components[component].needs, manifest.components)
-  }
 }

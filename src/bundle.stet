@@ -1,8 +1,12 @@
 // A choice of features for the initial download, with what it costs and what one more would cost.
 
+part proofs/bundle
+
 import ./catalog { Catalog }
 import ./ledger { Ledger }
+import ./manifest { Manifest }
 import ./quotes { Quote }
+import ./rules
 
 pub type Bundle {
   pub readonly catalog: read Catalog,
@@ -12,32 +16,22 @@ pub type Bundle {
   pub readonly quotes: List<Quote>,   // by feature
 }
   claim quotes.are_current(@quotes, @catalog.features, @ledger.accounts)
-  claim @ledger.charges.size == @catalog.allowances.size
-  claim @ledger.accounts.size == @catalog.sizes.size
-  claim every component, account in @ledger.accounts { account.size == @catalog.sizes[component] }
+  claim is_ledger_of(@ledger, @catalog, @included)
 
-  // Every feature is either included or waiting.
+  // Every feature is either included, once, or waiting.
   claim @included.all(feature => feature < @catalog.features.size)
-  claim @waiting.all(feature => feature < @catalog.features.size)
-  claim every feature in 0..@catalog.features.size {
-    @included.has(feature) != @waiting.has(feature)
-  }
+  claim @included.all_distinct(feature => feature)
+  claim @waiting == rules.waiting(@catalog.manifest, @included)
 
-  // An included feature has all that it needs, and its team pays a share of that.
-  claim every feature in @included {
-    every component in @catalog.features[feature].needs {
-      @ledger.accounts[component].payers.has(@catalog.features[feature].team)
+// Whether each team pays for all that its included features need, and for nothing else.
+pub spec fn is_ledger_of(ledger: Ledger, catalog: Catalog, included: [Int]) -> Bool {
+  ledger.charges.size == catalog.allowances.size
+    and ledger.accounts.size == catalog.sizes.size
+    and every component, account in ledger.accounts {
+      account.size == catalog.sizes[component]
+        and account.payers == rules.payers(catalog.manifest, included, component)
     }
-  }
-
-  // A team pays for a component only if one of its included features needs it.
-  claim every component, account in @ledger.accounts {
-    every team in account.payers {
-      any feature in @included {
-        @catalog.features[feature].team == team and @catalog.features[feature].needs.has(component)
-      }
-    }
-  }
+}
 
 // Starts with every feature waiting.
 pub fn Bundle.new(catalog: Catalog) -> Bundle {
@@ -99,22 +93,40 @@ pub fn Bundle.include(edit self, feature: Size) {
     other == team or @ledger.charges[other] <= old @ledger.charges[other]
   }
 
-  wanted = @catalog.features[feature]
-  for at, component in wanted.needs {
-    invariant has_added(old @ledger, @ledger, wanted.needs[..at], team)
-    invariant quotes.are_current(@quotes, @catalog.features, @ledger.accounts)
-
-    prove not wanted.needs[..at].has(component)
-    if @ledger.accounts[component].payers.has(wanted.team) { continue }
-    before = copy @ledger.accounts[component]
-    spec earlier = @ledger.accounts
-    @ledger.add_user(component, wanted.team)
-    prove @ledger.accounts.with_item_at(component, before) == earlier
-    quotes.adjust(edit @quotes, @catalog, @ledger.accounts, component, before)
-  }
-
+  add_needs(edit @ledger, edit @quotes, @catalog, feature)
+  proof next_ledger(old @ledger, @ledger, @catalog, @included, feature)
+  proof one_less_waits(@catalog.manifest, @included, feature)
   @included.push(feature)
   @waiting.retain(other => other != feature)
+}
+
+// Makes a feature's team a user of each component that the feature needs.
+fn add_needs(edit ledger: Ledger, edit costs: List<Quote>, catalog: Catalog, feature: Size) {
+  proved require feature < catalog.features.size
+  proved require ledger.charges.size == catalog.allowances.size
+  proved require ledger.accounts.size == catalog.sizes.size
+  proved require quotes.are_current(costs, catalog.features, ledger.accounts)
+  claim quotes.are_current(costs, catalog.features, ledger.accounts)
+  claim has_added(
+    old ledger,
+    ledger,
+    catalog.features[feature].needs,
+    catalog.features[feature].team,
+  )
+
+  wanted = catalog.features[feature]
+  for at, component in wanted.needs {
+    invariant has_added(old ledger, ledger, wanted.needs[..at], wanted.team)
+    invariant quotes.are_current(costs, catalog.features, ledger.accounts)
+
+    prove not wanted.needs[..at].has(component)
+    if ledger.accounts[component].payers.has(wanted.team) { continue }
+    before = copy ledger.accounts[component]
+    spec earlier = ledger.accounts
+    ledger.add_user(component, wanted.team)
+    prove ledger.accounts.with_item_at(component, before) == earlier
+    quotes.adjust(edit costs, catalog, ledger.accounts, component, before)
+  }
 }
 
 // Whether `after` is `before` with a team added as a user of these components.

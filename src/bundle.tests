@@ -1,4 +1,3 @@
-import ./manifest { Manifest }
 import ./samples { component, feature, team }
 
 fn two_teams() -> Catalog {

@@ -9,6 +9,7 @@ import ./rules
 pub data Feature { team: Size, priority: Priority, needs: List<Size> }
 
 pub type Catalog {
+  pub readonly manifest: ProofOnly<Manifest>,
   pub readonly limit: ByteCount,
   pub readonly allowances: List<ByteCount>,  // by team
   pub readonly sizes: List<ByteCount>,       // by component
@@ -18,6 +19,13 @@ pub type Catalog {
   claim @users.size == @sizes.size and lists_users(@users, @features, @features.size)
   claim @allowances.sum() <= @limit
   claim every feature in @features { is_well_formed(feature, @allowances.size, @sizes.size) }
+
+  // It says just what its manifest does.
+  claim rules.is_valid(@manifest) and @limit == @manifest.limit
+  claim @allowances == @manifest.teams.map(team => team.allowance)
+  claim @sizes == @manifest.components.map(component => component.size)
+  claim @features.size == @manifest.features.size
+  claim every at, feature in @features { describes_feature(feature, @manifest, at) }
 
 pub spec fn is_well_formed(feature: Feature, team_count: Int, component_count: Int) -> Bool {
   feature.team < team_count
@@ -35,15 +43,6 @@ pub spec fn lists_users(users: [List<Size>], features: [Feature], count: Int) ->
   }
 }
 
-// Whether a catalog says what its manifest does.
-pub spec fn describes(catalog: Catalog, manifest: Manifest) -> Bool {
-  catalog.limit == manifest.limit
-    and catalog.allowances == manifest.teams.map(team => team.allowance)
-    and catalog.sizes == manifest.components.map(component => component.size)
-    and catalog.features.size == manifest.features.size
-    and every at, feature in catalog.features { describes_feature(feature, manifest, at) }
-}
-
 pub spec fn describes_feature(feature: Feature, manifest: Manifest, position: Int) -> Bool {
   named = manifest.features.get(position) else return false
   feature.team == rules.team_of(manifest, position)
@@ -51,11 +50,17 @@ pub spec fn describes_feature(feature: Feature, manifest: Manifest, position: In
     and (every component in 0..manifest.components.size {
       feature.needs.has(component) == rules.needs(manifest, position, component)
     })
-    and has_named(feature.needs, named.needs, manifest.components)
-    and every need in feature.needs {
-      need < manifest.components.size
-        and has_named(feature.needs, manifest.components[need].needs, manifest.components)
-    }
+    and has_all_named(feature, named.needs, manifest)
+}
+
+// Whether a feature has the components with these names, and those that each of its own names.
+pub spec fn has_all_named(feature: Feature, names: [Text], manifest: Manifest) -> Bool {
+  opaque
+
+  has_named(feature.needs, names, manifest.components) and every need in feature.needs {
+    need < manifest.components.size
+      and has_named(feature.needs, manifest.components[need].needs, manifest.components)
+  }
 }
 
 // Whether each of these names belongs to one of the chosen components.
@@ -67,7 +72,7 @@ pub spec fn has_named(chosen: [Size], names: [Text], components: [Component]) ->
 
 pub fn Catalog.new(manifest: Manifest) -> Catalog fails Problem {
   claim succeeds == rules.is_valid(manifest)
-  claim if succeeds { describes(result, manifest) }
+  claim if succeeds { result.manifest == manifest }
 
   teams = positions(:team, manifest.teams.map(team => team.name))
   components = positions(:component, manifest.components.map(component => component.name))
@@ -100,7 +105,14 @@ pub fn Catalog.new(manifest: Manifest) -> Catalog fails Problem {
   }
 
   users = users_by_component(features, sizes.size)
-  Catalog { limit: manifest.limit, allowances, sizes, features, users }
+  Catalog {
+    manifest: proof_only(manifest),
+    limit: manifest.limit,
+    allowances,
+    sizes,
+    features,
+    users,
+  }
 }
 
 fn users_by_component(features: [Feature], component_count: Size) -> List<List<Size>> {

@@ -45,3 +45,40 @@ pub spec fn leads_to(components: [Component], names: [Text], target: Int, steps:
     other.needs.has(component.name) and leads_to(components, names, at, steps - 1)
   }
 }
+
+// `chosen` is always a list of features, in the order that they were admitted.
+
+pub spec fn chosen_from(manifest: Manifest, names: [Text]) -> [Int] {
+  names.map(name => manifest.features.find_where(feature => feature.name == name) else -1)
+}
+
+// The other features, in the manifest's order.
+pub spec fn waiting(manifest: Manifest, chosen: [Int]) -> [Int] {
+  claim result.all(feature => 0 <= feature < manifest.features.size)
+  claim every feature in 0..manifest.features.size { result.has(feature) != chosen.has(feature) }
+  claim every later, feature in result { result[..later].all(earlier => earlier < feature) }
+
+  range_list(0, manifest.features.size).filter(feature => not chosen.has(feature))
+}
+
+pub spec fn is_shipped(manifest: Manifest, chosen: [Int], component: Int) -> Bool {
+  chosen.any(feature => needs(manifest, feature, component))
+}
+
+// The teams that use a component, in the order that they came to need it.
+pub spec fn payers(manifest: Manifest, chosen: [Int], component: Int) -> [Int] {
+  claim every team in result {
+    any feature in chosen {
+      team_of(manifest, feature) == team and needs(manifest, feature, component)
+    }
+  }
+
+  claim every feature in chosen {
+    if needs(manifest, feature, component) { result.has(team_of(manifest, feature)) }
+  }
+
+  last = chosen.last() else return []
+  before = payers(manifest, chosen[..chosen.size - 1], component)
+  team = team_of(manifest, last)
+  if needs(manifest, last, component) and not before.has(team) { before + [team] } else { before }
+}

@@ -1,0 +1,20 @@
+// Lemmas that carry what the planner knows by position over to names.
+
+part of size_budget
+
+proof fn needs_are_shipped(manifest: Manifest, bundle: Bundle, component: Int) {
+  require bundle.catalog.manifest == manifest, 0 <= component < manifest.components.size
+  claim bundle.ledger.accounts[component].payers.is_empty()
+    or every name in manifest.components[component].needs {
+      any at, account in bundle.ledger.accounts {
+        manifest.components[at].name == name and not account.payers.is_empty()
+      }
+    }
+
+  if bundle.included.find_where(feature => bundle.catalog.features[feature].needs.has(component))
+      is some(at) {
+    feature = bundle.included[at]
+    needs = bundle.catalog.features[feature].needs
+    prove has_named(needs, manifest.components[component].needs, manifest.components)
+  }
+}
