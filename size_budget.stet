@@ -3,11 +3,11 @@
 
 pub module
 
-part src/proofs/size_budget
+part proofs/size_budget
 
 import json { Json }
 import ./src/admission
-import ./src/bundle { Bundle }
+import ./src/bundle { Bundle, totals_follow_rules }
 import ./src/catalog { Catalog, has_named }
 import ./src/lending
 import ./src/manifest
@@ -116,6 +116,20 @@ pub fn plan(manifest: Manifest) -> Plan fails Problem {
     }
   }
 
+  // Each team is listed with its own allowance, and is charged its share of what it uses.
+  claim if succeeds {
+    result.limit == manifest.limit and has_charges(result.teams, manifest, chosen)
+  }
+
+  // A team with nothing in the package pays nothing.
+  claim if succeeds {
+    every team in result.teams {
+      team.charge == 0 or any feature in manifest.features {
+        feature.team == team.name and result.included.has(feature.name)
+      }
+    }
+  }
+
   catalog = Catalog(manifest)
   bundle = admission.choose(catalog)
   Plan {
@@ -132,6 +146,14 @@ pub fn plan(manifest: Manifest) -> Plan fails Problem {
 // Whether `names` has only `known` names, and none of them twice.
 spec fn lists_some(names: [Text], known: [Text]) -> Bool {
   names.all_distinct(name => name) and names.all(name => known.has(name))
+}
+
+spec fn has_charges(teams: [TeamCharge], manifest: Manifest, chosen: [Int]) -> Bool {
+  teams.size == manifest.teams.size and every at, team in teams {
+    team.name == manifest.teams[at].name
+      and team.allowance == manifest.teams[at].allowance
+      and team.charge == rules.charge(manifest, chosen, at)
+  }
 }
 
 fn included_features(manifest: Manifest, bundle: Bundle) -> List<Text> {
@@ -196,6 +218,17 @@ fn deferral(manifest: Manifest, bundle: Bundle, feature: Size) -> Deferred {
 }
 
 fn team_charges(manifest: Manifest, bundle: Bundle) -> List<TeamCharge> {
+  proved require bundle.catalog.manifest == manifest
+  claim has_charges(result, manifest, bundle.included)
+  claim result.sum(team => team.charge) == bundle.ledger.size
+  claim every at, team in result {
+    team.charge == 0
+      or any feature in bundle.included { manifest.features[feature].team == team.name }
+  } by {
+    idle_team_pays_nothing(manifest, bundle.included, at)
+  }
+
+  proof totals_follow_rules(bundle.ledger, bundle.catalog, bundle.included)
   List.filled_by(manifest.teams.size, team => TeamCharge {
     name: manifest.teams[team].name,
     allowance: manifest.teams[team].allowance,

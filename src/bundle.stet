@@ -3,7 +3,7 @@
 part proofs/bundle
 
 import ./catalog { Catalog }
-import ./ledger { Ledger }
+import ./ledger { Ledger, share_of }
 import ./manifest { Manifest }
 import ./quotes { Quote }
 import ./rules

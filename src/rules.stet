@@ -82,3 +82,29 @@ pub spec fn payers(manifest: Manifest, chosen: [Int], component: Int) -> [Int] {
   team = team_of(manifest, last)
   if needs(manifest, last, component) and not before.has(team) { before + [team] } else { before }
 }
+
+// The package's size, with each component counted once.
+pub spec fn size(manifest: Manifest, chosen: [Int]) -> Int {
+  opaque
+
+  range_list(0, manifest.components.size).sum(at => shipped_bytes(manifest, chosen, at))
+}
+
+pub spec fn shipped_bytes(manifest: Manifest, chosen: [Int], component: Int) -> Int {
+  listed = manifest.components.get(component) else return 0
+  if is_shipped(manifest, chosen, component) { listed.size } else { 0 }
+}
+
+pub spec fn charge(manifest: Manifest, chosen: [Int], team: Int) -> Int {
+  opaque
+
+  range_list(0, manifest.components.size).sum(at => share(manifest, chosen, team, at))
+}
+
+// A component is split evenly among the teams that use it, and the odd bytes go to the earliest.
+pub spec fn share(manifest: Manifest, chosen: [Int], team: Int, component: Int) -> Int {
+  listed = manifest.components.get(component) else return 0
+  users = payers(manifest, chosen, component)
+  rank = users.find_where(user => user == team) else return 0
+  listed.size / users.size + if rank < listed.size % users.size { 1 } else { 0 }
+}

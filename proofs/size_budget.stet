@@ -18,3 +18,10 @@ proof fn needs_are_shipped(manifest: Manifest, bundle: Bundle, component: Int) {
     prove has_named(needs, manifest.components[component].needs, manifest.components)
   }
 }
+
+proof fn idle_team_pays_nothing(manifest: Manifest, chosen: [Int], team: Int) {
+  claim rules.charge(manifest, chosen, team) == 0
+    or chosen.any(feature => rules.team_of(manifest, feature) == team)
+
+  unfold rules.charge(manifest, chosen, team)
+}
