@@ -7,7 +7,7 @@ part proofs/size_budget
 
 import json { Json }
 import ./src/admission
-import ./src/bundle { Bundle, totals_follow_rules }
+import ./src/bundle { Bundle }
 import ./src/catalog { Catalog, has_named }
 import ./src/lending
 import ./src/manifest
@@ -130,6 +130,16 @@ pub fn plan(manifest: Manifest) -> Plan fails Problem {
     }
   }
 
+  // The other features are listed in the manifest's order, each with what it lacks and why.
+  claim if succeeds { has_deferrals(result.deferred, manifest, chosen) }
+
+  // None of them would fit in its own team's allowance.
+  claim if succeeds {
+    every at, feature in manifest.features {
+      result.included.has(feature.name) or not rules.fits(manifest, chosen, at)
+    }
+  }
+
   catalog = Catalog(manifest)
   bundle = admission.choose(catalog)
   Plan {
@@ -156,6 +166,20 @@ spec fn has_charges(teams: [TeamCharge], manifest: Manifest, chosen: [Int]) -> B
   }
 }
 
+spec fn has_deferrals(deferred: [Deferred], manifest: Manifest, chosen: [Int]) -> Bool {
+  waiting = rules.waiting(manifest, chosen)
+  deferred.size == waiting.size
+    and every at, feature in waiting { is_deferral(deferred[at], manifest, chosen, feature) }
+}
+
+spec fn is_deferral(deferred: Deferred, manifest: Manifest, chosen: [Int], feature: Int) -> Bool {
+  listed = manifest.features.get(feature) else return false
+  deferred.name == listed.name
+    and deferred.team == listed.team
+    and deferred.added_bytes == rules.added_bytes(manifest, chosen, feature)
+    and (deferred.reason == :over_limit) == not rules.has_room(manifest, chosen, feature)
+}
+
 fn included_features(manifest: Manifest, bundle: Bundle) -> List<Text> {
   proved require bundle.catalog.manifest == manifest
   claim rules.chosen_from(manifest, result) == bundle.included
@@ -169,6 +193,7 @@ fn included_features(manifest: Manifest, bundle: Bundle) -> List<Text> {
 
 fn deferred_features(manifest: Manifest, bundle: Bundle) -> List<Deferred> {
   proved require bundle.catalog.manifest == manifest
+  claim has_deferrals(result, manifest, bundle.included)
   claim lists_some(result.map(each => each.name), manifest.features.map(feature => feature.name))
   claim every at, feature in manifest.features {
     result.any(each => each.name == feature.name) == bundle.waiting.has(at)
@@ -208,6 +233,9 @@ fn shipped_components(manifest: Manifest, bundle: Bundle) -> List<Text> {
 }
 
 fn deferral(manifest: Manifest, bundle: Bundle, feature: Size) -> Deferred {
+  proved require bundle.catalog.manifest == manifest, feature < manifest.features.size
+  claim is_deferral(result, manifest, bundle.included, feature)
+
   added_bytes = bundle.added_bytes(feature)
   Deferred {
     name: manifest.features[feature].name,
@@ -228,7 +256,6 @@ fn team_charges(manifest: Manifest, bundle: Bundle) -> List<TeamCharge> {
     idle_team_pays_nothing(manifest, bundle.included, at)
   }
 
-  proof totals_follow_rules(bundle.ledger, bundle.catalog, bundle.included)
   List.filled_by(manifest.teams.size, team => TeamCharge {
     name: manifest.teams[team].name,
     allowance: manifest.teams[team].allowance,

@@ -3,6 +3,7 @@
 import ./bundle { Bundle }
 import ./catalog { Catalog }
 import ./ranking { best_of }
+import ./rules
 
 // Teams spend their own allowances first, and then what's left is lent out.
 pub fn choose(catalog: Catalog) -> Bundle {
@@ -28,7 +29,9 @@ pub spec fn is_within_limit(bundle: Bundle) -> Bool { bundle.ledger.size <= bund
 
 // No team has a waiting feature that would fit in its own allowance.
 pub spec fn is_settled(bundle: Bundle) -> Bool {
-  every feature in bundle.waiting { not bundle.would_fit(feature) }
+  every feature in bundle.waiting {
+    not rules.fits(bundle.catalog.manifest, bundle.included, feature)
+  }
 }
 
 spec fn has_no_borrower(bundle: Bundle) -> Bool {
@@ -72,7 +75,9 @@ fn offer_loans(edit bundle: Bundle) {
 
 // The waiting features that would fit in their own teams' allowances.
 fn fitting(bundle: Bundle) -> List<Size> {
-  claim result == bundle.waiting.filter(feature => bundle.would_fit(feature))
+  claim result == bundle.waiting.filter(
+    feature => rules.fits(bundle.catalog.manifest, bundle.included, feature)
+  )
 
   bundle.waiting.filter(feature => bundle.fits_allowance(feature))
 }
@@ -81,7 +86,7 @@ fn fitting(bundle: Bundle) -> List<Size> {
 fn borrowers(bundle: Bundle, is_refused: [Bool]) -> List<Size> {
   claim result == bundle.waiting.filter(feature => {
     is_refused.get(feature) == false
-      and bundle.ledger.size + bundle.bytes_for(feature) <= bundle.catalog.limit
+      and rules.has_room(bundle.catalog.manifest, bundle.included, feature)
   })
 
   bundle.waiting.filter(

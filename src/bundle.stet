@@ -17,6 +17,7 @@ pub type Bundle {
 }
   claim quotes.are_current(@quotes, @catalog.features, @ledger.accounts)
   claim is_ledger_of(@ledger, @catalog, @included)
+  claim has_totals_of(@ledger, @catalog.manifest, @included)
 
   // Every feature is either included, once, or waiting.
   claim @included.all(feature => feature < @catalog.features.size)
@@ -33,11 +34,17 @@ pub spec fn is_ledger_of(ledger: Ledger, catalog: Catalog, included: [Int]) -> B
     }
 }
 
+pub spec fn has_totals_of(ledger: Ledger, manifest: Manifest, included: [Int]) -> Bool {
+  ledger.size == rules.size(manifest, included)
+    and every team, charge in ledger.charges { charge == rules.charge(manifest, included, team) }
+}
+
 // Starts with every feature waiting.
 pub fn Bundle.new(catalog: Catalog) -> Bundle {
   claim result.catalog == catalog and result.ledger.charges.all(charge => charge == 0)
 
   ledger = Ledger(catalog.sizes, catalog.allowances.size)
+  proof totals_follow_rules(ledger, catalog, [])
   Bundle {
     catalog,
     quotes: quotes.work_out(catalog.features, ledger.accounts),
@@ -52,29 +59,21 @@ pub fn Bundle.room(self) -> Int { @catalog.limit - @ledger.size }
 
 // How much the package would grow by including this feature.
 pub fn Bundle.added_bytes(self, feature: Size) -> Int {
-  claim result == @bytes_for(feature)
+  proved require feature < @catalog.features.size
+  claim result == rules.added_bytes(@catalog.manifest, @included, feature)
 
+  proof quote_follows_rules(@ledger, @catalog, @included, feature)
   @quotes[feature].added_bytes
 }
 
 // Whether a feature's team would be within its own allowance with the feature included.
 pub fn Bundle.fits_allowance(self, feature: Size) -> Bool {
-  claim result == @would_fit(feature)
+  proved require feature < @catalog.features.size
+  claim result == rules.fits(@catalog.manifest, @included, feature)
 
+  proof quote_follows_rules(@ledger, @catalog, @included, feature)
   team = @catalog.features[feature].team
   @ledger.charges[team] + @quotes[feature].added_charge <= @catalog.allowances[team]
-}
-
-// What `added_bytes` and `fits_allowance` mean, worked out from the ledger and not from the quotes.
-pub spec fn Bundle.bytes_for(self, feature: Int) -> Int {
-  wanted = @catalog.features.get(feature) else return 0
-  quotes.bytes_for(wanted.needs, @ledger.accounts)
-}
-
-pub spec fn Bundle.would_fit(self, feature: Int) -> Bool {
-  wanted = @catalog.features.get(feature) else return false
-  added = quotes.charge_for(wanted.needs, wanted.team, @ledger.accounts)
-  @ledger.charges[wanted.team] + added <= @catalog.allowances[wanted.team]
 }
 
 pub fn Bundle.include(edit self, feature: Size) {
@@ -84,10 +83,6 @@ pub fn Bundle.include(edit self, feature: Size) {
   claim @catalog == old @catalog and @included == old @included + [feature]
   claim @waiting.size < old @waiting.size
 
-  // `added_bytes` and `fits_allowance` foretell what including the feature does.
-  claim @ledger.size == old @ledger.size + (old self).bytes_for(feature)
-  claim (old self).would_fit(feature) == (@ledger.charges[team] <= @catalog.allowances[team])
-
   // No other team pays more for it.
   claim every other in 0..@ledger.charges.size {
     other == team or @ledger.charges[other] <= old @ledger.charges[other]
@@ -95,6 +90,7 @@ pub fn Bundle.include(edit self, feature: Size) {
 
   add_needs(edit @ledger, edit @quotes, @catalog, feature)
   proof next_ledger(old @ledger, @ledger, @catalog, @included, feature)
+  proof totals_follow_rules(@ledger, @catalog, @included + [feature])
   proof one_less_waits(@catalog.manifest, @included, feature)
   @included.push(feature)
   @waiting.retain(other => other != feature)
@@ -135,9 +131,6 @@ spec fn has_added(before: Ledger, after: Ledger, components: [Size], team: Size)
     and after.charges.size == before.charges.size
     and team < before.charges.size
     and components.all(component => component < before.accounts.size)
-    and after.size == before.size + quotes.bytes_for(components, before.accounts)
-    and after.charges[team]
-      == before.charges[team] + quotes.charge_for(components, team, before.accounts)
     and (every other in 0..after.charges.size {
       other == team or after.charges[other] <= before.charges[other]
     })

@@ -15,14 +15,18 @@ pub spec fn charge_for(needs: [Size], team: Size, accounts: [Account]) -> Int {
   needs.sum(need => charge_at(accounts, need, team))
 }
 
-spec fn bytes_at(accounts: [Account], component: Int) -> Int {
+pub spec fn bytes_at(accounts: [Account], component: Int) -> Int {
   account = accounts.get(component) else return 0
-  account.added_bytes()
+  if account.payers.is_empty() { account.size } else { 0 }
 }
 
-spec fn charge_at(accounts: [Account], component: Int, team: Size) -> Int {
+pub spec fn charge_at(accounts: [Account], component: Int, team: Int) -> Int {
   account = accounts.get(component) else return 0
-  account.added_charge(team)
+  if account.payers.any(payer => payer == team) {
+    0
+  } else {
+    account.size / (account.payers.size + 1)
+  }
 }
 
 pub spec fn is_current(quote: Quote, feature: Feature, accounts: [Account]) -> Bool {

@@ -2,10 +2,12 @@
 
 import ./bundle { Bundle }
 import ./manifest { Priority }
+import ./rules
 
 // Returns the feature with the most value per added byte. In a tie, it's the one with the higher
 // priority, and then the first one listed.
 pub fn best_of(bundle: Bundle, features: [Size]) -> Size? {
+  proved require features.all(feature => feature < bundle.catalog.features.size)
   claim (result is none) == features.is_empty()
   claim if result is some(best) {
     features.has(best) and every rival in features { not outranks(bundle, rival, best) }
@@ -30,7 +32,11 @@ pub fn best_of(bundle: Bundle, features: [Size]) -> Size? {
 pub spec fn outranks(bundle: Bundle, feature: Int, rival: Int) -> Bool {
   ours = bundle.catalog.features.get(feature) else return false
   theirs = bundle.catalog.features.get(rival) else return false
-  is_better(ours.priority, bundle.bytes_for(feature), theirs.priority, bundle.bytes_for(rival))
+  is_better(ours.priority, bytes_for(bundle, feature), theirs.priority, bytes_for(bundle, rival))
+}
+
+spec fn bytes_for(bundle: Bundle, feature: Int) -> Int {
+  rules.added_bytes(bundle.catalog.manifest, bundle.included, feature)
 }
 
 // The ratios are cross-multiplied, so that it's exact and a feature may add no bytes.
@@ -43,6 +49,7 @@ pub spec fn is_better(value: Int, bytes: Int, rival_value: Int, rival_bytes: Int
 type Bid { feature: Size, priority: Priority, added_bytes: Int }
 
 fn Bid.new(bundle: Bundle, feature: Size) -> Bid {
+  proved require feature < bundle.catalog.features.size
   claim result.feature == feature and result.is_current(bundle)
 
   priority = bundle.catalog.features[feature].priority
@@ -51,7 +58,7 @@ fn Bid.new(bundle: Bundle, feature: Size) -> Bid {
 
 spec fn Bid.is_current(self, bundle: Bundle) -> Bool {
   wanted = bundle.catalog.features.get(@feature) else return false
-  @priority == wanted.priority and @added_bytes == bundle.bytes_for(@feature)
+  @priority == wanted.priority and @added_bytes == bytes_for(bundle, @feature)
 }
 
 fn Bid.beats(self, rival: Bid) -> Bool {

@@ -1,6 +1,8 @@
 // The rules, in terms of the manifest alone. Claims use these, and none of it runs. They mustn't
 // share a helper with the planner, or one slip would change both.
 
+part proofs/rules
+
 import ./manifest { Component, Manifest }
 
 // Whether a manifest has to be accepted.
@@ -107,4 +109,23 @@ pub spec fn share(manifest: Manifest, chosen: [Int], team: Int, component: Int) 
   users = payers(manifest, chosen, component)
   rank = users.find_where(user => user == team) else return 0
   listed.size / users.size + if rank < listed.size % users.size { 1 } else { 0 }
+}
+
+pub spec fn added_bytes(manifest: Manifest, chosen: [Int], feature: Int) -> Int {
+  claim result >= 0 by { size_grows(manifest, chosen, chosen + [feature]) }
+
+  size(manifest, chosen + [feature]) - size(manifest, chosen)
+}
+
+// Whether the package would be within the limit with one more feature.
+pub spec fn has_room(manifest: Manifest, chosen: [Int], feature: Int) -> Bool {
+  size(manifest, chosen + [feature]) <= manifest.limit
+}
+
+// Whether a feature's team would be within its own allowance with the feature included. What the
+// team has lent still counts as its own.
+pub spec fn fits(manifest: Manifest, chosen: [Int], feature: Int) -> Bool {
+  team = team_of(manifest, feature)
+  listed = manifest.teams.get(team) else return false
+  charge(manifest, chosen + [feature], team) <= listed.allowance
 }

@@ -28,12 +28,11 @@ proof fn filter_twice(features: [Int], included: [Int], feature: Int) {
     == features.filter(each => not included.has(each)).filter(other => other != feature)
 }
 
-pub proof fn totals_follow_rules(ledger: Ledger, catalog: Catalog, included: [Int]) {
+proof fn totals_follow_rules(ledger: Ledger, catalog: Catalog, included: [Int]) {
   require is_ledger_of(ledger, catalog, included)
 
   spec manifest = catalog.manifest
-  claim ledger.size == rules.size(manifest, included)
-  claim every team, charge in ledger.charges { charge == rules.charge(manifest, included, team) }
+  claim has_totals_of(ledger, manifest, included)
 
   prove ledger.size == rules.size(manifest, included) by {
     unfold rules.size(manifest, included)
@@ -59,4 +58,101 @@ pub proof fn totals_follow_rules(ledger: Ledger, catalog: Catalog, included: [In
 proof fn sum_by_position<T: Exact>(items: [T], by_item: fn(T) -> Int, by_position: fn(Int) -> Int) {
   require every at, item in items { by_item(item) == by_position(at) }
   claim items.sum(by_item) == range_list(0, items.size).sum(by_position)
+}
+
+// A quote foretells what including its feature would do.
+proof fn quote_follows_rules(ledger: Ledger, catalog: Catalog, included: [Int], feature: Int) {
+  require is_ledger_of(ledger, catalog, included), 0 <= feature < catalog.features.size
+
+  spec manifest = catalog.manifest
+  spec wanted = catalog.features[feature]
+  spec team = rules.team_of(manifest, feature)
+  spec next = included + [feature]
+
+  claim rules.size(manifest, next)
+    == rules.size(manifest, included) + quotes.bytes_for(wanted.needs, ledger.accounts)
+  claim rules.charge(manifest, next, team)
+    == rules.charge(manifest, included, team)
+      + quotes.charge_for(wanted.needs, team, ledger.accounts)
+
+  prove next[..included.size] == included
+  unfold rules.size(manifest, included)
+  unfold rules.size(manifest, next)
+  sum_grows_at(
+    manifest.components.size,
+    wanted.needs,
+    at => rules.shipped_bytes(manifest, included, at),
+    at => rules.shipped_bytes(manifest, next, at),
+    at => quotes.bytes_at(ledger.accounts, at),
+  )
+
+  unfold rules.charge(manifest, included, team)
+  unfold rules.charge(manifest, next, team)
+  prove every at in 0..manifest.components.size {
+    rules.share(manifest, next, team, at) - rules.share(manifest, included, team, at)
+      == if wanted.needs.has(at) { quotes.charge_at(ledger.accounts, at, team) } else { 0 }
+  } by {
+    share_grows(manifest, included, feature, at)
+  }
+
+  sum_grows_at(
+    manifest.components.size,
+    wanted.needs,
+    at => rules.share(manifest, included, team, at),
+    at => rules.share(manifest, next, team, at),
+    at => quotes.charge_at(ledger.accounts, at, team),
+  )
+}
+
+// The last team to come never gets an odd byte.
+proof fn share_grows(manifest: Manifest, included: [Int], feature: Int, component: Int) {
+  require 0 <= component < manifest.components.size
+
+  spec team = rules.team_of(manifest, feature)
+  spec payers = rules.payers(manifest, included, component)
+  claim rules.share(manifest, included + [feature], team, component)
+    == rules.share(manifest, included, team, component)
+      + if rules.needs(manifest, feature, component) and not payers.has(team) {
+        manifest.components[component].size / (payers.size + 1)
+      } else {
+        0
+      }
+
+  prove (included + [feature])[..included.size] == included
+}
+
+// If some terms of a sum grow, the sum grows by as much.
+proof fn sum_grows_at(
+  count: Int,
+  places: [Int],
+  before: fn(Int) -> Int,
+  after: fn(Int) -> Int,
+  growth: fn(Int) -> Int,
+) {
+  require places.all_distinct(at => at), places.all(at => 0 <= at < count)
+  require every at in 0..count {
+    after(at) - before(at) == if places.has(at) { growth(at) } else { 0 }
+  }
+
+  claim range_list(0, count).sum(after) == range_list(0, count).sum(before) + places.sum(growth)
+
+  sum_at_places(count, places, growth)
+}
+
+proof fn sum_at_places(count: Int, places: [Int], term: fn(Int) -> Int) {
+  require places.all_distinct(at => at), places.all(at => 0 <= at < count)
+  decreases places.size
+  claim places.sum(term)
+    == range_list(0, count).sum(at => if places.has(at) { term(at) } else { 0 })
+
+  if places.last() is some(last) {
+    spec rest = places[..places.size - 1]
+    sum_at_places(count, rest, term)
+    sum_differs_at(
+      range_list(0, count),
+      last,
+      at => if places.has(at) { term(at) } else { 0 },
+      at => if rest.has(at) { term(at) } else { 0 },
+    )
+  }
 }
