@@ -140,6 +140,21 @@ pub fn plan(manifest: Manifest) -> Plan fails Problem {
     }
   }
 
+  // A team borrows just what it's over its allowance by, and nobody lends more than they have
+  // spare.
+  claim if succeeds { has_loans(result.loans, manifest, chosen) }
+
+  // No team borrows allowance while its lender has a waiting feature that would fit in it.
+  claim if succeeds {
+    every loan in result.loans {
+      every at, feature in manifest.features {
+        if loan.lender == feature.team and not result.included.has(feature.name) {
+          not rules.fits(manifest, chosen, at)
+        }
+      }
+    }
+  }
+
   catalog = Catalog(manifest)
   bundle = admission.choose(catalog)
   Plan {
@@ -178,6 +193,33 @@ spec fn is_deferral(deferred: Deferred, manifest: Manifest, chosen: [Int], featu
     and deferred.team == listed.team
     and deferred.added_bytes == rules.added_bytes(manifest, chosen, feature)
     and (deferred.reason == :over_limit) == not rules.has_room(manifest, chosen, feature)
+}
+
+spec fn has_loans(loans: [Loan], manifest: Manifest, chosen: [Int]) -> Bool {
+  names = manifest.teams.map(team => team.name)
+  unassigned = manifest.limit - manifest.teams.sum(team => team.allowance)
+  (every loan in loans {
+    loan.bytes > 0
+      and names.has(loan.borrower)
+      and (loan.lender is not some(lender) or names.has(lender))
+  })
+    and lent_unassigned(loans) <= unassigned
+    and every at, team in manifest.teams {
+      spare = team.allowance - rules.charge(manifest, chosen, at)
+      borrowed(loans, team.name) == max(-spare, 0) and lent(loans, team.name) <= max(spare, 0)
+    }
+}
+
+spec fn borrowed(loans: [Loan], team: Text) -> Int {
+  loans.sum(loan => if loan.borrower == team { loan.bytes } else { 0 })
+}
+
+spec fn lent(loans: [Loan], team: Text) -> Int {
+  loans.sum(loan => if loan.lender == team { loan.bytes } else { 0 })
+}
+
+spec fn lent_unassigned(loans: [Loan]) -> Int {
+  loans.sum(loan => if loan.lender is none { loan.bytes } else { 0 })
 }
 
 fn included_features(manifest: Manifest, bundle: Bundle) -> List<Text> {
@@ -264,11 +306,16 @@ fn team_charges(manifest: Manifest, bundle: Bundle) -> List<TeamCharge> {
 }
 
 fn named_loans(manifest: Manifest, bundle: Bundle) -> List<Loan> {
-  proved require admission.is_within_limit(bundle)
+  proved require bundle.catalog.manifest == manifest, admission.is_within_limit(bundle)
+  claim has_loans(result, manifest, bundle.included)
 
-  lending.loans_for(bundle).map(loan => Loan {
+  numbered = lending.loans_for(bundle)
+  named = numbered.map(loan => Loan {
     lender: loan.lender.map(team => manifest.teams[team].name),
     borrower: manifest.teams[loan.borrower].name,
     bytes: loan.bytes,
   })
+
+  proof names_keep_totals(manifest.teams, numbered, named)
+  named
 }

@@ -25,3 +25,29 @@ proof fn idle_team_pays_nothing(manifest: Manifest, chosen: [Int], team: Int) {
 
   unfold rules.charge(manifest, chosen, team)
 }
+
+spec fn is_named(teams: [Team], numbered: lending.Loan, named: Loan) -> Bool {
+  lending.is_between_teams(numbered, teams.size)
+    and named.bytes == numbered.bytes
+    and named.borrower == teams[numbered.borrower].name
+    and if numbered.lender is some(lender) {
+      named.lender == teams[lender].name
+    } else {
+      named.lender is none
+    }
+}
+
+proof fn names_keep_totals(teams: [Team], numbered: [lending.Loan], named: [Loan]) {
+  require teams.all_distinct(team => team.name), named.size == numbered.size
+  require every at, loan in numbered { is_named(teams, loan, named[at]) }
+  decreases named.size
+  claim lent_unassigned(named) == lending.lent_unassigned(numbered)
+  claim every at, team in teams {
+    borrowed(named, team.name) == lending.borrowed(numbered, at)
+      and lent(named, team.name) == lending.lent(numbered, at)
+  }
+
+  if named.size > 0 {
+    names_keep_totals(teams, numbered[..named.size - 1], named[..named.size - 1])
+  }
+}
