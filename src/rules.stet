@@ -129,3 +129,15 @@ pub spec fn fits(manifest: Manifest, chosen: [Int], feature: Int) -> Bool {
   listed = manifest.teams.get(team) else return false
   charge(manifest, chosen + [feature], team) <= listed.allowance
 }
+
+// Whether `feature` has more value per added byte than `rival`. A tie goes to the higher priority,
+// and then to the one listed first. The ratios are cross-multiplied, since a feature may add no
+// bytes.
+pub spec fn outranks(manifest: Manifest, chosen: [Int], feature: Int, rival: Int) -> Bool {
+  ours = manifest.features.get(feature) else return false
+  theirs = manifest.features.get(rival) else return false
+  lead = ours.priority * added_bytes(manifest, chosen, rival)
+    - theirs.priority * added_bytes(manifest, chosen, feature)
+  if lead != 0 { return lead > 0 }
+  if ours.priority != theirs.priority { ours.priority > theirs.priority } else { feature < rival }
+}
