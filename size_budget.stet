@@ -140,6 +140,15 @@ pub fn plan(manifest: Manifest) -> Plan fails Problem {
     }
   }
 
+  // A feature waits only if the package has no room for it, or its loan is refused.
+  claim if succeeds { rules.is_finished(manifest, chosen) }
+
+  // So allowances alone never keep a feature out of an app that fits whole.
+  claim if succeeds {
+    result.deferred.is_empty()
+      or rules.size(manifest, range_list(0, manifest.features.size)) > manifest.limit
+  }
+
   // A team borrows just what it's over its allowance by, and nobody lends more than they have
   // spare.
   claim if succeeds { has_loans(result.loans, manifest, chosen) }
@@ -157,6 +166,7 @@ pub fn plan(manifest: Manifest) -> Plan fails Problem {
 
   catalog = Catalog(manifest)
   bundle = admission.choose(catalog)
+  proof rules.all_that_fits_goes_in(manifest, bundle.included)
   Plan {
     limit: manifest.limit,
     size: bundle.ledger.size,

@@ -8,6 +8,7 @@ import ./rules
 // Teams spend their own allowances first, and then what's left is lent out.
 pub fn choose(catalog: Catalog) -> Bundle {
   claim result.catalog == catalog and is_within_limit(result) and is_settled(result)
+  claim rules.is_finished(catalog.manifest, result.included)
 
   var bundle = Bundle(catalog)
   admit_all_that_fit(edit bundle)
@@ -27,11 +28,8 @@ pub fn choose(catalog: Catalog) -> Bundle {
 
 pub spec fn is_within_limit(bundle: Bundle) -> Bool { bundle.ledger.size <= bundle.catalog.limit }
 
-// No team has a waiting feature that would fit in its own allowance.
 pub spec fn is_settled(bundle: Bundle) -> Bool {
-  every feature in bundle.waiting {
-    not rules.fits(bundle.catalog.manifest, bundle.included, feature)
-  }
+  rules.is_settled(bundle.catalog.manifest, bundle.included)
 }
 
 spec fn has_no_borrower(bundle: Bundle) -> Bool {
@@ -47,23 +45,42 @@ proof fn within_limit(bundle: Bundle) {
 // cheaper, so it looks at them all again every time. It gives up if the package passes the limit,
 // which can only happen after a loan.
 fn admit_all_that_fit(edit bundle: Bundle) {
+  spec manifest = old bundle.catalog.manifest
   claim bundle.catalog == old bundle.catalog and bundle.waiting.size <= old bundle.waiting.size
   claim is_settled(bundle) or not is_within_limit(bundle)
   claim if has_no_borrower(old bundle) { has_no_borrower(bundle) }
+  claim is_within_limit(bundle) or rules.overflows(manifest, old bundle.included)
 
   while bundle.room() >= 0 and best_of(bundle, fitting(bundle)) is some(best) {
+    invariant bundle.catalog == old bundle.catalog
+    invariant if rules.overflows(manifest, bundle.included) {
+      rules.overflows(manifest, old bundle.included)
+    }
+
+    prove rules.is_best_fit(manifest, bundle.included, best)
     bundle.include(best)
   }
 }
 
 // Gives each waiting feature that the package has room for one try at a loan, best first.
 fn offer_loans(edit bundle: Bundle) {
+  spec manifest = old bundle.catalog.manifest
   proved require is_within_limit(bundle), is_settled(bundle)
   claim bundle.catalog == old bundle.catalog and bundle.waiting.size <= old bundle.waiting.size
   claim is_within_limit(bundle) and is_settled(bundle)
+  claim bundle.waiting.size < old bundle.waiting.size
+    or rules.is_finished(manifest, bundle.included)
 
   var is_refused = List.filled(bundle.catalog.features.size, false)
   while best_of(bundle, borrowers(bundle, is_refused)) is some(best) {
+    invariant bundle.catalog == old bundle.catalog and is_refused.size == manifest.features.size
+    invariant bundle.waiting.size <= old bundle.waiting.size
+    invariant is_within_limit(bundle) and is_settled(bundle)
+    invariant bundle.waiting.size < old bundle.waiting.size
+      or every feature, refused in is_refused {
+        if refused { rules.is_refused(manifest, bundle.included, feature) }
+      }
+
     // Sharing the new feature's components can make a lender's own feature fit. That one has the
     // first call on the allowance, so the loan stands only if there's room for both.
     var trial = copy bundle

@@ -82,6 +82,9 @@ pub fn Bundle.include(edit self, feature: Size) {
 
   claim @catalog == old @catalog and @included == old @included + [feature]
   claim @waiting.size < old @waiting.size
+  claim @included.size <= @catalog.features.size by {
+    pigeonhole_in_range(@included, each => each, 0, @catalog.features.size)
+  }
 
   // No other team pays more for it.
   claim every other in 0..@ledger.charges.size {

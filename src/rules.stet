@@ -141,3 +141,43 @@ pub spec fn outranks(manifest: Manifest, chosen: [Int], feature: Int, rival: Int
   if lead != 0 { return lead > 0 }
   if ours.priority != theirs.priority { ours.priority > theirs.priority } else { feature < rival }
 }
+
+// No team has a waiting feature that would fit in its own allowance.
+pub spec fn is_settled(manifest: Manifest, chosen: [Int]) -> Bool {
+  every feature in waiting(manifest, chosen) { not fits(manifest, chosen, feature) }
+}
+
+// Whether this is the best of the waiting features that fit in their own teams' allowances.
+pub spec fn is_best_fit(manifest: Manifest, chosen: [Int], feature: Int) -> Bool {
+  waiting(manifest, chosen).has(feature)
+    and fits(manifest, chosen, feature)
+    and every rival in waiting(manifest, chosen) {
+      not (fits(manifest, chosen, rival) and outranks(manifest, chosen, rival, feature))
+    }
+}
+
+// Whether a feature's loan is refused: there's room for it, but not for it and the features that
+// would then fit in their own teams' allowances.
+pub spec fn is_refused(manifest: Manifest, chosen: [Int], feature: Int) -> Bool {
+  is_settled(manifest, chosen)
+    and has_room(manifest, chosen, feature)
+    and overflows(manifest, chosen + [feature])
+}
+
+// Whether the package passes the limit, if the best feature that fits goes in for as long as any
+// does.
+pub spec fn overflows(manifest: Manifest, chosen: [Int]) -> Bool {
+  decreases max(manifest.features.size - chosen.size, 0)
+
+  if size(manifest, chosen) > manifest.limit { return true }
+  chosen.size < manifest.features.size and any feature in 0..manifest.features.size {
+    is_best_fit(manifest, chosen, feature) and overflows(manifest, chosen + [feature])
+  }
+}
+
+// Whether each waiting feature has a reason to wait.
+pub spec fn is_finished(manifest: Manifest, chosen: [Int]) -> Bool {
+  every feature in waiting(manifest, chosen) {
+    not has_room(manifest, chosen, feature) or is_refused(manifest, chosen, feature)
+  }
+}
