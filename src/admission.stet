@@ -8,7 +8,7 @@ import ./rules
 // Teams spend their own allowances first, and then what's left is lent out.
 pub fn choose(catalog: Catalog) -> Bundle {
   claim result.catalog == catalog and is_within_limit(result) and is_settled(result)
-  claim rules.is_finished(catalog.manifest, result.included)
+  claim is_in_order(result) and rules.is_finished(catalog.manifest, result.included)
 
   var bundle = Bundle(catalog)
   admit_all_that_fit(edit bundle)
@@ -18,6 +18,7 @@ pub fn choose(catalog: Catalog) -> Bundle {
   loop {
     // The rules hold between loans, and not just at the end.
     invariant bundle.catalog == catalog and is_within_limit(bundle) and is_settled(bundle)
+    invariant is_in_order(bundle)
     decreases bundle.waiting.size
 
     waiting_before = bundle.waiting.size
@@ -30,6 +31,10 @@ pub spec fn is_within_limit(bundle: Bundle) -> Bool { bundle.ledger.size <= bund
 
 pub spec fn is_settled(bundle: Bundle) -> Bool {
   rules.is_settled(bundle.catalog.manifest, bundle.included)
+}
+
+pub spec fn is_in_order(bundle: Bundle) -> Bool {
+  rules.is_in_order(bundle.catalog.manifest, bundle.included)
 }
 
 spec fn has_no_borrower(bundle: Bundle) -> Bool {
@@ -46,18 +51,22 @@ proof fn within_limit(bundle: Bundle) {
 // which can only happen after a loan.
 fn admit_all_that_fit(edit bundle: Bundle) {
   spec manifest = old bundle.catalog.manifest
+  proved require is_in_order(bundle)
   claim bundle.catalog == old bundle.catalog and bundle.waiting.size <= old bundle.waiting.size
+  claim is_in_order(bundle) and (old bundle.included).is_prefix_of(bundle.included)
   claim is_settled(bundle) or not is_within_limit(bundle)
   claim if has_no_borrower(old bundle) { has_no_borrower(bundle) }
   claim is_within_limit(bundle) or rules.overflows(manifest, old bundle.included)
 
   while bundle.room() >= 0 and best_of(bundle, fitting(bundle)) is some(best) {
     invariant bundle.catalog == old bundle.catalog
+    invariant is_in_order(bundle) and (old bundle.included).is_prefix_of(bundle.included)
     invariant if rules.overflows(manifest, bundle.included) {
       rules.overflows(manifest, old bundle.included)
     }
 
     prove rules.is_best_fit(manifest, bundle.included, best)
+    proof rules.stays_in_order(manifest, bundle.included, best)
     bundle.include(best)
   }
 }
@@ -65,9 +74,9 @@ fn admit_all_that_fit(edit bundle: Bundle) {
 // Gives each waiting feature that the package has room for one try at a loan, best first.
 fn offer_loans(edit bundle: Bundle) {
   spec manifest = old bundle.catalog.manifest
-  proved require is_within_limit(bundle), is_settled(bundle)
+  proved require is_within_limit(bundle), is_settled(bundle), is_in_order(bundle)
   claim bundle.catalog == old bundle.catalog and bundle.waiting.size <= old bundle.waiting.size
-  claim is_within_limit(bundle) and is_settled(bundle)
+  claim is_within_limit(bundle) and is_settled(bundle) and is_in_order(bundle)
   claim bundle.waiting.size < old bundle.waiting.size
     or rules.is_finished(manifest, bundle.included)
 
@@ -75,18 +84,31 @@ fn offer_loans(edit bundle: Bundle) {
   while best_of(bundle, borrowers(bundle, is_refused)) is some(best) {
     invariant bundle.catalog == old bundle.catalog and is_refused.size == manifest.features.size
     invariant bundle.waiting.size <= old bundle.waiting.size
-    invariant is_within_limit(bundle) and is_settled(bundle)
+    invariant is_within_limit(bundle) and is_settled(bundle) and is_in_order(bundle)
+    invariant every feature, refused in is_refused {
+      if refused { rules.was_refused(manifest, bundle.included, feature) }
+    }
+
     invariant bundle.waiting.size < old bundle.waiting.size
       or every feature, refused in is_refused {
         if refused { rules.is_refused(manifest, bundle.included, feature) }
       }
+
+    prove rules.is_best_borrower(manifest, bundle.included, best)
+    proof rules.stays_in_order(manifest, bundle.included, best)
 
     // Sharing the new feature's components can make a lender's own feature fit. That one has the
     // first call on the allowance, so the loan stands only if there's room for both.
     var trial = copy bundle
     trial.include(best)
     admit_all_that_fit(edit trial)
-    if trial.room() >= 0 { bundle = trial } else { is_refused[best] = true }
+    if trial.room() >= 0 {
+      proof rules.refusals_carry_over(manifest, bundle.included, trial.included)
+      bundle = trial
+    } else {
+      proof rules.refusal_is_remembered(manifest, bundle.included, best)
+      is_refused[best] = true
+    }
   }
 }
 

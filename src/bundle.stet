@@ -41,7 +41,8 @@ pub spec fn has_totals_of(ledger: Ledger, manifest: Manifest, included: [Int]) -
 
 // Starts with every feature waiting.
 pub fn Bundle.new(catalog: Catalog) -> Bundle {
-  claim result.catalog == catalog and result.ledger.charges.all(charge => charge == 0)
+  claim result.catalog == catalog and result.included.is_empty()
+  claim result.ledger.charges.all(charge => charge == 0)
 
   ledger = Ledger(catalog.sizes, catalog.allowances.size)
   proof totals_follow_rules(ledger, catalog, [])

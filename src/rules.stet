@@ -181,3 +181,39 @@ pub spec fn is_finished(manifest: Manifest, chosen: [Int]) -> Bool {
     not has_room(manifest, chosen, feature) or is_refused(manifest, chosen, feature)
   }
 }
+
+// Whether each feature was the right one to admit after those before it.
+pub spec fn is_in_order(manifest: Manifest, chosen: [Int]) -> Bool {
+  opaque
+
+  every at, feature in chosen { is_next(manifest, chosen[..at], feature) }
+}
+
+// A feature may borrow only when no waiting feature fits in its own team's allowance.
+pub spec fn is_next(manifest: Manifest, chosen: [Int], feature: Int) -> Bool {
+  opaque
+
+  if is_settled(manifest, chosen) {
+    is_best_borrower(manifest, chosen, feature)
+  } else {
+    is_best_fit(manifest, chosen, feature)
+  }
+}
+
+// Whether this is the best of the waiting features that there's room for, apart from any that have
+// been refused a loan. It doesn't say when those get another turn.
+pub spec fn is_best_borrower(manifest: Manifest, chosen: [Int], feature: Int) -> Bool {
+  waiting(manifest, chosen).has(feature)
+    and has_room(manifest, chosen, feature)
+    and every rival in waiting(manifest, chosen) {
+      if has_room(manifest, chosen, rival) and outranks(manifest, chosen, rival, feature) {
+        was_refused(manifest, chosen, rival)
+      }
+    }
+}
+
+pub spec fn was_refused(manifest: Manifest, chosen: [Int], feature: Int) -> Bool {
+  opaque
+
+  any count in 0..=chosen.size { is_refused(manifest, chosen[..count], feature) }
+}

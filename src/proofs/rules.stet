@@ -56,3 +56,32 @@ proof fn whole_app_is_largest(manifest: Manifest, chosen: [Int]) {
   prove every feature in chosen { all[feature] == feature }
   size_grows(manifest, chosen, all)
 }
+
+pub proof fn stays_in_order(manifest: Manifest, chosen: [Int], feature: Int) {
+  require is_in_order(manifest, chosen), is_next(manifest, chosen, feature)
+  claim is_in_order(manifest, chosen + [feature])
+
+  unfold is_in_order(manifest, chosen)
+  unfold is_in_order(manifest, chosen + [feature])
+  prove every at in 0..=chosen.size { (chosen + [feature])[..at] == chosen[..at] }
+  prove chosen[..chosen.size] == chosen
+}
+
+pub proof fn refusal_is_remembered(manifest: Manifest, chosen: [Int], feature: Int) {
+  require is_refused(manifest, chosen, feature)
+  claim was_refused(manifest, chosen, feature)
+
+  unfold was_refused(manifest, chosen, feature)
+  prove chosen[..chosen.size] == chosen
+}
+
+pub proof fn refusals_carry_over(manifest: Manifest, earlier: [Int], later: [Int]) {
+  require earlier.is_prefix_of(later)
+  claim every feature in 0..manifest.features.size {
+    if was_refused(manifest, earlier, feature) { was_refused(manifest, later, feature) }
+  } by {
+    unfold was_refused(manifest, earlier, feature)
+    unfold was_refused(manifest, later, feature)
+    prove every count in 0..=earlier.size { later[..count] == earlier[..count] }
+  }
+}
