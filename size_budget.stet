@@ -53,6 +53,8 @@ pub Loan is Json { writes_null = true }
 pub fn plan(manifest: Manifest) -> Plan fails Problem {
   spec chosen = rules.chosen_from(manifest, result.included)
 
+  claim terminates
+
   // Every valid manifest gets a plan, and no other does.
   claim succeeds == rules.is_valid(manifest)
 

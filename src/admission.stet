@@ -81,7 +81,11 @@ fn offer_loans(edit bundle: Bundle) {
     or rules.is_finished(manifest, bundle.included)
 
   var is_refused = List.filled(bundle.catalog.features.size, false)
-  while best_of(bundle, borrowers(bundle, is_refused)) is some(best) {
+  turn_count = bundle.waiting.size
+  for turn in 0..turn_count {
+    // Each turn admits a feature or refuses one, so the turns last as long as the features do.
+    invariant bundle.waiting.size < turn_count
+      or bundle.waiting.count(feature => is_refused.get(feature) == true) == turn
     invariant bundle.catalog == old bundle.catalog and is_refused.size == manifest.features.size
     invariant bundle.waiting.size <= old bundle.waiting.size
     invariant is_within_limit(bundle) and is_settled(bundle) and is_in_order(bundle)
@@ -94,6 +98,7 @@ fn offer_loans(edit bundle: Bundle) {
         if refused { rules.is_refused(manifest, bundle.included, feature) }
       }
 
+    best = best_of(bundle, borrowers(bundle, is_refused)) else return
     prove rules.is_best_borrower(manifest, bundle.included, best)
     proof rules.stays_in_order(manifest, bundle.included, best)
 

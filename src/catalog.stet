@@ -142,14 +142,13 @@ fn all_needed(direct: [Size], links: [List<Size>]) -> List<Size> {
   proved require links.all(needs => needs.all(need => need < links.size))
   claim is_in_search_order(result, direct, links) and is_closed(result, direct, links)
 
-  var found = Set.of(direct), followed: Size = 0
-  while followed < found.size {
+  var found = Set.of(direct)
+  for followed in 0..links.size {
     invariant followed <= found.size and is_in_search_order(found.keys(), direct, links)
     invariant direct.all(need => found.has(need))
     invariant every at in 0..followed { links[found.keys()[at]].all(need => found.has(need)) }
-    decreases links.size - followed
 
-    proof pigeonhole_in_range(found.keys(), need => need, 0, links.size)
+    if followed == found.size { break }
     spec before = found.keys()
     needs = links[found.key_at(followed)]
     for at, need in needs {
@@ -159,10 +158,9 @@ fn all_needed(direct: [Size], links: [List<Size>]) -> List<Size> {
 
       found.add(need)
     }
-
-    followed += 1
   }
 
+  proof pigeonhole_in_range(found.keys(), need => need, 0, links.size)
   found.keys()
 }
 

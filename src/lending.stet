@@ -46,6 +46,7 @@ fn arrange(unassigned: Int, spare: [Int]) -> List<Loan> {
       invariant is_accounted_for(loans, spare, left)
         and pool >= 0
         and pool + lent_unassigned(loans) == unassigned
+      decreases (-left[borrower], left.size - lender)
 
       if pool > 0 {
         bytes = min(pool, -left[borrower])
