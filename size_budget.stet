@@ -3,6 +3,9 @@
 
 pub module
 
+must not panic
+must be proved
+
 part proofs/size_budget
 
 import json { Json }

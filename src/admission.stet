@@ -67,7 +67,7 @@ fn admit_all_that_fit(edit bundle: Bundle) {
 
     prove rules.is_best_fit(manifest, bundle.included, best)
     proof rules.stays_in_order(manifest, bundle.included, best)
-    bundle.include(best)
+    bundle.include(best)  // allow(slow-guard): ranking has just read the same list
   }
 }
 
@@ -105,7 +105,7 @@ fn offer_loans(edit bundle: Bundle) {
     // Sharing the new feature's components can make a lender's own feature fit. That one has the
     // first call on the allowance, so the loan stands only if there's room for both.
     var trial = copy bundle
-    trial.include(best)
+    trial.include(best)  // allow(slow-guard): ranking has just read the same list
     admit_all_that_fit(edit trial)
     if trial.room() >= 0 {
       proof rules.refusals_carry_over(manifest, bundle.included, trial.included)
@@ -128,6 +128,7 @@ fn fitting(bundle: Bundle) -> List<Size> {
 
 // The waiting features that the package has room for, and that may still ask for a loan.
 fn borrowers(bundle: Bundle, is_refused: [Bool]) -> List<Size> {
+  proved require is_refused.size == bundle.catalog.features.size
   claim result == bundle.waiting.filter(feature => {
     is_refused.get(feature) == false
       and rules.has_room(bundle.catalog.manifest, bundle.included, feature)

@@ -5,6 +5,7 @@ part proofs/bundle
 import ./catalog { Catalog }
 import ./ledger { Ledger, share_of }
 import ./manifest { Manifest }
+import ./proofs/sums { sum_by_position, sum_grows_at }
 import ./quotes { Quote }
 import ./rules
 
@@ -74,10 +75,12 @@ pub fn Bundle.fits_allowance(self, feature: Size) -> Bool {
 
   proof quote_follows_rules(@ledger, @catalog, @included, feature)
   team = @catalog.features[feature].team
-  @ledger.charges[team] + @quotes[feature].added_charge <= @catalog.allowances[team]
+  @quotes[feature].added_charge <= @catalog.allowances[team] - @ledger.charges[team]
 }
 
 pub fn Bundle.include(edit self, feature: Size) {
+  // With a `proved require`, projects that add the library would be told that its loops may not
+  // end.
   require @waiting.has(feature)
   spec team = old @catalog.features[feature].team
 

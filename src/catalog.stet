@@ -115,8 +115,23 @@ pub fn Catalog.new(manifest: Manifest) -> Catalog fails Problem {
   }
 }
 
+// The part of the limit that's in no team's allowance.
+pub fn Catalog.unassigned(self) -> Int {
+  claim result == @limit - @allowances.sum()
+
+  var left: Int = @limit
+  for at, allowance in @allowances {
+    invariant left == @limit - @allowances[..at].sum() and left >= @allowances[at..].sum()
+
+    left -= allowance
+  }
+
+  left
+}
+
 fn users_by_component(features: [Feature], component_count: Size) -> List<List<Size>> {
   proved require features.all(feature => feature.needs.all_distinct(need => need))
+  proved require features.all(feature => feature.needs.all(need => need < component_count))
   claim result.size == component_count and lists_users(result, features, features.size)
 
   var users = List.filled(component_count, List<Size>())

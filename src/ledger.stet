@@ -13,6 +13,10 @@ pub type Ledger {
   // A component is counted once if any team uses it, and otherwise not at all.
   claim @size == @accounts.sum(account => if account.payers.is_empty() { 0 } else { account.size })
 
+  // These keep every sum of bytes from overflowing.
+  claim total_bytes(@accounts) <= Int.max_value()
+  claim @size >= 0 and @charges.all(charge => charge >= 0)
+
   // The charges add up to the package's size.
   claim @charges.sum() == @size
 
@@ -25,6 +29,8 @@ pub type Ledger {
     account.payers.all_distinct(payer => payer)
       and account.payers.all(payer => payer < @charges.size)
   }
+
+pub spec fn total_bytes(accounts: [Account]) -> Int { accounts.sum(account => account.size) }
 
 pub spec fn share_of(account: Account, team: Int) -> Int {
   rank = account.payers.find_where(payer => payer == team) else return 0
@@ -41,6 +47,7 @@ pub spec fn even_share(size: Int, count: Int, rank: Int) -> Int {
 }
 
 pub fn Ledger.new(sizes: [ByteCount], team_count: Size) -> Ledger {
+  proved require sizes.sum() <= Int.max_value()
   claim result.size == 0
     and result.charges.size == team_count
     and result.charges.all(charge => charge == 0)
@@ -68,6 +75,7 @@ pub fn Account.added_charge(self, team: Size) -> ByteCount {
 
 // `added_charge` for every team at once, which saves searching the payers for each.
 pub fn Account.added_charges(self, team_count: Size) -> List<Int> {
+  proved require @payers.all(payer => payer < team_count)
   claim result.size == team_count
     and every team in 0..team_count { result[team] == @added_charge(team) }
 
@@ -99,6 +107,7 @@ pub fn Ledger.add_user(edit self, component: Size, team: Size) {
   account = @accounts[component]
   if account.payers.has(team) { return }
 
+  proof one_more_share_fits(@accounts, component, team)
   @size += account.added_bytes()
   @charges[team] += account.added_charge(team)
   refund_payers(edit @charges, account)
@@ -108,6 +117,7 @@ pub fn Ledger.add_user(edit self, component: Size, team: Size) {
 // Gives back to an account's payers the bytes that one more payer takes over from them.
 fn refund_payers(edit charges: List<Int>, account: Account) {
   proved require account.payers.all_distinct(payer => payer)
+  proved require account.payers.all(payer => payer < charges.size and charges[payer] >= 0)
   spec size = account.size
   spec count = account.payers.size
 
@@ -149,4 +159,24 @@ spec fn refund_of(account: Account, team: Int) -> Int {
 // The total of the first few shares.
 spec fn first_shares(size: Int, count: Int, how_many: Int) -> Int {
   if count <= 0 { 0 } else { how_many * (size / count) + min(how_many, size % count) }
+}
+
+proof fn one_more_share_fits(accounts: [Account], component: Int, team: Size) {
+  require 0 <= component < accounts.size, not accounts[component].payers.has(team)
+
+  spec account = accounts[component]
+  claim accounts.sum(each => share_of(each, team)) + account.size <= total_bytes(accounts)
+  claim accounts.sum(each => if each.payers.is_empty() { 0 } else { each.size })
+      + account.added_bytes()
+    <= total_bytes(accounts)
+
+  sum_without(accounts, component, each => each.size)
+  sum_without(accounts, component, each => share_of(each, team))
+  sum_le(accounts.without(component), each => share_of(each, team), each => each.size)
+  sum_without(accounts, component, each => if each.payers.is_empty() { 0 } else { each.size })
+  sum_le(
+    accounts.without(component),
+    each => if each.payers.is_empty() { 0 } else { each.size },
+    each => each.size,
+  )
 }

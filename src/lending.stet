@@ -19,13 +19,14 @@ pub fn loans_for(bundle: Bundle) -> List<Loan> {
 
   allowances = bundle.catalog.allowances
   spare = List.filled_by(allowances.size, team => allowances[team] - bundle.ledger.charges[team])
-  arrange(bundle.catalog.limit - allowances.sum(), spare)
+  arrange(bundle.catalog.unassigned(), spare)
 }
 
 // `spare` is each team's allowance less its charge, so it's negative for a borrower. The unassigned
 // bytes are lent first, and then each team's, in order.
 fn arrange(unassigned: Int, spare: [Int]) -> List<Loan> {
   proved require unassigned >= 0, unassigned + spare.sum() >= 0
+  proved require spare.all(bytes => bytes > Int.min_value())
 
   // A team borrows exactly what it's short of, and nobody lends more than they have to spare.
   claim every team, bytes in spare {
@@ -41,11 +42,13 @@ fn arrange(unassigned: Int, spare: [Int]) -> List<Loan> {
       and pool >= 0
       and pool + lent_unassigned(loans) == unassigned
     invariant every team in 0..borrower { left[team] >= 0 }
+    invariant can_cover(pool, left, lender)
 
     while left[borrower] < 0 {
       invariant is_accounted_for(loans, spare, left)
         and pool >= 0
         and pool + lent_unassigned(loans) == unassigned
+      invariant can_cover(pool, left, lender)
       decreases (-left[borrower], left.size - lender)
 
       if pool > 0 {
@@ -92,9 +95,16 @@ spec fn is_accounted_for(loans: [Loan], spare: [Int], left: [Int]) -> Bool {
     and every team, bytes in spare {
       left[team] == bytes + borrowed(loans, team) - lent(loans, team)
         and if bytes < 0 {
-          left[team] <= 0 and lent(loans, team) == 0
+          bytes <= left[team] <= 0 and lent(loans, team) == 0
         } else {
           left[team] >= 0 and borrowed(loans, team) == 0
         }
     }
+}
+
+// Whether there's enough left for every borrower, and no team before `lender` has any of it.
+spec fn can_cover(pool: Int, left: [Int], lender: Int) -> Bool {
+  pool + left.sum() >= 0
+    and 0 <= lender <= left.size
+    and every team in 0..lender { left[team] <= 0 }
 }

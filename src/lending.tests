@@ -1,5 +1,6 @@
 fn arranged(unassigned: Int, spare: [Int]) -> List<(Size?, Size, Int)> {
   if unassigned < 0 or unassigned + spare.sum() < 0 { panic("the test's teams are over the limit") }
+  if spare.has(Int.min_value()) { panic("the test's team is over by more than any size") }
   arrange(unassigned, spare).map(loan => (loan.lender, loan.borrower, loan.bytes))
 }
 

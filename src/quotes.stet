@@ -1,8 +1,11 @@
 // Keeps what each feature would cost. Every feature is ranked again after each admission, so the
 // costs are adjusted as the ledger changes, and not added up each time.
 
+part proofs/quotes
+
 import ./catalog { Catalog, Feature }
-import ./ledger { Account }
+import ./ledger { Account, total_bytes }
+import ./proofs/sums { sum_at_places, sum_by_position }
 
 // How much including a feature would add to the package, and to its team's charge.
 pub data Quote { added_bytes: Int, added_charge: Int }
@@ -40,12 +43,33 @@ pub spec fn are_current(quotes: [Quote], features: [Feature], accounts: [Account
 }
 
 pub fn work_out(features: [Feature], accounts: [Account]) -> List<Quote> {
+  proved require total_bytes(accounts) <= Int.max_value()
+  proved require every feature in features {
+    feature.needs.all_distinct(need => need) and feature.needs.all(need => need < accounts.size)
+  }
+
   claim are_current(result, features, accounts)
 
-  features.map(feature => Quote {
-    added_bytes: feature.needs.sum(need => accounts[need].added_bytes()),
-    added_charge: feature.needs.sum(need => accounts[need].added_charge(feature.team)),
-  })
+  features.map(feature => quote_for(feature.needs, feature.team, accounts))
+}
+
+fn quote_for(needs: [Size], team: Size, accounts: [Account]) -> Quote {
+  proved require total_bytes(accounts) <= Int.max_value()
+  proved require needs.all_distinct(need => need), needs.all(need => need < accounts.size)
+  claim result.added_bytes == bytes_for(needs, accounts)
+  claim result.added_charge == charge_for(needs, team, accounts)
+
+  var quote = Quote { added_bytes: 0, added_charge: 0 }
+  for at, need in needs {
+    invariant quote.added_bytes == bytes_for(needs[..at], accounts)
+    invariant quote.added_charge == charge_for(needs[..at], team, accounts)
+
+    proof quote_is_bounded(needs[..at + 1], team, accounts)
+    quote.added_bytes += accounts[need].added_bytes()
+    quote.added_charge += accounts[need].added_charge(team)
+  }
+
+  quote
 }
 
 // Brings the quotes up to date with `accounts`, where one component's account used to be `before`.
@@ -58,6 +82,9 @@ pub fn adjust(
 ) {
   spec earlier = accounts.with_item_at(component, before)
   proved require component < accounts.size, accounts.size == catalog.sizes.size
+  proved require total_bytes(accounts) <= Int.max_value()
+  proved require before.payers.all(payer => payer < catalog.allowances.size)
+  proved require accounts[component].payers.all(payer => payer < catalog.allowances.size)
   proved require are_current(quotes, catalog.features, earlier)
   claim are_current(quotes, catalog.features, accounts)
 
@@ -74,51 +101,12 @@ pub fn adjust(
     prove not users[..at].has(user)
     proof one_account_differs(catalog.features[user], earlier, accounts, component)
     team = catalog.features[user].team
+    proof quote_is_bounded(catalog.features[user].needs, team, accounts)
     quotes[user].added_bytes += bytes_change
     quotes[user].added_charge += charges_after[team] - charges_before[team]
   }
 
   prove every at, feature in catalog.features { is_current(quotes[at], feature, accounts) } by {
     one_account_differs(feature, earlier, accounts, component)
-  }
-}
-
-proof fn one_account_differs(
-  feature: Feature,
-  before: [Account],
-  after: [Account],
-  component: Int,
-) {
-  require feature.needs.all_distinct(need => need),
-    before.size == after.size,
-    0 <= component < after.size
-  require every other in 0..after.size { other == component or before[other] == after[other] }
-
-  spec is_needed = feature.needs.has(component)
-
-  claim bytes_for(feature.needs, after) - bytes_for(feature.needs, before)
-    == if is_needed {
-      after[component].added_bytes() - before[component].added_bytes()
-    } else {
-      0
-    }
-
-  claim charge_for(feature.needs, feature.team, after)
-      - charge_for(feature.needs, feature.team, before)
-    == if is_needed {
-      after[component].added_charge(feature.team) - before[component].added_charge(feature.team)
-    } else {
-      0
-    }
-
-  if feature.needs.find_where(need => need == component) is some(at) {
-    // The needs are distinct, so just one term of each sum has changed.
-    sum_differs_at(feature.needs, at, need => bytes_at(after, need), need => bytes_at(before, need))
-    sum_differs_at(
-      feature.needs,
-      at,
-      need => charge_at(after, need, feature.team),
-      need => charge_at(before, need, feature.team),
-    )
   }
 }
