@@ -182,3 +182,31 @@ test "a refused loan is tried again after the others" {
   )
   expect result.included == ["map", "pins", "inbox"]
 }
+
+test "a refused loan waits for every other feature's turn, even a worse one's" {
+  // Once "pins" is in, "inbox" could borrow, and outranks "share". But it has had its turn.
+  result = plan_pair(
+    90,
+    [component("pins", 40), component("ui", 60), component("roads", 50)],
+    [
+      feature("inbox", "chat", 6, "ui"),
+      feature("route", "maps", 3, "roads"),
+      feature("pins", "maps", 2, "pins"),
+      feature("map", "maps", 8, "ui"),
+      feature("share", "chat", 1, "pins"),
+    ],
+  )
+  expect result.included == ["map", "pins", "share", "inbox"]
+}
+
+test "names are compared exactly, and each kind has its own" {
+  result = plan(Manifest {
+    limit: 3,
+    teams: [team("a", 2), team("A", 1)],
+    components: [component("a", 1), component("A", 2), component("", 4)],
+    features: [feature("a", "A", 1, "a"), feature("A", "a", 1, "A")],
+  })
+
+  expect result.included == ["a", "A"] and result.components == ["a", "A"]
+  expect result.teams.map(each => (each.name, each.charge)) == [("a", 2), ("A", 1)]
+}

@@ -5,21 +5,25 @@ import /size_budget { Plan, plan }
 import ./manifest { Component, Feature, Manifest, Team }
 import ./model
 
+// These aren't in order, so that a list which is sorted by mistake looks different.
+fn name_at(position: Int) -> Text { "n{(position * 7 + 3) % 10}" }
+
 fn random_manifest(seed: u64) -> Manifest {
   var rng = random.new(seed)
   component_count = 1 + rng.below(6)
-  teams = List.filled_by(1 + rng.below(4), at => Team { name: "t{at}", allowance: rng.below(25) })
+  teams =
+    List.filled_by(1 + rng.below(4), at => Team { name: name_at(at), allowance: rng.below(25) })
   components = List.filled_by(component_count, at => Component {
-    name: "c{at}",
+    name: name_at(at),
     size: rng.below(40),
-    needs: List.filled_by(rng.below(4) / 2, _ => "c{rng.below(component_count)}"),
+    needs: List.filled_by(rng.below(4) / 2, _ => name_at(rng.below(component_count))),
   })
 
   features = List.filled_by(rng.below(9), at => Feature {
-    name: "f{at}",
-    team: "t{rng.below(teams.size)}",
+    name: name_at(at),
+    team: name_at(rng.below(teams.size)),
     priority: rng.below(6),
-    needs: List.filled_by(rng.below(4), _ => "c{rng.below(component_count)}"),
+    needs: List.filled_by(rng.below(4), _ => name_at(rng.below(component_count))),
   })
 
   unassigned = if rng.below(3) == 0 { rng.below(30) } else { 0 }
@@ -34,6 +38,9 @@ fn expect_same_as_model(manifest: Manifest, result: Plan) {
   expect result.teams.map(team => (team.name, team.allowance, team.charge)) == manifest.teams.map(
     team => (team.name, Int(team.allowance), model.charge(manifest, included, team.name))
   )
+
+  expect result.loans.map(loan => (loan.lender, loan.borrower, loan.bytes))
+    == model.loans(manifest, included)
 
   waiting = manifest.features.filter(feature => not included.has(feature))
   expect result.deferred.size == waiting.size
@@ -72,6 +79,19 @@ fn expect_fair(manifest: Manifest, result: Plan) {
 test "a plan is the same as the model's" (seed: u64) {
   manifest = random_manifest(seed)
   expect_same_as_model(manifest, plan(manifest))
+}
+
+test "loans are the same as the model's when several teams borrow" {
+  var found = 0
+  for seed in 0..5_000 {
+    manifest = random_manifest(u64(seed))
+    result = plan(manifest)
+    if result.loans.all(loan => loan.borrower == result.loans[0].borrower) { continue }
+    found += 1
+    expect_same_as_model(manifest, result)
+  }
+
+  expect found >= 50
 }
 
 test "a plan keeps the spec's promises" (seed: u64) {

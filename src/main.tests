@@ -24,6 +24,11 @@ fn with_tool(scene: fn()) {
   scenarios.run(main, autostart: false, files: [("app.json", small)], scene)
 }
 
+fn expect_plan(input: Str, plan: Str) {
+  expect run_command("", input: input)
+    == CommandResult { stdout: json.pretty(plan.replace("\n", "")) + "\n" }
+}
+
 fn expect_refusal(input: Str, message: Str) {
   expect run_command("", input: input)
     == CommandResult { exit_code: 1, stderr: "size-budget: {message}\n" }
@@ -34,6 +39,50 @@ test "it prints the plan for a file or for standard input" with scenarios {
     expected = CommandResult { stdout: json.pretty(small_plan.replace("\n", "")) + "\n" }
     expect run_command("app.json") == expected
     expect run_command(each("", "-"), input: small) == expected
+  })
+}
+
+test "it prints a loan with no lender, and the largest numbers exactly" with scenarios {
+  most = "{Int.max_value()}"
+  input = `
+    {"limit": MOST, "teams": [{"name": "t", "allowance": 0}],
+    "components": [{"name": "c", "size": MOST}],
+    "features": [{"name": "f", "team": "t", "priority": MOST, "needs": ["c"]}]}
+    `.replace("MOST", most)
+
+  plan = `
+    {"limit":MOST,"size":MOST,"included":["f"],"components":["c"],"deferred":[],
+    "teams":[{"name":"t","allowance":0,"charge":MOST}],
+    "loans":[{"lender":null,"borrower":"t","bytes":MOST}]}
+    `.replace("MOST", most)
+
+  with_tool(() => expect_plan(input, plan))
+}
+
+test "it says when a feature waits for a lender" with scenarios {
+  input = small.replace("70", "90").replace(`90, "needs"`, `15, "needs"`)
+  plan = `
+    {"limit":100,"size":0,"included":[],"components":[],
+    "deferred":[{"name":"inbox","team":"chat","added_bytes":90,"reason":"lender_first"},
+    {"name":"tour","team":"maps","added_bytes":105,"reason":"over_limit"}],
+    "teams":[{"name":"maps","allowance":60,"charge":0},{"name":"chat","allowance":40,"charge":0}],
+    "loans":[]}
+    `
+
+  with_tool(() => expect_plan(input, plan))
+}
+
+test "a number that's negative, fractional or too large is refused" with scenarios {
+  with_tool(() => {
+    expect_refusal(small.replace("100", "-1"), `"limit": must be at least 0`)
+    expect_refusal(small.replace("40", "-40"), `"teams[1].allowance": must be at least 0`)
+    expect_refusal(small.replace(": 5", ": -5"), `"features[0].priority": must be at least 0`)
+    expect_refusal(small.replace("70", "70.5"), `"components[0].size": must be a whole number`)
+    expect_refusal(small.replace("100", "9223372036854775808"), `"limit": is out of range`)
+    expect_refusal(
+      small.replace("70", "9223372036854775807"),
+      "the components' sizes add up to more than 9223372036854775807 bytes",
+    )
   })
 }
 

@@ -80,3 +80,19 @@ pub fn choose(manifest: Manifest) -> List<Feature> {
 
   included
 }
+
+// Pairs each byte that a team is short of with a spare one, both in the order that teams are
+// listed. The unassigned bytes come first. Each loan is a lender, a borrower and a number of bytes.
+pub fn loans(manifest: Manifest, included: [Feature]) -> List<(Text?, Text, Int)> {
+  var spare = List<Text?>(), short = List<Text>()
+  for _ in manifest.teams.sum(team => team.allowance)..manifest.limit { spare.push(none) }
+  for team in manifest.teams {
+    used = charge(manifest, included, team.name)
+    for _ in used..team.allowance { spare.push(team.name) }
+    for _ in team.allowance..used { short.push(team.name) }
+  }
+
+  var bytes = Map<(Text?, Text), Int>()
+  for at, borrower in short { bytes.increment((spare[at], borrower)) }
+  bytes.map((pair, count) => (pair.0, pair.1, count))
+}
