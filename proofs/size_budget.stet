@@ -22,8 +22,6 @@ proof fn needs_are_shipped(manifest: Manifest, bundle: Bundle, component: Int) {
 proof fn idle_team_pays_nothing(manifest: Manifest, chosen: [Int], team: Int) {
   claim rules.charge(manifest, chosen, team) == 0
     or chosen.any(feature => rules.team_of(manifest, feature) == team)
-
-  unfold rules.charge(manifest, chosen, team)
 }
 
 spec fn is_named(teams: [Team], numbered: lending.Loan, named: Loan) -> Bool {

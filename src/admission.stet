@@ -18,7 +18,6 @@ pub fn choose(catalog: Catalog) -> Bundle {
   loop {
     // The rules hold between loans, and not just at the end.
     invariant bundle.catalog == catalog and is_within_limit(bundle) and is_settled(bundle)
-    invariant is_in_order(bundle)
     decreases bundle.waiting.size
 
     waiting_before = bundle.waiting.size

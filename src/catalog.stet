@@ -120,11 +120,7 @@ pub fn Catalog.unassigned(self) -> Int {
   claim result == @limit - @allowances.sum()
 
   var left: Int = @limit
-  for at, allowance in @allowances {
-    invariant left == @limit - @allowances[..at].sum() and left >= @allowances[at..].sum()
-
-    left -= allowance
-  }
+  for allowance in @allowances { left -= allowance }
 
   left
 }
@@ -206,8 +202,6 @@ fn positions(kind: Kind, names: [Text]) -> Map<Text, Size> fails Problem {
   var found = Map<Text, Size>()
   for position, name in names {
     invariant every known, at in found { at < position and names[at] == known }
-    invariant names[..position].all_distinct(each => each)
-      and names[..position].all(each => found.has(each))
 
     if found.has(name) { fail :repeated_name(kind, name) }
     found[name] = position

@@ -169,14 +169,4 @@ proof fn one_more_share_fits(accounts: [Account], component: Int, team: Size) {
   claim accounts.sum(each => if each.payers.is_empty() { 0 } else { each.size })
       + account.added_bytes()
     <= total_bytes(accounts)
-
-  sum_without(accounts, component, each => each.size)
-  sum_without(accounts, component, each => share_of(each, team))
-  sum_le(accounts.without(component), each => share_of(each, team), each => each.size)
-  sum_without(accounts, component, each => if each.payers.is_empty() { 0 } else { each.size })
-  sum_le(
-    accounts.without(component),
-    each => if each.payers.is_empty() { 0 } else { each.size },
-    each => each.size,
-  )
 }

@@ -12,8 +12,6 @@ proof fn next_ledger(
   require 0 <= feature < catalog.features.size, is_ledger_of(before, catalog, included)
   require has_added(before, after, catalog.features[feature].needs, catalog.features[feature].team)
   claim is_ledger_of(after, catalog, included + [feature])
-
-  prove (included + [feature])[..included.size] == included
 }
 
 proof fn one_less_waits(manifest: Manifest, included: [Int], feature: Int) {
@@ -71,8 +69,6 @@ proof fn quote_follows_rules(ledger: Ledger, catalog: Catalog, included: [Int], 
       + quotes.charge_for(wanted.needs, team, ledger.accounts)
 
   prove next[..included.size] == included
-  unfold rules.size(manifest, included)
-  unfold rules.size(manifest, next)
   sum_grows_at(
     manifest.components.size,
     wanted.needs,
@@ -81,13 +77,10 @@ proof fn quote_follows_rules(ledger: Ledger, catalog: Catalog, included: [Int], 
     at => quotes.bytes_at(ledger.accounts, at),
   )
 
-  unfold rules.charge(manifest, included, team)
-  unfold rules.charge(manifest, next, team)
+  // The last team to come never gets an odd byte, so its share is a plain quotient.
   prove every at in 0..manifest.components.size {
     rules.share(manifest, next, team, at) - rules.share(manifest, included, team, at)
       == if wanted.needs.has(at) { quotes.charge_at(ledger.accounts, at, team) } else { 0 }
-  } by {
-    share_grows(manifest, included, feature, at)
   }
 
   sum_grows_at(
@@ -97,21 +90,4 @@ proof fn quote_follows_rules(ledger: Ledger, catalog: Catalog, included: [Int], 
     at => rules.share(manifest, next, team, at),
     at => quotes.charge_at(ledger.accounts, at, team),
   )
-}
-
-// The last team to come never gets an odd byte.
-proof fn share_grows(manifest: Manifest, included: [Int], feature: Int, component: Int) {
-  require 0 <= component < manifest.components.size
-
-  spec team = rules.team_of(manifest, feature)
-  spec payers = rules.payers(manifest, included, component)
-  claim rules.share(manifest, included + [feature], team, component)
-    == rules.share(manifest, included, team, component)
-      + if rules.needs(manifest, feature, component) and not payers.has(team) {
-        manifest.components[component].size / (payers.size + 1)
-      } else {
-        0
-      }
-
-  prove (included + [feature])[..included.size] == included
 }

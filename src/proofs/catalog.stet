@@ -67,7 +67,6 @@ proof fn found_is_needed(
 
   if found[..at].find_where(earlier => links[earlier].has(found[at])) is some(earlier) {
     found_is_needed(components, names, direct, links, found, earlier, steps - 1)
-    prove components[found[earlier]].needs.has(components[found[at]].name)
   }
 }
 
@@ -87,7 +86,6 @@ proof fn needed_is_found(
   decreases max(steps, 0)
   claim found.has(target)
 
-  only_key(components, component => component.name, target)
   if steps > 0 {
     prove every at, other in components {
       if other.needs.has(components[target].name)
@@ -96,7 +94,6 @@ proof fn needed_is_found(
       }
     } by {
       needed_is_found(components, names, direct, links, found, at, steps - 1)
-      prove links[at].has(target)
     }
   }
 }

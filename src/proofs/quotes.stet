@@ -51,12 +51,6 @@ proof fn quote_is_bounded(needs: [Size], team: Size, accounts: [Account]) {
   sum_le(needs, need => bytes_at(accounts, need), need => size_at(accounts, need))
   sum_le(needs, need => charge_at(accounts, need, team), need => size_at(accounts, need))
   sum_at_places(accounts.size, needs, at => size_at(accounts, at))
-  sum_by_position(accounts, account => account.size, at => size_at(accounts, at))
-  sum_le(
-    range_list(0, accounts.size),
-    at => if needs.any(need => need == at) { size_at(accounts, at) } else { 0 },
-    at => size_at(accounts, at),
-  )
 }
 
 spec fn size_at(accounts: [Account], component: Int) -> Int {

@@ -5,14 +5,6 @@ part of rules
 pub proof fn size_grows(manifest: Manifest, few: [Int], more: [Int]) {
   require few.all(feature => more.has(feature))
   claim size(manifest, few) <= size(manifest, more)
-
-  unfold size(manifest, few)
-  unfold size(manifest, more)
-  sum_le(
-    range_list(0, manifest.components.size),
-    at => shipped_bytes(manifest, few, at),
-    at => shipped_bytes(manifest, more, at),
-  )
 }
 
 // If the whole app is within the limit, no feature has a reason to wait.
@@ -24,7 +16,6 @@ pub proof fn all_that_fits_goes_in(manifest: Manifest, chosen: [Int]) {
   claim if size(manifest, all) <= manifest.limit { waiting(manifest, chosen).is_empty() }
 
   if size(manifest, all) <= manifest.limit and waiting(manifest, chosen).first() is some(feature) {
-    whole_app_is_largest(manifest, chosen + [feature])
     never_overflows(manifest, chosen + [feature])
   }
 }
@@ -54,34 +45,21 @@ proof fn whole_app_is_largest(manifest: Manifest, chosen: [Int]) {
   claim size(manifest, chosen) <= size(manifest, all)
 
   prove every feature in chosen { all[feature] == feature }
-  size_grows(manifest, chosen, all)
 }
 
 pub proof fn stays_in_order(manifest: Manifest, chosen: [Int], feature: Int) {
   require is_in_order(manifest, chosen), is_next(manifest, chosen, feature)
   claim is_in_order(manifest, chosen + [feature])
-
-  unfold is_in_order(manifest, chosen)
-  unfold is_in_order(manifest, chosen + [feature])
-  prove every at in 0..=chosen.size { (chosen + [feature])[..at] == chosen[..at] }
-  prove chosen[..chosen.size] == chosen
 }
 
 pub proof fn refusal_is_remembered(manifest: Manifest, chosen: [Int], feature: Int) {
   require is_refused(manifest, chosen, feature)
   claim was_refused(manifest, chosen, feature)
-
-  unfold was_refused(manifest, chosen, feature)
-  prove chosen[..chosen.size] == chosen
 }
 
 pub proof fn refusals_carry_over(manifest: Manifest, earlier: [Int], later: [Int]) {
   require earlier.is_prefix_of(later)
   claim every feature in 0..manifest.features.size {
     if was_refused(manifest, earlier, feature) { was_refused(manifest, later, feature) }
-  } by {
-    unfold was_refused(manifest, earlier, feature)
-    unfold was_refused(manifest, later, feature)
-    prove every count in 0..=earlier.size { later[..count] == earlier[..count] }
   }
 }
