@@ -79,22 +79,37 @@ rules. A plan for 5,000 features, 20,000 components and 100 teams took about 4 s
 
 ## What's proved, and what's tested
 
-These are proved of every plan that the library returns:
+These are proved of the library's `plan`, for every manifest, in terms of the manifest and the plan
+that you get back. The claims are in [size_budget.stet](size_budget.stet), and
+[src/rules.stet](src/rules.stet) defines their terms, such as "needs" and "fits", without using the
+planner's code.
 
-- The package is within the limit. Its size counts each shipped component once, and the teams'
-  charges add up to that size.
-- An included feature has everything it needs, directly or through other components.
-- Every feature is either included or deferred.
+- **Manifests.** One is accepted exactly when its names are distinct and known, its allowances are
+  within the limit, and its sizes add up to at most 2^63 - 1. Planning always ends, and never panics.
+- **Size.** The package is within the limit. Its size counts each shipped component once, and the
+  teams' charges add up to that size.
+- **Contents.** The package has just the components that the included features need, directly or
+  through other components. Every feature is either included or deferred. No name is repeated or
+  unknown in `included`, `components`, `deferred` or `teams`.
+- **Charges.** Each team, by name, is charged an even share of each component that its included
+  features need, and nothing else. The odd bytes go to the teams that needed it first.
+- **Loans.** Each team, by name, borrows exactly what it's over its allowance by. No team lends more
+  than it has spare, and no more is lent from outside the allowances than the limit leaves.
+- **Lenders.** No team has a waiting feature that would fit in its own allowance, so no lender has.
+- **Waiting.** A feature is deferred only if the package has no room for it, or step 2 would refuse
+  its loan. Its `team`, `added_bytes` and `reason` are right. If the whole app is within the limit,
+  nothing is deferred.
+- **Order.** While any feature fits in its own team's allowance, the best of those goes in next.
+  Otherwise it's the best that there's room for, leaving out only features whose loans step 2
+  refuses, at that point or an earlier one. Ties go as NOTES.md says.
 
-These are proved of the planner, which knows teams by number. Putting their names on the charges and
-loans is only tested.
+The proofs stop there. They don't limit time or memory, and they assume the claims of Stet's standard
+library. These are only tested, by examples, against a plain model on random manifests, or by running
+the built command:
 
-- No team has a waiting feature that would fit in its own allowance, so no lender has one.
-- A team is charged an even share of each component that its included features need, and no more.
-- A team borrows exactly what it's over its allowance by, and nobody lends more than they have spare.
-- Given some candidates, the ranking picks one that none beats in value per added byte.
+- When a refused loan gets its next try.
+- Which lender is paired with which borrower, and the order of `loans` and `components`.
+- Which problem is reported for a refused manifest, and its message.
+- The command: reading and writing JSON, refusing a bad number or field, and its exit codes.
 
-The rest is only tested, by examples, against a plain model on random manifests, and on a large one:
-the order of the steps above, ties, that no possible loan is passed over, that nothing needless is
-shipped, a deferred feature's details, which manifests are refused, and the command and its JSON.
-Indexes and sums that aren't proved safe are checked at run time.
+No rule rests on a check at run time.
