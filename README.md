@@ -112,4 +112,6 @@ the built command:
 - Which problem is reported for a refused manifest, and its message.
 - The command: reading and writing JSON, refusing a bad number or field, and its exit codes.
 
-No rule rests on a check at run time.
+One thing is checked at run time: a size, an allowance, a limit or a priority can't be negative. Code
+that builds a manifest with one panics before it reaches `plan`, so use `ByteCount.of` or
+`Priority.of` on a number from outside.
