@@ -84,13 +84,13 @@ proof fn needed_is_found(
   require are_positions(direct, names, components), is_closed(found, direct, links)
   require rules.leads_to(components, names, target, steps)
   decreases max(steps, 0)
-  claim found.has(target)
+  claim found.any(each => each == target)
 
   if steps > 0 {
     prove every at, other in components {
       if other.needs.has(components[target].name)
           and rules.leads_to(components, names, at, steps - 1) {
-        found.has(target)
+        found.any(each => each == target)
       }
     } by {
       needed_is_found(components, names, direct, links, found, at, steps - 1)

@@ -6,11 +6,11 @@ proof fn one_account_differs(
   feature: Feature,
   before: [Account],
   after: [Account],
-  component: Int,
+  component: Size,
 ) {
   require feature.needs.all_distinct(need => need),
     before.size == after.size,
-    0 <= component < after.size
+    component < after.size
   require every other in 0..after.size { other == component or before[other] == after[other] }
 
   spec is_needed = feature.needs.has(component)
