@@ -43,7 +43,8 @@ loan was refused (step 2 below). A lender of `null` is the part of the limit tha
 
 ## The library
 
-In your project, run `stet add DIR acme/size_budget`, where DIR is this folder. Then:
+In your project, run `stet add DIR acme/size_budget`, where DIR is this folder. The first time, it
+takes about half a minute to prove that the library can't panic. Then:
 
 ```stet
 import acme/size_budget { Component, Feature, Manifest, Team }
