@@ -199,6 +199,30 @@ test "a refused loan waits for every other feature's turn, even a worse one's" {
   expect result.included == ["map", "pins", "share", "inbox"]
 }
 
+test "a feature whose loan was refused earlier doesn't lose the last room to a worse one" {
+  // At first, sharing "ui" would make "route" fit. Once "pins" is in, it no longer would.
+  result = plan(Manifest {
+    limit: 110,
+    teams: [team("maps", 90), team("chat", 5)],
+    components: [
+      component("ui", 60),
+      component("roads", 55),
+      component("pins", 40),
+      component("mail", 10, "ui"),
+      component("emoji", 10),
+    ],
+    features: [
+      feature("map", "maps", 80, "ui"),
+      feature("route", "maps", 30, "roads"),
+      feature("pins", "maps", 20, "pins"),
+      feature("inbox", "chat", 90, "mail"),
+      feature("emoji", "chat", 1, "emoji"),
+    ],
+  })
+
+  expect result.included == ["map", "pins", "inbox"]
+}
+
 test "names are compared exactly, and each kind has its own" {
   result = plan(Manifest {
     limit: 3,
