@@ -200,14 +200,14 @@ pub spec fn is_next(manifest: Manifest, chosen: [Int], feature: Int) -> Bool {
   }
 }
 
-// Whether this is the best of the waiting features that there's room for, apart from any that have
-// been refused a loan. It doesn't say when those get another turn.
+// Whether this is the best of the waiting features that there's room for, apart from any whose loan
+// would be refused now.
 pub spec fn is_best_borrower(manifest: Manifest, chosen: [Int], feature: Int) -> Bool {
   waiting(manifest, chosen).has(feature)
     and has_room(manifest, chosen, feature)
     and every rival in waiting(manifest, chosen) {
       if has_room(manifest, chosen, rival) and outranks(manifest, chosen, rival, feature) {
-        was_refused(manifest, chosen, rival)
+        is_refused(manifest, chosen, rival)
       }
     }
 }
