@@ -23,7 +23,8 @@
 5. No team borrows allowance while its lender has a waiting feature that would fit in it.
 6. Every byte that a team is charged over its allowance is a loan, and nobody lends a byte that they
    use or have lent already.
-7. Of the features whose turn it is, the one with the most value per added byte goes in first.
+7. Of the features that may go in, the one with the most value per added byte goes first. Those that
+   fit in their own teams' allowances come before any that borrow.
 
 ## Other rules
 - A tie in value per added byte goes to the higher priority, and then to the feature listed first.

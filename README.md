@@ -72,8 +72,8 @@ package yet. A component's bytes are split evenly among the teams that use it.
 1. Features that fit in their own teams' allowances are admitted, best first.
 2. The best of the rest that the package has room for borrows unused allowance. Sharing its
    components may make other features fit in their own allowances, and those go in next. If there's
-   no room for them, the loan is refused, and is tried again after the other features' turns.
-3. Step 2 repeats until nothing more can go in.
+   no room for them, the loan is refused, and the next best feature asks.
+3. Step 2 repeats, for refused features too, until nothing more can go in.
 
 This is greedy, so another set may have a higher total priority. [NOTES.md](NOTES.md) has the finer
 rules. A plan for 5,000 features, 20,000 components and 100 teams took about 4 s and 130 MB.
@@ -102,13 +102,12 @@ planner's code.
   nothing is deferred.
 - **Order.** While any feature fits in its own team's allowance, the best of those goes in next.
   Otherwise it's the best that there's room for, leaving out only features whose loans step 2
-  refuses, at that point or an earlier one. Ties go as NOTES.md says.
+  refuses at that point. Ties go as NOTES.md says.
 
 The proofs stop there. They don't limit time or memory, and they assume the claims of Stet's standard
 library. These are only tested, by examples, against a plain model on random manifests, or by running
 the built command:
 
-- When a refused loan gets its next try.
 - Which lender is paired with which borrower, and the order of `loans` and `components`.
 - Which problem is reported for a refused manifest, and its message.
 - The command: reading and writing JSON, refusing a bad number or field, and its exit codes.

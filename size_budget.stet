@@ -145,7 +145,7 @@ pub fn plan(manifest: Manifest) -> Plan fails Problem {
     }
   }
 
-  // Of the features whose turn it is, the one with the most value per added byte goes in first.
+  // Of the features that may go in, the one with the most value per added byte goes first.
   claim if succeeds { rules.is_in_order(manifest, chosen) }
 
   // A feature waits only if the package has no room for it, or its loan is refused.

@@ -168,7 +168,7 @@ test "a feature that adds no bytes still needs allowance for its share" {
     == Deferred { name: "inbox", team: "chat", added_bytes: 0, reason: :lender_first }
 }
 
-test "a refused loan is tried again after the others" {
+test "a refused loan is tried again after another" {
   // At first, sharing "ui" would make "route" fit. Once "pins" is in, it no longer would.
   result = plan_pair(
     90,
@@ -183,8 +183,8 @@ test "a refused loan is tried again after the others" {
   expect result.included == ["map", "pins", "inbox"]
 }
 
-test "a refused loan waits for every other feature's turn, even a worse one's" {
-  // Once "pins" is in, "inbox" could borrow, and outranks "share". But it has had its turn.
+test "a refused loan is tried again before a worse feature's" {
+  // Once "pins" is in, "inbox" could borrow, and outranks "share".
   result = plan_pair(
     90,
     [component("pins", 40), component("ui", 60), component("roads", 50)],
@@ -196,7 +196,7 @@ test "a refused loan waits for every other feature's turn, even a worse one's" {
       feature("share", "chat", 1, "pins"),
     ],
   )
-  expect result.included == ["map", "pins", "share", "inbox"]
+  expect result.included == ["map", "pins", "inbox", "share"]
 }
 
 test "a feature whose loan was refused earlier doesn't lose the last room to a worse one" {

@@ -14,14 +14,14 @@ pub fn choose(catalog: Catalog) -> Bundle {
   admit_all_that_fit(edit bundle)
   proof within_limit(bundle)
 
-  // A loan that was refused may be possible after others, so it goes on until a round adds nothing.
+  // A loan that was refused may be possible after another, so every feature asks again each time.
   loop {
     // The rules hold between loans, and not just at the end.
     invariant bundle.catalog == catalog and is_within_limit(bundle) and is_settled(bundle)
     decreases bundle.waiting.size
 
     waiting_before = bundle.waiting.size
-    offer_loans(edit bundle)
+    grant_best_loan(edit bundle)
     if bundle.waiting.size == waiting_before { return bundle }
   }
 }
@@ -70,8 +70,9 @@ fn admit_all_that_fit(edit bundle: Bundle) {
   }
 }
 
-// Gives each waiting feature that the package has room for one try at a loan, best first.
-fn offer_loans(edit bundle: Bundle) {
+// Admits the best waiting feature that the package has room for and whose loan isn't refused, if
+// any.
+fn grant_best_loan(edit bundle: Bundle) {
   spec manifest = old bundle.catalog.manifest
   proved require is_within_limit(bundle), is_settled(bundle), is_in_order(bundle)
   claim bundle.catalog == old bundle.catalog and bundle.waiting.size <= old bundle.waiting.size
@@ -80,22 +81,11 @@ fn offer_loans(edit bundle: Bundle) {
     or rules.is_finished(manifest, bundle.included)
 
   var is_refused = List.filled(bundle.catalog.features.size, false)
-  turn_count = bundle.waiting.size
-  for turn in 0..turn_count {
-    // Each turn admits a feature or refuses one, so the turns last as long as the features do.
-    invariant bundle.waiting.size < turn_count
-      or bundle.waiting.count(feature => is_refused.get(feature) == true) == turn
-    invariant bundle.catalog == old bundle.catalog and is_refused.size == manifest.features.size
-    invariant bundle.waiting.size <= old bundle.waiting.size
-    invariant is_within_limit(bundle) and is_settled(bundle) and is_in_order(bundle)
-    invariant every feature, refused in is_refused {
-      if refused { rules.was_refused(manifest, bundle.included, feature) }
+  for refusals in 0..bundle.waiting.size {
+    invariant bundle.waiting.count(feature => is_refused.get(feature) == true) == refusals
+    invariant is_refused.size == manifest.features.size and every feature, refused in is_refused {
+      if refused { rules.is_refused(manifest, bundle.included, feature) }
     }
-
-    invariant bundle.waiting.size < old bundle.waiting.size
-      or every feature, refused in is_refused {
-        if refused { rules.is_refused(manifest, bundle.included, feature) }
-      }
 
     best = best_of(bundle, borrowers(bundle, is_refused)) else return
     prove rules.is_best_borrower(manifest, bundle.included, best)
@@ -107,12 +97,11 @@ fn offer_loans(edit bundle: Bundle) {
     trial.include(best)  // allow(slow-guard): ranking has just read the same list
     admit_all_that_fit(edit trial)
     if trial.room() >= 0 {
-      proof rules.refusals_carry_over(manifest, bundle.included, trial.included)
       bundle = trial
-    } else {
-      proof rules.refusal_is_remembered(manifest, bundle.included, best)
-      is_refused[best] = true
+      return
     }
+
+    is_refused[best] = true
   }
 }
 

@@ -63,22 +63,11 @@ fn with_all_that_fit(manifest: Manifest, take included: List<Feature>) -> List<F
 
 pub fn choose(manifest: Manifest) -> List<Feature> {
   var included = with_all_that_fit(manifest, [])
-
-  // A round that admits nothing changes nothing, so one round for each feature is enough.
-  for _ in manifest.features {
-    var refused = List<Feature>()
-    loop {
-      waiting = queue(manifest, included)
-      next = waiting.first_where(feature => {
-        not refused.has(feature) and size(manifest, included + [feature]) <= manifest.limit
-      }) else break
-
-      trial = with_all_that_fit(manifest, included + [next])
-      if size(manifest, trial) <= manifest.limit { included = trial } else { refused.push(next) }
-    }
+  loop {
+    trials = queue(manifest, included).map(next => with_all_that_fit(manifest, included + [next]))
+    included =
+      trials.first_where(trial => size(manifest, trial) <= manifest.limit) else return included
   }
-
-  included
 }
 
 // Pairs each byte that a team is short of with a spare one, both in the order that teams are

@@ -211,9 +211,3 @@ pub spec fn is_best_borrower(manifest: Manifest, chosen: [Int], feature: Int) ->
       }
     }
 }
-
-pub spec fn was_refused(manifest: Manifest, chosen: [Int], feature: Int) -> Bool {
-  opaque
-
-  any count in 0..=chosen.size { is_refused(manifest, chosen[..count], feature) }
-}

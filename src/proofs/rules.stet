@@ -51,15 +51,3 @@ pub proof fn stays_in_order(manifest: Manifest, chosen: [Int], feature: Int) {
   require is_in_order(manifest, chosen), is_next(manifest, chosen, feature)
   claim is_in_order(manifest, chosen + [feature])
 }
-
-pub proof fn refusal_is_remembered(manifest: Manifest, chosen: [Int], feature: Int) {
-  require is_refused(manifest, chosen, feature)
-  claim was_refused(manifest, chosen, feature)
-}
-
-pub proof fn refusals_carry_over(manifest: Manifest, earlier: [Int], later: [Int]) {
-  require earlier.is_prefix_of(later)
-  claim every feature in 0..manifest.features.size {
-    if was_refused(manifest, earlier, feature) { was_refused(manifest, later, feature) }
-  }
-}
