@@ -153,6 +153,17 @@ test "a loan is refused if it would leave out a lender's feature that fits" {
   expect result.deferred.map(each => each.reason) == [:lender_first, :over_limit]
 }
 
+test "a feature that's larger than the whole limit doesn't hold up a loan" {
+  // With "inbox" in, "map" would cost its team 45 + 15. But no package can hold its 105 bytes.
+  result = plan_pair(
+    60,
+    [component("ui", 90), component("tiles", 15, "ui")],
+    [feature("inbox", "chat", 9, "ui"), feature("map", "maps", 1, "tiles")],
+  )
+  expect result.included == ["inbox"]
+  expect result.loans == [Loan { lender: "maps", borrower: "chat", bytes: 50 }]
+}
+
 test "a feature that adds no bytes still needs allowance for its share" {
   result = plan_pair(
     100,
