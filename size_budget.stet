@@ -151,7 +151,17 @@ pub fn plan(manifest: Manifest) -> Plan fails Problem {
   // A feature waits only if the package has no room for it, or its loan is refused.
   claim if succeeds { rules.is_finished(manifest, chosen) }
 
-  // So allowances alone never keep a feature out of an app that fits whole.
+  // One that there's room for never waits just for features that no package could hold.
+  claim if succeeds {
+    every feature in rules.waiting(manifest, chosen) {
+      not rules.has_room(manifest, chosen, feature)
+        or any other in rules.waiting(manifest, chosen) {
+          other != feature and rules.size(manifest, [other]) <= manifest.limit
+        }
+    }
+  }
+
+  // Allowances alone never keep a feature out of an app that fits whole.
   claim if succeeds {
     result.deferred.is_empty()
       or rules.size(manifest, range_list(0, manifest.features.size)) > manifest.limit

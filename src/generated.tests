@@ -114,6 +114,21 @@ test "plans with a refused loan are right too" {
   expect found >= 50
 }
 
+test "features that are larger than the whole limit change nothing for the others" {
+  var found = 0
+  for seed in 0..20_000 {
+    manifest = random_manifest(u64(seed))
+    features = manifest.features.filter(each => model.size(manifest, [each]) <= manifest.limit)
+    if features.size == manifest.features.size { continue }
+    found += 1
+    result = plan(manifest)
+    deferred = result.deferred.filter(each => features.any(feature => feature.name == each.name))
+    expect Plan { ..result, deferred } == plan(Manifest { ..manifest, features })
+  }
+
+  expect found >= 1_000
+}
+
 test "the random manifests often have loans between teams" {
   plans = List.filled_by(500, seed => plan(random_manifest(u64(seed))))
   expect plans.count(each => each.loans.any(loan => loan.lender is not none)) >= 50
