@@ -4,11 +4,17 @@
 - **Who are a component's "users"?** Teams, here. A team pays one share of a component however many of
   its features use it, so splitting a feature in two changes nobody's charge.
 - **When does a waiting feature "fit" in an allowance?** When its team's charge, with the feature
-  included, would be within that allowance. Bytes that were lent count as the lender's own.
-- **Should rule 5 hold even where it leaves room unused?** It does. A loan is refused if sharing the
-  borrower's components would make a lender's feature fit, and the package can't hold both. So a
-  feature can wait although there's room for it, even one that adds no bytes, while the lender's
-  feature waits too. At worst the package is empty. The plan marks these features `lender_first`.
+  included, would be within that allowance. Bytes that were lent count as the lender's own. A feature
+  that's larger than the whole limit, with all that it needs, never fits, since it can never ship.
+- **Should rule 5 protect a feature that fits only thanks to the borrower?** It does. A loan is refused
+  if sharing the borrower's components would make a lender's feature fit, and the package can't hold
+  both. The plan marks the borrower `lender_first`, and both may end up waiting.
+  - With a limit of 100, all of it maps', `map` (70 bytes) goes in and maps' `tour` (40) has no room.
+    Chat's `inbox` needs only what `map` does, but waits: it would halve maps' charge, so `tour` would fit.
+  - Very rarely, features refuse each other's loans, and the package is empty.
+  - The alternative is that a feature fits only if the package has room for it. No loan would be
+    refused, and planning would be faster. But a plan could show a team lending bytes while a feature
+    of its own, which its allowance would cover, waits.
 - **May the allowances add up to more than the limit?** No. They couldn't all be honored, so the
   manifest is refused.
 - **Who gets the part of the limit that's in no team's allowance?** It's lent out, before any team's

@@ -67,7 +67,8 @@ fn main() {
 ## How it decides
 
 Features are ranked by priority per added byte, which counts only the components that aren't in the
-package yet. A component's bytes are split evenly among the teams that use it.
+package yet. A component's bytes are split evenly among the teams that use it. A feature that's larger
+than the whole limit fits in no allowance, so it holds up no loan.
 
 1. Features that fit in their own teams' allowances are admitted, best first.
 2. The best of the rest that the package has room for borrows unused allowance. Sharing its

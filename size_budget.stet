@@ -185,6 +185,7 @@ pub fn plan(manifest: Manifest) -> Plan fails Problem {
   catalog = Catalog(manifest)
   bundle = admission.choose(catalog)
   proof rules.all_that_fits_goes_in(manifest, bundle.included)
+  proof rules.refusals_have_causes(manifest, bundle.included)
   Plan {
     limit: manifest.limit,
     size: bundle.ledger.size,

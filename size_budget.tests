@@ -143,14 +143,15 @@ test "a lender's feature that comes to fit goes before the next borrower" {
 }
 
 test "a loan is refused if it would leave out a lender's feature that fits" {
-  // With "inbox" in, "map" would cost its team 45 + 15, but the package would be 105 bytes.
+  // With "inbox" in, "map" would cost its team 30 + 40, but the package would be 101 bytes. By
+  // itself it's just the size of the limit.
   result = plan_pair(
-    60,
-    [component("ui", 90), component("tiles", 15, "ui")],
-    [feature("inbox", "chat", 9, "ui"), feature("map", "maps", 1, "tiles")],
+    70,
+    [component("ui", 60), component("mail", 1, "ui"), component("tiles", 40, "ui")],
+    [feature("inbox", "chat", 9, "mail"), feature("map", "maps", 1, "tiles")],
   )
-  expect result.included.is_empty()
-  expect result.deferred.map(each => each.reason) == [:lender_first, :over_limit]
+  expect result.included == ["map"]
+  expect result.deferred.map(each => each.reason) == [:over_limit]
 }
 
 test "a feature that's larger than the whole limit doesn't hold up a loan" {

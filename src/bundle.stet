@@ -15,10 +15,13 @@ pub type Bundle {
   pub readonly included: List<Size>,  // in the order that they were admitted
   pub readonly waiting: List<Size>,   // in the catalog's order
   pub readonly quotes: List<Quote>,   // by feature
+  can_ship: List<Bool>,               // by feature, whether it's within the limit by itself
 }
   claim quotes.are_current(@quotes, @catalog.features, @ledger.accounts)
   claim is_ledger_of(@ledger, @catalog, @included)
   claim has_totals_of(@ledger, @catalog.manifest, @included)
+  claim @can_ship.size == @catalog.features.size
+    and every feature, can in @can_ship { can == rules.can_ship(@catalog.manifest, feature) }
 
   // Every feature is either included, once, or waiting.
   claim @included.all(feature => feature < @catalog.features.size)
@@ -47,9 +50,17 @@ pub fn Bundle.new(catalog: Catalog) -> Bundle {
 
   ledger = Ledger(catalog.sizes, catalog.allowances.size)
   proof totals_follow_rules(ledger, catalog, [])
+  costs = quotes.work_out(catalog.features, ledger.accounts)
+  prove every feature, cost in costs {
+    cost.added_bytes == rules.size(catalog.manifest, [feature])
+  } by {
+    quote_follows_rules(ledger, catalog, [], feature)
+  }
+
   Bundle {
     catalog,
-    quotes: quotes.work_out(catalog.features, ledger.accounts),
+    can_ship: costs.map(cost => cost.added_bytes <= catalog.limit),
+    quotes: costs,
     ledger,
     included: [],
     waiting: List.filled_by(catalog.features.size, feature => feature),
@@ -68,14 +79,16 @@ pub fn Bundle.added_bytes(self, feature: Size) -> Int {
   @quotes[feature].added_bytes
 }
 
-// Whether a feature's team would be within its own allowance with the feature included.
+// Whether a feature's team would be within its own allowance with the feature included. Sharing can
+// make that true of one that's larger than the whole limit, which still doesn't fit.
 pub fn Bundle.fits_allowance(self, feature: Size) -> Bool {
   proved require feature < @catalog.features.size
   claim result == rules.fits(@catalog.manifest, @included, feature)
 
   proof quote_follows_rules(@ledger, @catalog, @included, feature)
   team = @catalog.features[feature].team
-  @quotes[feature].added_charge <= @catalog.allowances[team] - @ledger.charges[team]
+  @can_ship[feature]
+    and @quotes[feature].added_charge <= @catalog.allowances[team] - @ledger.charges[team]
 }
 
 pub fn Bundle.include(edit self, feature: Size) {

@@ -99,10 +99,11 @@ test "a plan keeps the spec's promises" (seed: u64) {
   expect_fair(manifest, plan(manifest))
 }
 
-// Only about one manifest in a thousand has a refused loan, so this looks for those.
+// Only about one manifest in 4,000 has a refused loan, so this looks for those.
 test "plans with a refused loan are right too" {
+  set_time_limit(120s)
   var found = 0
-  for seed in 0..100_000 {
+  for seed in 0..250_000 {
     manifest = random_manifest(u64(seed))
     result = plan(manifest)
     if not result.deferred.any(deferred => deferred.reason == :lender_first) { continue }

@@ -60,12 +60,19 @@ test "it prints a loan with no lender, and the largest numbers exactly" with sce
 }
 
 test "it says when a feature waits for a lender" with scenarios {
-  input = small.replace("70", "90").replace(`90, "needs"`, `15, "needs"`)
+  input = `
+    {"limit": 100, "teams": [{"name": "maps", "allowance": 100}, {"name": "chat", "allowance": 0}],
+    "components": [{"name": "ui", "size": 70}, {"name": "video", "size": 40}],
+    "features": [{"name": "map", "team": "maps", "priority": 9, "needs": ["ui"]},
+    {"name": "inbox", "team": "chat", "priority": 5, "needs": ["ui"]},
+    {"name": "tour", "team": "maps", "priority": 1, "needs": ["video"]}]}
+    `
+
   plan = `
-    {"limit":100,"size":0,"included":[],"components":[],
-    "deferred":[{"name":"inbox","team":"chat","added_bytes":90,"reason":"lender_first"},
-    {"name":"tour","team":"maps","added_bytes":105,"reason":"over_limit"}],
-    "teams":[{"name":"maps","allowance":60,"charge":0},{"name":"chat","allowance":40,"charge":0}],
+    {"limit":100,"size":70,"included":["map"],"components":["ui"],
+    "deferred":[{"name":"inbox","team":"chat","added_bytes":0,"reason":"lender_first"},
+    {"name":"tour","team":"maps","added_bytes":40,"reason":"over_limit"}],
+    "teams":[{"name":"maps","allowance":100,"charge":70},{"name":"chat","allowance":0,"charge":0}],
     "loans":[]}
     `
 

@@ -41,7 +41,8 @@ pub fn charge(manifest: Manifest, features: [Feature], team: Str) -> Int {
 
 pub fn fits(manifest: Manifest, included: [Feature], feature: Feature) -> Bool {
   team = manifest.teams.first_where(team => team.name == feature.team) else panic("no such team")
-  charge(manifest, included + [feature], team.name) <= team.allowance
+  size(manifest, [feature]) <= manifest.limit
+    and charge(manifest, included + [feature], team.name) <= team.allowance
 }
 
 // The waiting features, best first.

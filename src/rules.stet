@@ -122,12 +122,17 @@ pub spec fn has_room(manifest: Manifest, chosen: [Int], feature: Int) -> Bool {
   size(manifest, chosen + [feature]) <= manifest.limit
 }
 
-// Whether a feature's team would be within its own allowance with the feature included. What the
-// team has lent still counts as its own.
+// Whether any package could hold a feature.
+pub spec fn can_ship(manifest: Manifest, feature: Int) -> Bool {
+  size(manifest, [feature]) <= manifest.limit
+}
+
+// Whether a feature can ship, and its team would be within its own allowance with it included. What
+// the team has lent still counts as its own.
 pub spec fn fits(manifest: Manifest, chosen: [Int], feature: Int) -> Bool {
   team = team_of(manifest, feature)
   listed = manifest.teams.get(team) else return false
-  charge(manifest, chosen + [feature], team) <= listed.allowance
+  can_ship(manifest, feature) and charge(manifest, chosen + [feature], team) <= listed.allowance
 }
 
 // Whether `feature` has more value per added byte than `rival`. A tie goes to the higher priority,

@@ -47,6 +47,17 @@ proof fn whole_app_is_largest(manifest: Manifest, chosen: [Int]) {
   prove every feature in chosen { all[feature] == feature }
 }
 
+// A loan is refused for the sake of another feature, which fits and so can ship.
+pub proof fn refusals_have_causes(manifest: Manifest, chosen: [Int]) {
+  require is_finished(manifest, chosen)
+  claim every feature in waiting(manifest, chosen) {
+    not has_room(manifest, chosen, feature)
+      or any other in waiting(manifest, chosen) { other != feature and can_ship(manifest, other) }
+  } by {
+    unfold overflows(manifest, chosen + [feature])
+  }
+}
+
 pub proof fn stays_in_order(manifest: Manifest, chosen: [Int], feature: Int) {
   require is_in_order(manifest, chosen), is_next(manifest, chosen, feature)
   claim is_in_order(manifest, chosen + [feature])
