@@ -131,3 +131,11 @@ test "output that's lost exits with 3" with scenarios {
     expect process.wait_for_exit(1m) == 3
   })
 }
+
+test "help that's lost exits with 3 too" with scenarios {
+  with_tool(() => {
+    process = start_command("--help")
+    process.close_output()
+    expect process.wait_for_exit(1m) == 3
+  })
+}
