@@ -19,8 +19,21 @@ fn report_error(exit_code: u8, message: Str) -> u8 {
   io.report(exit_code, "size-budget: {system.unquoted_line(message)}")
 }
 
+// Prints the command's answer, and returns its exit code.
+fn print_output(text: Str) -> u8 {
+  io.write_stdout("{text}\n") catch e { return report_error(3, "the output is incomplete: {e}") }
+  0
+}
+
 fn main() -> u8 {
-  options = cli.read<Options>("size-budget") catch e { return cli.report(e) }
+  options = cli.read<Options>("size-budget", prints_help: false) catch e {
+    if e.reason is :help {
+      return print_output(e.help.map(line => line.unquoted()).join("\n"))
+    }
+
+    return cli.report(e)
+  }
+
   input = io.reader_or_stdin(options.manifest?.path()).read_all() catch e {
     return report_error(2, "{e}")
   }
@@ -28,9 +41,5 @@ fn main() -> u8 {
   // It's strict, since a misspelled "needs" would ship a component without what it needs.
   manifest = json.decode_strict<Manifest>(input) catch e { return report_error(1, "{e}") }
   plan = size_budget.plan(manifest) catch e { return report_error(1, "{e}") }
-  io.write_stdout("{json.pretty(json.encode(plan))}\n") catch e {
-    return report_error(3, "the output is incomplete: {e}")
-  }
-
-  0
+  print_output(json.pretty(json.encode(plan)))
 }
