@@ -100,6 +100,11 @@ test "a bad manifest exits with 1, and says what's wrong" with scenarios {
       small.replace(`90, "needs"`, `90, "need"`),
       `"components[1]": line 4: need isn't allowed here. Did you mean needs?`,
     )
+    expect_refusal(small.replace(`, "needs": ["video"]`, ""), `"features[1].needs": is needed`)
+    expect_refusal(
+      small.replace(`["video"]`, `["video"], "needs": []`),
+      `"features[1].needs": appears twice`,
+    )
     expect_refusal(small.replace("tour", "inbox"), `two features are named "inbox"`)
     expect_refusal(
       small.replace(`"team": "maps"`, `"team": "map"`),
