@@ -40,5 +40,7 @@
 - Lenders are drawn on in the order that teams are listed. That doesn't affect what's included.
 - `included` is in the order of admission. The plan's other lists follow the manifest's order.
 - Names are compared exactly. Teams, components and features each have their own set of names.
-- A manifest is refused for a repeated or unknown name, an unknown field, a negative or fractional
-  number, or component sizes that add up to more than 2^63 - 1 bytes. A repeated need is accepted.
+- A manifest is refused for a repeated or unknown name, or component sizes that add up to more than
+  2^63 - 1 bytes. A repeated need is accepted.
+- The command also refuses a field that's unknown, repeated or missing (a component may leave out
+  `needs`), and a number that's negative or has a point or an exponent, even `100.0`.

@@ -64,6 +64,9 @@ fn main() {
 }
 ```
 
+To read a manifest from JSON, use `json.decode_strict<Manifest>`, as the command does. `json.decode`
+skips a misspelled `needs` in a component, which would then ship without what it needs.
+
 ## How it decides
 
 Features are ranked by priority per added byte, which counts only the components that aren't in the
@@ -77,7 +80,18 @@ than the whole limit fits in no allowance, so it holds up no loan.
 3. Step 2 repeats, for refused features too, until nothing more can go in.
 
 This is greedy, so another set may have a higher total priority. [NOTES.md](NOTES.md) has the finer
-rules. A plan for 5,000 features, 20,000 components and 100 teams took about 4 s and 130 MB.
+rules.
+
+## Time and memory
+
+A plan for 5,000 features, 20,000 components and 100 teams took about 1.3 s and 130 MB. Two things
+cost much more:
+
+- **Needs that most features share.** Each feature keeps a list of all that it needs. At that size, with
+  15,000 of the components needed by every feature, it took 14 s and 1.6 GB.
+- **Many refused loans that outrank many granted ones.** Each is tried again after every loan, so at
+  worst the time grows as the fourth power of the number of features. A manifest built for that took
+  0.5 s with 300 features, and 4 s with 500.
 
 ## What's proved, and what's tested
 
@@ -99,8 +113,8 @@ planner's code.
   than it has spare, and no more is lent from outside the allowances than the limit leaves.
 - **Lenders.** No team has a waiting feature that would fit in its own allowance, so no lender has.
 - **Waiting.** A feature is deferred only if the package has no room for it, or step 2 would refuse
-  its loan. Its `team`, `added_bytes` and `reason` are right. If the whole app is within the limit,
-  nothing is deferred.
+  its loan, and no loan is refused for a feature that's larger than the limit. Its `team`,
+  `added_bytes` and `reason` are right. If the whole app is within the limit, nothing is deferred.
 - **Order.** While any feature fits in its own team's allowance, the best of those goes in next.
   Otherwise it's the best that there's room for, leaving out only features whose loans step 2
   refuses at that point. Ties go as NOTES.md says.
@@ -109,6 +123,7 @@ The proofs stop there. They don't limit time or memory, and they assume the clai
 library. These are only tested, by examples, against a plain model on random manifests, or by running
 the built command:
 
+- That removing the features that are larger than the limit changes nothing else in the plan.
 - Which lender is paired with which borrower, and the order of `loans` and `components`.
 - Which problem is reported for a refused manifest, and its message.
 - The command: reading and writing JSON, refusing a bad number or field, and its exit codes.
