@@ -10,7 +10,8 @@
   if sharing the borrower's components would make a lender's feature fit, and the package can't hold
   both. The plan marks the borrower `lender_first`, and both may end up waiting.
   - With a limit of 100, all of it maps', `map` (70 bytes) goes in and maps' `tour` (40) has no room.
-    Chat's `inbox` needs only what `map` does, but waits: it would halve maps' charge, so `tour` would fit.
+    Chat's `inbox` needs only what `map` does, but waits: it would halve maps' charge, so `tour`
+    would fit.
   - Very rarely, features refuse each other's loans, and the package is empty.
   - The alternative is that a feature fits only if the package has room for it. No loan would be
     refused, and planning would be faster. But a plan could show a team lending bytes while a feature
