@@ -25,6 +25,7 @@ pub type ByteCount = manifest.ByteCount
 pub type Priority = manifest.Priority
 pub type Problem = manifest.Problem
 pub type Kind = manifest.Kind
+pub type Overrun = manifest.Overrun
 
 pub data Plan {
   limit: Int,
@@ -183,7 +184,8 @@ pub fn plan(manifest: Manifest) -> Plan fails Problem {
   }
 
   catalog = Catalog(manifest)
-  bundle = admission.choose(catalog)
+  required = required_alone(manifest, catalog)
+  bundle = admission.choose(required) else fail why_no_start(manifest, required)
   proof rules.all_that_fits_goes_in(manifest, bundle.included)
   proof rules.refusals_have_causes(manifest, bundle.included)
   Plan {
@@ -249,6 +251,27 @@ spec fn lent(loans: [Loan], team: Text) -> Int {
 
 spec fn lent_unassigned(loans: [Loan]) -> Int {
   loans.sum(loan => if loan.lender is none { loan.bytes } else { 0 })
+}
+
+fn required_alone(manifest: Manifest, catalog: Catalog) -> Bundle {
+  var bundle = Bundle(catalog)
+  for at, feature in manifest.features {
+    if feature.required { bundle.include(at) }
+  }
+
+  bundle
+}
+
+fn why_no_start(manifest: Manifest, required: Bundle) -> Problem {
+  if required.room() < 0 {
+    return :required_over_limit(required.ledger.size, manifest.limit)
+  }
+
+  overruns = team_charges(manifest, required)
+    .filter(team => team.charge > team.allowance)
+    .map(team => Overrun { team: team.name, bytes: team.charge - team.allowance })
+
+  :required_over_allowances(overruns)
 }
 
 fn included_features(manifest: Manifest, bundle: Bundle) -> List<Text> {

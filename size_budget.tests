@@ -1,4 +1,4 @@
-import ./src/samples { component, feature, team }
+import ./src/samples { component, feature, messenger, team }
 
 // Plans for one team, "app", that has the whole limit.
 fn plan_alone(limit: ByteCount, components: [Component], features: [Feature]) -> Plan {
@@ -245,4 +245,39 @@ test "names are compared exactly, and each kind has its own" {
 
   expect result.included == ["a", "A"] and result.components == ["a", "A"]
   expect result.teams.map(each => (each.name, each.charge)) == [("a", 2), ("A", 1)]
+}
+
+test "a required feature goes in first, whatever its value per byte" {
+  expect plan(messenger()).included == ["search", "inbox", "stickers"]
+
+  result = plan(messenger("shell"))
+  expect result.included == ["shell", "inbox", "stickers"] and result.size == 96
+  expect result.teams.map(each => each.charge) == [46, 50] and result.loans.is_empty()
+  expect result.deferred
+    == [Deferred { name: "search", team: "core", added_bytes: 30, reason: :over_limit }]
+}
+
+test "required features go in in the manifest's order" {
+  expect plan(messenger("stickers shell")).included == ["shell", "stickers", "inbox"]
+}
+
+test "a required feature may borrow" {
+  result = plan(messenger("shell", shell: 60, stickers: 30))
+  expect result.included == ["shell", "inbox"] and result.size == 96
+  expect result.teams.map(each => each.charge) == [66, 30]
+  expect result.loans == [Loan { lender: "chat", borrower: "core", bytes: 16 }]
+}
+
+test "there's no plan if a required feature would push out a lender's own" {
+  expect plan(messenger("shell", shell: 60)) fails :required_over_allowances([
+    Overrun { team: "core", bytes: 21 },
+  ])
+}
+
+test "there's no plan if the required features are over the limit" {
+  expect plan(messenger("shell search inbox")) fails :required_over_limit(106, 100)
+  expect plan(messenger("shell", shell: 90)) fails :required_over_limit(101, 100)
+  expect plan(messenger("shell", shell: 89)) fails :required_over_allowances([
+    Overrun { team: "core", bytes: 50 },
+  ])
 }

@@ -1,18 +1,27 @@
 // Chooses the features for the initial download, by value per added byte.
 
 import ./bundle { Bundle }
-import ./catalog { Catalog }
 import ./ranking { best_of }
 import ./rules
 
-// Teams spend their own allowances first, and then what's left is lent out.
-pub fn choose(catalog: Catalog) -> Bundle {
-  claim result.catalog == catalog and is_within_limit(result) and is_settled(result)
-  claim is_in_order(result) and rules.is_finished(catalog.manifest, result.included)
+// After the `required` features, teams spend their own allowances, and then what's left is lent
+// out. It returns none if that start doesn't stand.
+pub fn choose(required: Bundle) -> Bundle? {
+  spec catalog = required.catalog
+  claim if result is some(chosen) {
+    chosen.catalog == catalog and is_within_limit(chosen) and is_settled(chosen)
+  }
 
-  var bundle = Bundle(catalog)
+  claim if result is some(chosen) {
+    is_in_order(chosen) and rules.is_finished(catalog.manifest, chosen.included)
+  }
+
+  claim if has_no_borrower(required) { result is not none }
+
+  var bundle = copy required
   admit_all_that_fit(edit bundle)
-  proof within_limit(bundle)
+  prove if has_no_borrower(required) { is_within_limit(bundle) } by { within_limit(bundle) }
+  if bundle.room() < 0 { return none }
 
   // A loan that was refused may be possible after another, so every feature asks again each time.
   loop {
@@ -47,7 +56,7 @@ proof fn within_limit(bundle: Bundle) {
 
 // Admits the features that fit in their own teams' allowances, best first. Each may make another
 // cheaper, so it looks at them all again every time. It gives up if the package passes the limit,
-// which can only happen after a loan.
+// which can only happen if a team has borrowed.
 fn admit_all_that_fit(edit bundle: Bundle) {
   spec manifest = old bundle.catalog.manifest
   proved require is_in_order(bundle)

@@ -30,8 +30,22 @@ fn random_manifest(seed: u64) -> Manifest {
   Manifest { limit: teams.sum(team => team.allowance) + unassigned, teams, components, features }
 }
 
+// A random manifest in which about one feature in five is required. Each has code of its own, and
+// shares less, so that a start often leaves too little room for a lender's features.
+fn random_release(seed: u64) -> Manifest {
+  var rng = random.new(~seed), manifest = random_manifest(seed)
+  for edit component in manifest.components { component.size /= 3 }
+  for edit feature in manifest.features {
+    feature.required = rng.below(5) == 0
+    feature.needs.push("{feature.name} code")
+    manifest.components.push(Component { name: "{feature.name} code", size: rng.below(15) })
+  }
+
+  manifest
+}
+
 fn expect_same_as_model(manifest: Manifest, result: Plan) {
-  included = model.choose(manifest)
+  included = model.choose(manifest) else panic("the model has no plan")
   expect result.included == included.map(feature => feature.name)
   expect result.components == model.needed_by(manifest, included)
   expect result.size == model.size(manifest, included) and result.limit == manifest.limit
@@ -57,6 +71,7 @@ fn expect_same_as_model(manifest: Manifest, result: Plan) {
 fn expect_fair(manifest: Manifest, result: Plan) {
   included = result.included.flat_map(name => manifest.features.filter(each => each.name == name))
   expect result.teams.sum(team => team.charge) == result.size and result.size <= manifest.limit
+  expect manifest.features.all(feature => not feature.required or included.has(feature))
 
   for team in result.teams {
     borrowed = result.loans.filter(loan => loan.borrower == team.name).sum(loan => loan.bytes)
@@ -133,4 +148,23 @@ test "features that are larger than the whole limit change nothing for the other
 test "the random manifests often have loans between teams" {
   plans = List.filled_by(500, seed => plan(random_manifest(u64(seed))))
   expect plans.count(each => each.loans.any(loan => loan.lender is not none)) >= 50
+}
+
+test "with required features, the plan or the refusal is the same as the model's" {
+  var plans = 0, over_limit = 0, over_allowances = 0
+  for seed in 0..5_000 {
+    manifest = random_release(u64(seed))
+    result = plan(manifest) catch e {
+      expect model.choose(manifest) is none and e == model.why_no_start(manifest)
+      expect e != :required_over_allowances([])
+      if e is :required_over_limit(_, _) { over_limit += 1 } else { over_allowances += 1 }
+      continue
+    }
+
+    if not model.required(manifest).is_empty() { plans += 1 }
+    expect_same_as_model(manifest, result)
+    expect_fair(manifest, result)
+  }
+
+  expect plans >= 500 and over_limit >= 500 and over_allowances >= 100
 }

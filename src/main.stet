@@ -6,7 +6,7 @@ import cli
 import io
 import json
 import system
-import /size_budget { Manifest }
+import /size_budget { Manifest, Problem }
 
 // Decides which features fit in an app's initial download.
 data Options {
@@ -17,6 +17,10 @@ Options is cli.Cli { manifest as "MANIFEST" }
 
 fn report_error(exit_code: u8, message: Str) -> u8 {
   io.report(exit_code, "size-budget: {system.unquoted_line(message)}")
+}
+
+fn exit_code_for(problem: Problem) -> u8 {
+  if problem is :required_over_limit(_, _) | :required_over_allowances(_) { 4 } else { 1 }
 }
 
 // Prints the command's answer, and returns its exit code.
@@ -40,6 +44,6 @@ fn main() -> u8 {
 
   // It's strict, since a misspelled "needs" would ship a component without what it needs.
   manifest = json.decode_strict<Manifest>(input) catch e { return report_error(1, "{e}") }
-  plan = size_budget.plan(manifest) catch e { return report_error(1, "{e}") }
+  plan = size_budget.plan(manifest) catch e { return report_error(exit_code_for(e), "{e}") }
   print_output(json.pretty(json.encode(plan)))
 }

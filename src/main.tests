@@ -1,5 +1,6 @@
 // These tests run the real main on a simulated machine.
 import server/scenarios { CommandResult, run_command, start_command }
+import ./samples { messenger }
 
 const small = `
   {
@@ -142,5 +143,54 @@ test "help that's lost exits with 3 too" with scenarios {
     process = start_command("--help")
     process.close_output()
     expect process.wait_for_exit(1m) == 3
+  })
+}
+
+fn expect_no_start(input: Str, message: Str) {
+  expect run_command("", input: input)
+    == CommandResult { exit_code: 4, stderr: "size-budget: {message}\n" }
+}
+
+test "required features that are over the limit exit with 4" with scenarios {
+  with_tool(
+    () => expect_no_start(
+      json.encode(messenger("shell search inbox")),
+      "the required features take 106 bytes, and the limit is 100",
+    )
+  )
+}
+
+test "required features that can't borrow exit with 4, and say who is over" with scenarios {
+  input = `
+    {"limit": 100, "teams": [{"name": "z", "allowance": 9}, {"name": "even", "allowance": 10},
+    {"name": "a", "allowance": 0}, {"name": "lender", "allowance": 81}],
+    "components": [{"name": "ui", "size": 30}, {"name": "own", "size": 81}],
+    "features": [{"name": "1", "team": "a", "priority": 0, "needs": ["ui"], "required": true},
+    {"name": "2", "team": "even", "priority": 0, "needs": ["ui"], "required": true},
+    {"name": "3", "team": "z", "priority": 0, "needs": ["ui"], "required": true},
+    {"name": "4", "team": "lender", "priority": 0, "needs": ["own"], "required": false}]}
+    `
+
+  lead = "the required features can't borrow enough: "
+  with_tool(() => {
+    expect_no_start(
+      json.encode(messenger("shell", shell: 60)),
+      lead + `team "core" is 21 bytes over its allowance`,
+    )
+    expect_no_start(
+      input,
+      lead + `team "z" is 1 byte over its allowance, team "a" is 10 bytes over its allowance`,
+    )
+  })
+}
+
+test "a feature's `required` is true or false, and nothing else" with scenarios {
+  input = json.encode(messenger("shell"))
+  with_tool(() => {
+    expect_refusal(
+      input.replace("true", each(`"yes"`, `"true"`, "1")),
+      `"features[0].required": must be true or false`,
+    )
+    expect_refusal(input.replace("true", "null"), `"features[0].required": is null`)
   })
 }

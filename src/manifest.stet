@@ -18,19 +18,30 @@ pub data Team { name: Text, allowance: ByteCount }
 pub data Component { name: Text, size: ByteCount, needs: List<Text> = [] }
 
 // A feature has no size of its own. Its code is one of the components that it `needs`.
-pub data Feature { name: Text, team: Text, priority: Priority, needs: List<Text> }
+pub data Feature {
+  name: Text,
+  team: Text,
+  priority: Priority,
+  needs: List<Text>,
+  required: Bool = false,  // whether every plan has to include it
+}
 
 pub Manifest is Json
 
 pub type Kind = team | component | feature
 
-// Why a manifest is refused.
+// Why there's no plan. The last two cases are for a valid manifest for which no start stands.
 pub type Problem =
   | repeated_name(kind: Kind, name: Text)
   | unknown_team(feature: Text, team: Text)
   | unknown_component(kind: Kind, name: Text, component: Text)
   | allowances_over_limit
   | sizes_too_large
+  | required_over_limit(size: Int, limit: Int)
+  | required_over_allowances(teams: List<Overrun>)
+
+// How far a team's charge for the required features alone is over its allowance.
+pub data Overrun { team: Text, bytes: Int }
 
 pub Problem is Shown {
   fn text(self) -> Text {
@@ -42,6 +53,16 @@ pub Problem is Shown {
         "{kind.name} {json.quote(name)} needs the unknown component {json.quote(component)}"
       :allowances_over_limit => "the teams' allowances add up to more than the limit"
       :sizes_too_large => "the components' sizes add up to more than {Int.max_value()} bytes"
+      :required_over_limit(size, limit) =>
+        "the required features take {size} bytes, and the limit is {limit}"
+      :required_over_allowances(teams) => {
+        overruns = teams.map(each => each.describe()).join(", ")
+        "the required features can't borrow enough: {overruns}"
+      }
     }
   }
+}
+
+fn Overrun.describe(self) -> Text {
+  "team {json.quote(@team)} is {@bytes} {if @bytes == 1 { "byte" } else { "bytes" }} over its allowance"
 }

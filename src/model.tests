@@ -1,7 +1,7 @@
 // A slow and plain planner, written from the rules. It keeps only the list of included features,
 // works out everything else from the manifest each time, and calls none of the library's code.
 
-import ./manifest { Feature, Manifest }
+import ./manifest { Feature, Manifest, Overrun, Problem }
 
 // The components that these features need, directly or not, in the manifest's order.
 pub fn needed_by(manifest: Manifest, features: [Feature]) -> List<Text> {
@@ -62,13 +62,31 @@ fn with_all_that_fit(manifest: Manifest, take included: List<Feature>) -> List<F
   }
 }
 
-pub fn choose(manifest: Manifest) -> List<Feature> {
-  var included = with_all_that_fit(manifest, [])
+pub fn required(manifest: Manifest) -> List<Feature> {
+  manifest.features.filter(feature => feature.required)
+}
+
+// Returns none if no start stands.
+pub fn choose(manifest: Manifest) -> List<Feature>? {
+  var included = with_all_that_fit(manifest, required(manifest))
+  if size(manifest, included) > manifest.limit { return none }
   loop {
     trials = queue(manifest, included).map(next => with_all_that_fit(manifest, included + [next]))
     included =
       trials.first_where(trial => size(manifest, trial) <= manifest.limit) else return included
   }
+}
+
+pub fn why_no_start(manifest: Manifest) -> Problem {
+  bytes = size(manifest, required(manifest))
+  if bytes > manifest.limit { return :required_over_limit(bytes, manifest.limit) }
+  var overruns = List<Overrun>()
+  for team in manifest.teams {
+    over = charge(manifest, required(manifest), team.name) - team.allowance
+    if over > 0 { overruns.push(Overrun { team: team.name, bytes: over }) }
+  }
+
+  :required_over_allowances(overruns)
 }
 
 // Pairs each byte that a team is short of with a spare one, both in the order that teams are

@@ -1,6 +1,6 @@
 // Short ways to write a manifest in a test.
 
-import ./manifest { ByteCount, Component, Feature, Priority, Team }
+import ./manifest { ByteCount, Component, Feature, Manifest, Priority, Team }
 
 pub fn team(name: Str, allowance: ByteCount) -> Team { Team { name, allowance } }
 
@@ -14,3 +14,26 @@ pub fn feature(name: Str, owner: Str, priority: Priority, needs: Str) -> Feature
 }
 
 fn names(words: Str) -> List<Text> { words.words().map(word => copy word) }
+
+// The manifest that the cases about a start begin from. `required` is a list of names too.
+pub fn messenger(required: Str = "", shell: ByteCount = 40, stickers: ByteCount = 20) -> Manifest {
+  features = [
+    feature("shell", "core", 1, "ui shell"),
+    feature("search", "core", 30, "ui search"),
+    feature("inbox", "chat", 20, "ui inbox"),
+    feature("stickers", "chat", 5, "ui stickers"),
+  ]
+
+  Manifest {
+    limit: 100,
+    teams: [team("core", 50), team("chat", 50)],
+    components: [
+      component("ui", 11),
+      component("shell", shell),
+      component("search", 30),
+      component("inbox", 25),
+      component("stickers", stickers),
+    ],
+    features: features.map(each => Feature { ..each, required: names(required).has(each.name) }),
+  }
+}
