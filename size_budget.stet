@@ -14,6 +14,7 @@ import ./src/bundle { Bundle }
 import ./src/catalog { Catalog, has_named }
 import ./src/lending
 import ./src/manifest
+import ./src/previous { carried_over }
 import ./src/rules
 
 // What goes in, and why it may be refused. src/manifest.stet describes these.
@@ -21,6 +22,7 @@ pub type Manifest = manifest.Manifest
 pub type Team = manifest.Team
 pub type Component = manifest.Component
 pub type Feature = manifest.Feature
+pub type PreviousPlan = manifest.PreviousPlan
 pub type ByteCount = manifest.ByteCount
 pub type Priority = manifest.Priority
 pub type Problem = manifest.Problem
@@ -52,9 +54,10 @@ pub data Loan { lender: Text?, borrower: Text, bytes: Int }
 pub Plan is Json
 pub Loan is Json { writes_null = true }
 
-// Chooses the features for the initial download, and works out each team's charge. The same
-// manifest always gives the same plan.
-pub fn plan(manifest: Manifest) -> Plan fails Problem {
+// Chooses the features for the initial download, and works out each team's charge. It starts from
+// the required features and those of the `previous` plan. The same input always gives the same
+// plan.
+pub fn plan(manifest: Manifest, previous: PreviousPlan? = none) -> Plan fails Problem {
   spec chosen = rules.chosen_from(manifest, result.included)
 
   claim terminates
@@ -185,7 +188,9 @@ pub fn plan(manifest: Manifest) -> Plan fails Problem {
 
   catalog = Catalog(manifest)
   required = required_alone(manifest, catalog)
-  bundle = admission.choose(required) else fail why_no_start(manifest, required)
+  carried = if previous is some(earlier) { carried_over(manifest, earlier) } else { [] }
+  bundle = admission.choose(required, required.included + carried)
+    else fail why_no_start(manifest, required)
   proof rules.all_that_fits_goes_in(manifest, bundle.included)
   proof rules.refusals_have_causes(manifest, bundle.included)
   Plan {

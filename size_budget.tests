@@ -1,4 +1,4 @@
-import ./src/samples { component, feature, messenger, team }
+import ./src/samples { component, feature, messenger, shipped, team }
 
 // Plans for one team, "app", that has the whole limit.
 fn plan_alone(limit: ByteCount, components: [Component], features: [Feature]) -> Plan {
@@ -280,4 +280,38 @@ test "there's no plan if the required features are over the limit" {
   expect plan(messenger("shell", shell: 89)) fails :required_over_allowances([
     Overrun { team: "core", bytes: 50 },
   ])
+}
+
+test "what shipped last time is kept, and a name that's gone is skipped" {
+  result = plan(messenger(), shipped("shell fax inbox stickers"))
+  expect result == plan(messenger("shell"))
+}
+
+test "the start loses its last feature if a lender's own would have no room" {
+  result = plan(messenger(), shipped("search shell"))
+  expect result.included == ["search", "inbox", "stickers"] and result.size == 86
+  expect result.teams.map(each => each.charge) == [36, 50]
+}
+
+test "features that were taken off compete like any other, and a required one stays" {
+  result = plan(messenger("shell"), shipped("search inbox stickers"))
+  expect result == plan(messenger("shell"))
+}
+
+test "a feature that's required and shipped before takes its place among the required" {
+  result = plan(messenger("shell"), shipped("stickers inbox shell"))
+  expect result.included == ["shell", "stickers", "inbox"]
+}
+
+test "a start can stand though the required features alone don't" {
+  // With "stickers" in, "inbox" no longer fits in its team's allowance.
+  manifest = messenger("shell", shell: 65, stickers: 21)
+  expect plan(manifest) fails :required_over_allowances([Overrun { team: "core", bytes: 26 }])
+  expect plan(manifest, shipped("stickers")).included == ["shell", "stickers"]
+}
+
+test "a name that's repeated in the previous plan is refused, before any start is tried" {
+  manifest = messenger(each("", "shell search inbox"))
+  expect plan(manifest, shipped("inbox inbox")) fails :repeated_in_previous("inbox")
+  expect plan(manifest, shipped("fax shell fax")) fails :repeated_in_previous("fax")
 }

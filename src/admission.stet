@@ -4,9 +4,9 @@ import ./bundle { Bundle }
 import ./ranking { best_of }
 import ./rules
 
-// After the `required` features, teams spend their own allowances, and then what's left is lent
-// out. It returns none if that start doesn't stand.
-pub fn choose(required: Bundle) -> Bundle? {
+// After the first start that stands, teams spend their own allowances, and then what's left is lent
+// out. `start` begins with the `required` features. It returns none if no start stands.
+pub fn choose(required: Bundle, start: [Size]) -> Bundle? {
   spec catalog = required.catalog
   claim if result is some(chosen) {
     chosen.catalog == catalog and is_within_limit(chosen) and is_settled(chosen)
@@ -18,10 +18,7 @@ pub fn choose(required: Bundle) -> Bundle? {
 
   claim if has_no_borrower(required) { result is not none }
 
-  var bundle = copy required
-  admit_all_that_fit(edit bundle)
-  prove if has_no_borrower(required) { is_within_limit(bundle) } by { within_limit(bundle) }
-  if bundle.room() < 0 { return none }
+  var bundle = try first_to_stand(required, start)
 
   // A loan that was refused may be possible after another, so every feature asks again each time.
   loop {
@@ -52,6 +49,25 @@ spec fn has_no_borrower(bundle: Bundle) -> Bool {
 proof fn within_limit(bundle: Bundle) {
   require has_no_borrower(bundle)
   claim is_within_limit(bundle)
+}
+
+// Takes features off the end of the start until it stands, and returns it with the features that
+// then fit. A start can stand though a shorter one doesn't, so every length has to be tried.
+fn first_to_stand(required: Bundle, start: [Size]) -> Bundle? {
+  for count in reverse required.included.size..start.size + 1 {
+    var trial = copy required
+    for at in required.included.size..count { trial.include(start[at]) }
+    admit_all_that_fit(edit trial)
+    prove if has_no_borrower(required) and count == required.included.size {
+      is_within_limit(trial)
+    } by {
+      within_limit(trial)
+    }
+
+    if trial.room() >= 0 { return trial }
+  }
+
+  none
 }
 
 // Admits the features that fit in their own teams' allowances, best first. Each may make another

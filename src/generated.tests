@@ -2,7 +2,7 @@
 
 import random
 import /size_budget { Plan, plan }
-import ./manifest { Component, Feature, Manifest, Team }
+import ./manifest { Component, Feature, Manifest, PreviousPlan, Team }
 import ./model
 
 // These aren't in order, so that a list which is sorted by mistake looks different.
@@ -44,8 +44,15 @@ fn random_release(seed: u64) -> Manifest {
   manifest
 }
 
-fn expect_same_as_model(manifest: Manifest, result: Plan) {
-  included = model.choose(manifest) else panic("the model has no plan")
+// Some of the names that a random manifest may have, in any order.
+fn random_previous(seed: u64) -> PreviousPlan {
+  var rng = random.new(seed +% 1), names = List.filled_by(10, at => name_at(at))
+  rng.shuffle(edit names)
+  PreviousPlan { included: names.first_items(rng.below(11)) }
+}
+
+fn expect_same_as_model(manifest: Manifest, result: Plan, previous: [Text] = []) {
+  included = model.choose(manifest, previous) else panic("the model has no plan")
   expect result.included == included.map(feature => feature.name)
   expect result.components == model.needed_by(manifest, included)
   expect result.size == model.size(manifest, included) and result.limit == manifest.limit
@@ -167,4 +174,40 @@ test "with required features, the plan or the refusal is the same as the model's
   }
 
   expect plans >= 500 and over_limit >= 500 and over_allowances >= 100
+}
+
+test "with a previous plan too, the plan or the refusal is the same as the model's" {
+  var whole = 0, cut_short = 0, refused = 0
+  for seed in 0..3_000 {
+    manifest = random_release(u64(seed))
+    previous = random_previous(u64(seed))
+    result = plan(manifest, previous) catch e {
+      expect model.choose(manifest, previous.included) is none and e == model.why_no_start(manifest)
+      refused += 1
+      continue
+    }
+
+    expect_same_as_model(manifest, result, previous.included)
+    expect_fair(manifest, result)
+    if model.stands(manifest, model.whole_start(manifest, previous.included)) {
+      expect result.deferred.all(each => not previous.included.has(each.name))
+      whole += 1
+    } else {
+      cut_short += 1
+    }
+  }
+
+  expect whole >= 300 and cut_short >= 300 and refused >= 300
+}
+
+test "an unchanged manifest, given its own plan, gets that plan again" {
+  var found = 0
+  for seed in 0..20_000 {
+    manifest = if seed % 2 == 0 { random_manifest(u64(seed)) } else { random_release(u64(seed)) }
+    first = plan(manifest, random_previous(u64(seed))) catch _ { continue }
+    expect plan(manifest, PreviousPlan { included: first.included }) == first
+    found += 1
+  }
+
+  expect found >= 10_000
 }

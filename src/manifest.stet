@@ -26,17 +26,22 @@ pub data Feature {
   required: Bool = false,  // whether every plan has to include it
 }
 
+// All that's used of an earlier plan: the features that it included, in its order.
+pub data PreviousPlan { included: List<Text> }
+
 pub Manifest is Json
+pub PreviousPlan is Json
 
 pub type Kind = team | component | feature
 
-// Why there's no plan. The last two cases are for a valid manifest for which no start stands.
+// Why there's no plan. The last two cases are for valid input for which no start stands.
 pub type Problem =
   | repeated_name(kind: Kind, name: Text)
   | unknown_team(feature: Text, team: Text)
   | unknown_component(kind: Kind, name: Text, component: Text)
   | allowances_over_limit
   | sizes_too_large
+  | repeated_in_previous(feature: Text)
   | required_over_limit(size: Int, limit: Int)
   | required_over_allowances(teams: List<Overrun>)
 
@@ -53,6 +58,7 @@ pub Problem is Shown {
         "{kind.name} {json.quote(name)} needs the unknown component {json.quote(component)}"
       :allowances_over_limit => "the teams' allowances add up to more than the limit"
       :sizes_too_large => "the components' sizes add up to more than {Int.max_value()} bytes"
+      :repeated_in_previous(feature) => "the previous plan includes {json.quote(feature)} twice"
       :required_over_limit(size, limit) =>
         "the required features take {size} bytes, and the limit is {limit}"
       :required_over_allowances(teams) => {

@@ -66,10 +66,30 @@ pub fn required(manifest: Manifest) -> List<Feature> {
   manifest.features.filter(feature => feature.required)
 }
 
+pub fn whole_start(manifest: Manifest, previous: [Text]) -> List<Feature> {
+  var start = required(manifest)
+  for name in previous {
+    for feature in manifest.features {
+      if feature.name == name { start.push_unique(feature) }
+    }
+  }
+
+  start
+}
+
+pub fn stands(manifest: Manifest, start: [Feature]) -> Bool {
+  size(manifest, with_all_that_fit(manifest, start)) <= manifest.limit
+}
+
 // Returns none if no start stands.
-pub fn choose(manifest: Manifest) -> List<Feature>? {
-  var included = with_all_that_fit(manifest, required(manifest))
-  if size(manifest, included) > manifest.limit { return none }
+pub fn choose(manifest: Manifest, previous: [Text] = []) -> List<Feature>? {
+  var start = whole_start(manifest, previous)
+  while not stands(manifest, start) {
+    last = try start.pop()
+    if last.required { return none }
+  }
+
+  var included = with_all_that_fit(manifest, start)
   loop {
     trials = queue(manifest, included).map(next => with_all_that_fit(manifest, included + [next]))
     included =

@@ -1,6 +1,6 @@
 // Short ways to write a manifest in a test.
 
-import ./manifest { ByteCount, Component, Feature, Manifest, Priority, Team }
+import ./manifest { ByteCount, Component, Feature, Manifest, PreviousPlan, Priority, Team }
 
 pub fn team(name: Str, allowance: ByteCount) -> Team { Team { name, allowance } }
 
@@ -12,6 +12,8 @@ pub fn component(name: Str, size: ByteCount, needs: Str = "") -> Component {
 pub fn feature(name: Str, owner: Str, priority: Priority, needs: Str) -> Feature {
   Feature { name, team: owner, priority, needs: names(needs) }
 }
+
+pub fn shipped(features: Str) -> PreviousPlan { PreviousPlan { included: names(features) } }
 
 fn names(words: Str) -> List<Text> { words.words().map(word => copy word) }
 
