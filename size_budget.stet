@@ -14,7 +14,7 @@ import ./src/bundle { Bundle }
 import ./src/catalog { Catalog, has_named }
 import ./src/lending
 import ./src/manifest
-import ./src/previous { carried_over }
+import ./src/previous { carried_over, changes_since }
 import ./src/rules
 
 // What goes in, and why it may be refused. src/manifest.stet describes these.
@@ -29,6 +29,9 @@ pub type Problem = manifest.Problem
 pub type Kind = manifest.Kind
 pub type Overrun = manifest.Overrun
 
+// How a plan differs from the previous one.
+pub type Changes = previous.Changes
+
 pub data Plan {
   limit: Int,
   size: Int,
@@ -37,6 +40,7 @@ pub data Plan {
   deferred: List<Deferred>,
   teams: List<TeamCharge>,
   loans: List<Loan>,
+  changes: Changes? = none,  // none if there was no previous plan
 }
 
 // A feature that's left for later download. `added_bytes` is how much of it the package lacks.
@@ -193,14 +197,16 @@ pub fn plan(manifest: Manifest, previous: PreviousPlan? = none) -> Plan fails Pr
     else fail why_no_start(manifest, required)
   proof rules.all_that_fits_goes_in(manifest, bundle.included)
   proof rules.refusals_have_causes(manifest, bundle.included)
+  included = included_features(manifest, bundle)
   Plan {
     limit: manifest.limit,
     size: bundle.ledger.size,
-    included: included_features(manifest, bundle),
+    included,
     components: shipped_components(manifest, bundle),
     deferred: deferred_features(manifest, bundle),
     teams: team_charges(manifest, bundle),
     loans: named_loans(manifest, bundle),
+    changes: previous.map(earlier => changes_since(earlier, manifest, included)),
   }
 }
 

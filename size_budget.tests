@@ -284,18 +284,21 @@ test "there's no plan if the required features are over the limit" {
 
 test "what shipped last time is kept, and a name that's gone is skipped" {
   result = plan(messenger(), shipped("shell fax inbox stickers"))
-  expect result == plan(messenger("shell"))
+  changes = Changes { added: [], dropped: [], removed: ["fax"] }
+  expect result == Plan { ..plan(messenger("shell")), changes }
 }
 
 test "the start loses its last feature if a lender's own would have no room" {
   result = plan(messenger(), shipped("search shell"))
   expect result.included == ["search", "inbox", "stickers"] and result.size == 86
   expect result.teams.map(each => each.charge) == [36, 50]
+  expect result.changes == Changes { added: ["inbox", "stickers"], dropped: ["shell"], removed: [] }
 }
 
 test "features that were taken off compete like any other, and a required one stays" {
   result = plan(messenger("shell"), shipped("search inbox stickers"))
-  expect result == plan(messenger("shell"))
+  changes = Changes { added: ["shell"], dropped: ["search"], removed: [] }
+  expect result == Plan { ..plan(messenger("shell")), changes }
 }
 
 test "a feature that's required and shipped before takes its place among the required" {
@@ -314,4 +317,25 @@ test "a name that's repeated in the previous plan is refused, before any start i
   manifest = messenger(each("", "shell search inbox"))
   expect plan(manifest, shipped("inbox inbox")) fails :repeated_in_previous("inbox")
   expect plan(manifest, shipped("fax shell fax")) fails :repeated_in_previous("fax")
+}
+
+test "a plan has changes only if there was a previous one, even an empty one" {
+  expect plan(messenger("shell")).changes is none
+  expect plan(messenger(), shipped("")).changes
+    == Changes { added: ["search", "inbox", "stickers"], dropped: [], removed: [] }
+}
+
+test "a plan with a loan stays the same when it's the previous one" {
+  manifest = messenger("shell", shell: 60, stickers: 30)
+  changes = Changes { added: [], dropped: [], removed: [] }
+  expect plan(manifest, shipped("shell inbox")) == Plan { ..plan(manifest), changes }
+}
+
+test "dropped and removed features are in the previous plan's order" {
+  result = plan(messenger(shell: 90, stickers: 90), shipped("telex stickers fax shell"))
+  expect result.changes == Changes {
+    added: ["search", "inbox"],
+    dropped: ["stickers", "shell"],
+    removed: ["telex", "fax"],
+  }
 }

@@ -1,7 +1,7 @@
 // Tries the library on random manifests, which are small enough that features often share and tie.
 
 import random
-import /size_budget { Plan, plan }
+import /size_budget { Changes, Plan, plan }
 import ./manifest { Component, Feature, Manifest, PreviousPlan, Team }
 import ./model
 
@@ -189,6 +189,12 @@ test "with a previous plan too, the plan or the refusal is the same as the model
 
     expect_same_as_model(manifest, result, previous.included)
     expect_fair(manifest, result)
+    expect result.changes == Changes {
+      added: result.included.filter(name => not previous.included.has(name)),
+      dropped: previous.included.filter(name => result.deferred.any(each => each.name == name)),
+      removed: previous.included.filter(name => manifest.features.all(each => each.name != name)),
+    }
+
     if model.stands(manifest, model.whole_start(manifest, previous.included)) {
       expect result.deferred.all(each => not previous.included.has(each.name))
       whole += 1
@@ -205,7 +211,8 @@ test "an unchanged manifest, given its own plan, gets that plan again" {
   for seed in 0..20_000 {
     manifest = if seed % 2 == 0 { random_manifest(u64(seed)) } else { random_release(u64(seed)) }
     first = plan(manifest, random_previous(u64(seed))) catch _ { continue }
-    expect plan(manifest, PreviousPlan { included: first.included }) == first
+    changes = Changes { added: [], dropped: [], removed: [] }
+    expect plan(manifest, PreviousPlan { included: first.included }) == Plan { ..first, changes }
     found += 1
   }
 
