@@ -194,3 +194,49 @@ test "a feature's `required` is true or false, and nothing else" with scenarios 
     expect_refusal(input.replace("true", "null"), `"features[0].required": is null`)
   })
 }
+
+// Runs the command with `previous` as the previous plan's file.
+fn expect_with_previous(previous: Str, manifest: Manifest, expected: CommandResult) {
+  scenarios.run(main, autostart: false, files: [("last.json", previous)], () => {
+    expect run_command("--previous last.json", input: json.encode(manifest)) == expected
+  })
+}
+
+test "with a previous plan, it reads only `included`, and ends with the changes" with scenarios {
+  previous = `{"limit": "?", "included": ["shell", "fax", "inbox", "stickers"], "by": [1.5, null]}`
+  plan = `
+    {"limit":100,"size":96,"included":["shell","inbox","stickers"],
+    "components":["ui","shell","inbox","stickers"],
+    "deferred":[{"name":"search","team":"core","added_bytes":30,"reason":"over_limit"}],
+    "teams":[{"name":"core","allowance":50,"charge":46},{"name":"chat","allowance":50,"charge":50}],
+    "loans":[],"changes":{"added":[],"dropped":[],"removed":["fax"]}}
+    `
+
+  stdout = json.pretty(plan.replace("\n", "")) + "\n"
+  expect_with_previous(previous, messenger(), CommandResult { stdout })
+}
+
+test "a bad previous plan exits with 1, even if no start would stand" with scenarios {
+  (previous, message) = each(
+    (`{}`, `is bad: "included": is needed`),
+    (`{"included": ["inbox", "inbox"]}`, `includes "inbox" twice`),
+    (`{"included": null}`, `is bad: "included": is null`),
+    (`{"included": "inbox"}`, `is bad: "included": must be a list`),
+    (`{"included": [1]}`, `is bad: "included[0]": must be a string`),
+    (`["inbox"]`, "is bad: must be an object"),
+    (`{"included": [,]}`, "is bad: must be JSON, but has a syntax error at byte 14"),
+  )
+
+  expect_with_previous(previous, messenger(each("", "shell search inbox")), CommandResult {
+    exit_code: 1,
+    stderr: "size-budget: the previous plan {message}\n",
+  })
+}
+
+test "a previous plan that can't be read exits with 2" with scenarios {
+  stderr = "size-budget: can't read the previous plan: \"x\": no such file or folder\n"
+  with_tool(() => {
+    expect run_command("app.json --previous x") == CommandResult { exit_code: 2, stderr }
+    expect run_command("--previous x", input: "\{}") == CommandResult { exit_code: 2, stderr }
+  })
+}

@@ -22,6 +22,16 @@ expect_exit 0 "$PROGRAM" "$(dirname "$0")/../examples/travel.json"
 expect_text out '"size": 8500000'
 expect_text out '"name": "video-tours"'
 
+mv out last.json
+expect_exit 0 "$PROGRAM" --previous last.json "$(dirname "$0")/../examples/travel.json"
+expect_text out '"size": 8500000'
+expect_text out '"added": []'
+
+sed 's/"priority"/"required": true, &/' "$(dirname "$0")/../examples/travel.json" > in
+expect_exit 4 "$PROGRAM" in
+expect_text err 'take 14500000 bytes'
+[ ! -s out ]
+
 echo '{"limit": 0}' > in
 expect_exit 1 "$PROGRAM" in
 expect_text err teams
