@@ -54,9 +54,10 @@ proof fn within_limit(bundle: Bundle) {
 // Takes features off the end of the start until it stands, and returns it with the features that
 // then fit. A start can stand though a shorter one doesn't, so every length has to be tried.
 fn first_to_stand(required: Bundle, start: [Size]) -> Bundle? {
+  // A bundle can't give a feature back, so each try resumes from a copy that was saved on the way.
+  var saved: List<Bundle> = [required]
   for count in reverse required.included.size..start.size + 1 {
-    var trial = copy required
-    for at in required.included.size..count { trial.include(start[at]) }
+    var trial = resume(edit saved, start[..count])
     admit_all_that_fit(edit trial)
     prove if has_no_borrower(required) and count == required.included.size {
       is_within_limit(trial)
@@ -68,6 +69,24 @@ fn first_to_stand(required: Bundle, start: [Size]) -> Bundle? {
   }
 
   none
+}
+
+// Extends the last of the `saved` bundles to all of `start`, and leaves ever longer parts of it
+// there. It saves one each time it has halved what's left, so that there are few, and the next try
+// is close.
+fn resume(edit saved: List<Bundle>, start: [Size]) -> Bundle {
+  var bundle = saved.pop() else panic("the required features alone are saved until the last try")
+  var next_save = bundle.included.size
+  for at in bundle.included.size..start.size {
+    if at == next_save {
+      saved.push(bundle)
+      next_save = start.size - (start.size - at) / 2
+    }
+
+    bundle.include(start[at])
+  }
+
+  bundle
 }
 
 // Admits the features that fit in their own teams' allowances, best first. Each may make another

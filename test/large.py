@@ -6,10 +6,13 @@ import random
 import subprocess
 
 
-def run(manifest):
-    done = subprocess.run(
-        [os.environ["PROGRAM"]], input=json.dumps(manifest).encode(), stdout=subprocess.PIPE, check=True
-    )
+def run(manifest, previous=None):
+    command = [os.environ["PROGRAM"]]
+    if previous:
+        with open("previous.json", "w") as file:
+            json.dump(previous, file)
+        command += ["--previous", "previous.json"]
+    done = subprocess.run(command, input=json.dumps(manifest).encode(), stdout=subprocess.PIPE, check=True)
     return json.loads(done.stdout)
 
 
@@ -52,6 +55,16 @@ def long_chain(length):
         ],
         "features": [{"name": "all", "team": "app", "priority": 1, "needs": ["c0"]}],
     }
+
+
+def resized(manifest, low, high):
+    """Multiplies each component's size by its own factor, from `low` to `high`."""
+    rng = random.Random(2)
+    components = [
+        {**component, "size": round(component["size"] * rng.uniform(low, high))}
+        for component in manifest["components"]
+    ]
+    return {**manifest, "components": components}
 
 
 def check(manifest, plan):
@@ -97,6 +110,12 @@ app = large_app(5_000, 20_000, 100)
 plan = run(app)
 check(app, plan)
 assert plan["loans"] and plan["deferred"]
+
+assert run(app, plan) == {**plan, "changes": {"added": [], "dropped": [], "removed": []}}
+for moved in resized(app, 0.98, 1.02), resized(app, 1.02, 1.02):
+    next_plan = run(moved, plan)
+    check(moved, next_plan)
+    assert next_plan["included"][:1_500] == plan["included"][:1_500]
 
 chain = long_chain(200_000)
 plan = run(chain)
