@@ -339,3 +339,20 @@ test "dropped and removed features are in the previous plan's order" {
     removed: ["telex", "fax"],
   }
 }
+
+test "one odd byte can decide whether a start stands" {
+  // If "map" is first, maps pays the odd byte of "ui", so "calls" fits, and there's no room for it.
+  manifest = Manifest {
+    limit: 31,
+    teams: [team("core", 0), team("maps", 11), team("chat", 20)],
+    components: [component("login", 10), component("ui", 11), component("calls", 15)],
+    features: [
+      Feature { ..feature("login", "core", 1, "login"), required: true },
+      feature("map", "maps", 5, "ui"),
+      feature("inbox", "chat", 9, "ui"),
+      feature("calls", "chat", 1, "calls"),
+    ],
+  }
+
+  expect plan(manifest, shipped("map")).included == ["login", "inbox", "map"]
+}

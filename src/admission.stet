@@ -58,6 +58,10 @@ fn first_to_stand(required: Bundle, start: [Size]) -> Bundle? {
   var saved: List<Bundle> = [required]
   for count in reverse required.included.size..start.size + 1 {
     var trial = resume(edit saved, start[..count])
+    if trial.room() < 0 or (count < start.size and makes_no_difference(trial, start[count])) {
+      continue
+    }
+
     admit_all_that_fit(edit trial)
     prove if has_no_borrower(required) and count == required.included.size {
       is_within_limit(trial)
@@ -87,6 +91,22 @@ fn resume(edit saved: List<Bundle>, start: [Size]) -> Bundle {
   }
 
   bundle
+}
+
+// Whether a start is sure to end as it did before `last` was taken off. That feature often goes
+// back in after a few others, and leaves just the same ledger. Seeing so spares the rest of a long
+// try.
+fn makes_no_difference(start: Bundle, last: Size) -> Bool {
+  var shorter = copy start, longer = copy start
+  longer.include(last)
+  while best_of(shorter, fitting(shorter)) is some(best) {
+    shorter.include(best)
+    if best == last { return shorter.ledger.accounts == longer.ledger.accounts }
+    if best_of(longer, fitting(longer)) != best { break }
+    longer.include(best)
+  }
+
+  false
 }
 
 // Admits the features that fit in their own teams' allowances, best first. Each may make another

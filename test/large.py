@@ -45,6 +45,26 @@ def large_app(feature_count, component_count, team_count):
     return {"limit": limit, "teams": teams, "components": components, "features": features}
 
 
+def crowded_app(feature_count):
+    """Every team fills its allowance, and the smallest does so early in the plan. Once sizes grow, no
+    start stands until it's cut back to there, so there are thousands of long tries."""
+    rng = random.Random(1)
+    teams = [{"name": f"t{at}", "allowance": 20_000_000 * weight} for at, weight in enumerate([1, 6, 6])]
+    components = [{"name": f"c{at}", "size": rng.randint(1_000, 200_000)} for at in range(feature_count)]
+    components += [{"name": f"lib{at}", "size": rng.randint(1_000, 200_000)} for at in range(100)]
+    features = [
+        {
+            "name": f"f{at}",
+            "team": rng.choice(teams)["name"],
+            "priority": rng.randint(1, 100),
+            "needs": [f"c{at}", f"lib{rng.randrange(100)}"],
+        }
+        for at in range(feature_count)
+    ]
+    limit = sum(team["allowance"] for team in teams)
+    return {"limit": limit, "teams": teams, "components": components, "features": features}
+
+
 def long_chain(length):
     """One feature needs a cycle of components that's too long to follow by recursion."""
     return {
@@ -77,7 +97,7 @@ def check(manifest, plan):
             name = queue.pop()
             if name not in found:
                 found.add(name)
-                queue += components[name]["needs"]
+                queue += components[name].get("needs", [])
         return found
 
     users = {}
@@ -116,6 +136,12 @@ for moved in resized(app, 0.98, 1.02), resized(app, 1.02, 1.02):
     next_plan = run(moved, plan)
     check(moved, next_plan)
     assert next_plan["included"][:1_500] == plan["included"][:1_500]
+
+app = crowded_app(5_000)
+moved = resized(app, 1, 1.02)
+next_plan = run(moved, run(app))
+check(moved, next_plan)
+assert 0 < len(next_plan["changes"]["dropped"]) < 100
 
 chain = long_chain(200_000)
 plan = run(chain)
