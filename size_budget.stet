@@ -10,11 +10,11 @@ part proofs/size_budget
 
 import json { Json }
 import ./src/admission
-import ./src/bundle { Bundle }
+import ./src/bundle { Bundle, still_waits }
 import ./src/catalog { Catalog, has_named }
 import ./src/lending
 import ./src/manifest
-import ./src/previous { carried_over, changes_since }
+import ./src/previous { are_changes, carried_over, changes_since }
 import ./src/rules
 
 // What goes in, and why it may be refused. src/manifest.stet describes these.
@@ -63,11 +63,40 @@ pub Loan is Json { writes_null = true }
 // plan.
 pub fn plan(manifest: Manifest, previous: PreviousPlan? = none) -> Plan fails Problem {
   spec chosen = rules.chosen_from(manifest, result.included)
+  spec before = included_before(previous)
+  spec start = rules.whole_start(manifest, before)
+  spec is_valid = rules.is_valid(manifest) and before.all_distinct(name => name)
 
   claim terminates
 
-  // Every valid manifest gets a plan, and no other does.
-  claim succeeds == rules.is_valid(manifest)
+  // Valid input gets a plan if any start stands, and no other does.
+  claim succeeds == (is_valid and rules.standing_count(manifest, start) is not none)
+
+  // That's so whenever each team's allowance covers its charge for the required features alone.
+  claim if is_valid and overruns_of(manifest).is_empty() { succeeds }
+
+  // Bad input is reported first. Otherwise a failure says what's wrong with the required features.
+  claim (fails :required_over_limit(_, _) or fails :required_over_allowances(_))
+    == (is_valid and fails)
+  claim if is_valid and fails Problem(problem) { explains_no_start(problem, manifest) }
+
+  // Every plan includes every required feature.
+  claim if succeeds {
+    manifest.features.all(feature => not feature.required or result.included.has(feature.name))
+  }
+
+  // Nothing that shipped last time is dropped if the whole start stands.
+  claim if succeeds and rules.stands(manifest, start) {
+    manifest.features.all(
+      feature => not before.has(feature.name) or result.included.has(feature.name)
+    )
+  }
+
+  // There are changes just if there's a previous plan, and they list what's different.
+  claim if succeeds { (result.changes is none) == (previous is none) }
+  claim if succeeds and result.changes is some(changes) {
+    are_changes(changes, before, manifest, result.included)
+  }
 
   claim if succeeds { result.size <= manifest.limit }
 
@@ -153,8 +182,9 @@ pub fn plan(manifest: Manifest, previous: PreviousPlan? = none) -> Plan fails Pr
     }
   }
 
-  // Of the features that may go in, the one with the most value per added byte goes first.
-  claim if succeeds { rules.is_in_order(manifest, chosen) }
+  // The first start that stands goes in first. After it, of the features that may go in, the one
+  // with the most value per added byte does.
+  claim if succeeds { rules.follows_start(manifest, start, chosen) }
 
   // A feature waits only if the package has no room for it, or its loan is refused.
   claim if succeeds { rules.is_finished(manifest, chosen) }
@@ -197,6 +227,7 @@ pub fn plan(manifest: Manifest, previous: PreviousPlan? = none) -> Plan fails Pr
     else fail why_no_start(manifest, required)
   proof rules.all_that_fits_goes_in(manifest, bundle.included)
   proof rules.refusals_have_causes(manifest, bundle.included)
+  proof rules.start_is_kept(manifest, before, bundle.included)
   included = included_features(manifest, bundle)
   Plan {
     limit: manifest.limit,
@@ -207,6 +238,38 @@ pub fn plan(manifest: Manifest, previous: PreviousPlan? = none) -> Plan fails Pr
     teams: team_charges(manifest, bundle),
     loans: named_loans(manifest, bundle),
     changes: previous.map(earlier => changes_since(earlier, manifest, included)),
+  }
+}
+
+spec fn included_before(previous: PreviousPlan?) -> [Text] {
+  if previous is some(earlier) { earlier.included } else { [] }
+}
+
+// How far a team's charge for the required features alone is over its allowance.
+spec fn overrun(manifest: Manifest, team: Int) -> Int {
+  listed = manifest.teams.get(team) else return 0
+  rules.charge(manifest, rules.required(manifest), team) - listed.allowance
+}
+
+spec fn overruns_of(manifest: Manifest) -> [Int] {
+  range_list(0, manifest.teams.size).filter(team => overrun(manifest, team) > 0)
+}
+
+spec fn are_overruns(overruns: [Overrun], manifest: Manifest, teams: [Int]) -> Bool {
+  overruns.size == teams.size and every at, team in teams {
+    0 <= team < manifest.teams.size
+      and overruns[at].team == manifest.teams[team].name
+      and overruns[at].bytes == overrun(manifest, team)
+  }
+}
+
+spec fn explains_no_start(problem: Problem, manifest: Manifest) -> Bool {
+  bytes = rules.size(manifest, rules.required(manifest))
+  if bytes > manifest.limit {
+    problem is :required_over_limit(size, limit) and size == bytes and limit == manifest.limit
+  } else {
+    problem is :required_over_allowances(teams)
+      and are_overruns(teams, manifest, overruns_of(manifest))
   }
 }
 
@@ -265,8 +328,17 @@ spec fn lent_unassigned(loans: [Loan]) -> Int {
 }
 
 fn required_alone(manifest: Manifest, catalog: Catalog) -> Bundle {
+  proved require catalog.manifest == manifest
+  claim result.catalog == catalog and result.included == rules.required(manifest)
+
   var bundle = Bundle(catalog)
   for at, feature in manifest.features {
+    invariant bundle.catalog == catalog and bundle.included.all(each => each < at)
+    invariant bundle.included == range_list(0, at).filter(each => rules.is_required(manifest, each))
+
+    proof still_waits(bundle, at)
+
+    // allow(slow-guard): it then passes over the same list anyway
     if feature.required { bundle.include(at) }
   }
 
@@ -274,13 +346,25 @@ fn required_alone(manifest: Manifest, catalog: Catalog) -> Bundle {
 }
 
 fn why_no_start(manifest: Manifest, required: Bundle) -> Problem {
+  proved require required.catalog.manifest == manifest
+  proved require required.included == rules.required(manifest)
+  claim explains_no_start(result, manifest)
+
   if required.room() < 0 {
     return :required_over_limit(required.ledger.size, manifest.limit)
   }
 
-  overruns = team_charges(manifest, required)
-    .filter(team => team.charge > team.allowance)
-    .map(team => Overrun { team: team.name, bytes: team.charge - team.allowance })
+  var overruns = List<Overrun>()
+  for at, team in manifest.teams {
+    invariant are_overruns(
+      overruns,
+      manifest,
+      range_list(0, at).filter(each => overrun(manifest, each) > 0),
+    )
+
+    bytes = required.ledger.charges[at] - team.allowance
+    if bytes > 0 { overruns.push(Overrun { team: team.name, bytes }) }
+  }
 
   :required_over_allowances(overruns)
 }
@@ -301,7 +385,7 @@ fn deferred_features(manifest: Manifest, bundle: Bundle) -> List<Deferred> {
   claim has_deferrals(result, manifest, bundle.included)
   claim lists_some(result.map(each => each.name), manifest.features.map(feature => feature.name))
   claim every at, feature in manifest.features {
-    result.any(each => each.name == feature.name) == bundle.waiting.has(at)
+    result.any(each => each.name == feature.name) != bundle.included.has(at)
   }
 
   bundle.waiting.map(feature => deferral(manifest, bundle, feature))
@@ -316,6 +400,12 @@ fn shipped_components(manifest: Manifest, bundle: Bundle) -> List<Text> {
 
   claim every at, component in manifest.components {
     result.has(component.name) == not bundle.ledger.accounts[at].payers.is_empty()
+  }
+
+  claim every at, feature in manifest.features {
+    if bundle.included.has(at) { feature.needs.all(need => result.has(need)) }
+  } by {
+    direct_needs_are_shipped(manifest, bundle, at)
   }
 
   claim every at, component in manifest.components {

@@ -2,6 +2,18 @@
 
 part of size_budget
 
+proof fn direct_needs_are_shipped(manifest: Manifest, bundle: Bundle, feature: Int) {
+  require bundle.catalog.manifest == manifest, 0 <= feature < manifest.features.size
+  claim not bundle.included.has(feature) or every name in manifest.features[feature].needs {
+    any at, account in bundle.ledger.accounts {
+      manifest.components[at].name == name and not account.payers.is_empty()
+    }
+  }
+
+  spec needs = bundle.catalog.features[feature].needs
+  prove has_named(needs, manifest.features[feature].needs, manifest.components)
+}
+
 proof fn needs_are_shipped(manifest: Manifest, bundle: Bundle, component: Int) {
   require bundle.catalog.manifest == manifest, 0 <= component < manifest.components.size
   claim bundle.ledger.accounts[component].payers.is_empty()

@@ -1,6 +1,7 @@
 // Chooses the features for the initial download, by value per added byte.
 
-import ./bundle { Bundle }
+import ./bundle { Bundle, still_waits }
+import ./catalog { Catalog }
 import ./ranking { best_of }
 import ./rules
 
@@ -8,26 +9,33 @@ import ./rules
 // out. `start` begins with the `required` features. It returns none if no start stands.
 pub fn choose(required: Bundle, start: [Size]) -> Bundle? {
   spec catalog = required.catalog
+  spec manifest = catalog.manifest
+  proved require is_start(required, start)
+  claim (result is none) == (rules.standing_count(manifest, start) is none)
+  claim if has_no_borrower(required) { result is not none }
   claim if result is some(chosen) {
     chosen.catalog == catalog and is_within_limit(chosen) and is_settled(chosen)
   }
 
   claim if result is some(chosen) {
-    is_in_order(chosen) and rules.is_finished(catalog.manifest, chosen.included)
+    rules.follows_start(manifest, start, chosen.included)
+      and rules.is_finished(manifest, chosen.included)
   }
 
-  claim if has_no_borrower(required) { result is not none }
-
   var bundle = try first_to_stand(required, start)
+  spec standing = start[..rules.standing_count(manifest, start) else 0]
 
   // A loan that was refused may be possible after another, so every feature asks again each time.
   loop {
     // The rules hold between loans, and not just at the end.
     invariant bundle.catalog == catalog and is_within_limit(bundle) and is_settled(bundle)
+    invariant rules.is_in_order(manifest, standing, bundle.included)
     decreases bundle.waiting.size
 
+    spec before = bundle.included
     waiting_before = bundle.waiting.size
     grant_best_loan(edit bundle)
+    proof rules.orders_join(manifest, standing, before, bundle.included)
     if bundle.waiting.size == waiting_before { return bundle }
   }
 }
@@ -38,56 +46,102 @@ pub spec fn is_settled(bundle: Bundle) -> Bool {
   rules.is_settled(bundle.catalog.manifest, bundle.included)
 }
 
-pub spec fn is_in_order(bundle: Bundle) -> Bool {
-  rules.is_in_order(bundle.catalog.manifest, bundle.included)
+pub spec fn is_start(required: Bundle, start: [Size]) -> Bool {
+  required.included == rules.required(required.catalog.manifest) and leads_to(required, start)
 }
 
-spec fn has_no_borrower(bundle: Bundle) -> Bool {
+// Whether a bundle has the first few features of `start`, and could take the rest.
+spec fn leads_to(bundle: Bundle, start: [Size]) -> Bool {
+  bundle.included.is_prefix_of(start)
+    and start.all_distinct(feature => feature)
+    and start.all(feature => feature < bundle.catalog.features.size)
+}
+
+// Whether these bundles have ever longer parts of `start`, from `least` features to at most `most`.
+spec fn are_saved(saved: [Bundle], catalog: Catalog, start: [Size], least: Int, most: Int) -> Bool {
+  (if saved.is_empty() { most < least } else { saved[0].included.size == least })
+    and every at, bundle in saved {
+      bundle.catalog == catalog
+        and bundle.included.is_prefix_of(start)
+        and least <= bundle.included.size <= most
+        and every earlier in 0..at { saved[earlier].included.size < bundle.included.size }
+    }
+}
+
+pub spec fn has_no_borrower(bundle: Bundle) -> Bool {
   every team, charge in bundle.ledger.charges { charge <= bundle.catalog.allowances[team] }
 }
 
 proof fn within_limit(bundle: Bundle) {
-  require has_no_borrower(bundle)
-  claim is_within_limit(bundle)
+  claim if has_no_borrower(bundle) { is_within_limit(bundle) }
 }
 
 // Takes features off the end of the start until it stands, and returns it with the features that
 // then fit. A start can stand though a shorter one doesn't, so every length has to be tried.
 fn first_to_stand(required: Bundle, start: [Size]) -> Bundle? {
+  spec catalog = required.catalog
+  spec manifest = catalog.manifest
+  proved require is_start(required, start)
+  claim (result is none) == (rules.standing_count(manifest, start) is none)
+  claim if has_no_borrower(required) { result is not none }
+  claim if result is some(bundle) {
+    bundle.catalog == catalog
+      and is_within_limit(bundle)
+      and is_settled(bundle)
+      and rules.follows_start(manifest, start, bundle.included)
+  }
+
   // A bundle can't give a feature back, so each try resumes from a copy that was saved on the way.
   var saved: List<Bundle> = [required]
-  for count in reverse required.included.size..start.size + 1 {
-    var trial = resume(edit saved, start[..count])
-    if trial.room() < 0 or (count < start.size and makes_no_difference(trial, start[count])) {
-      continue
+  least = required.included.size
+  for count in reverse least..start.size + 1 {
+    invariant are_saved(saved, catalog, start, least, count - 1)
+    invariant count > least or not has_no_borrower(required)
+    invariant count > start.size or not rules.stands(manifest, start[..count])
+    invariant rules.standing_count(manifest, start)
+      == if count > least { rules.standing_count(manifest, start[..count - 1]) } else { none }
+
+    var trial = resume(edit saved, start, count)
+    prove if count < start.size { trial.waiting.has(start[count]) } by {
+      still_waits(trial, start[count])
     }
 
+    prove count == start.size or trial.included + [start[count]] == start[..count + 1]
+    prove count == 0 or start[..count][..count - 1] == start[..count - 1]
+    proof within_limit(trial)
+    if trial.room() < 0 { continue }
+    if least < count < start.size and makes_no_difference(trial, start[count]) { continue }
     admit_all_that_fit(edit trial)
-    prove if has_no_borrower(required) and count == required.included.size {
-      is_within_limit(trial)
-    } by {
-      within_limit(trial)
-    }
-
+    proof within_limit(trial)
     if trial.room() >= 0 { return trial }
   }
 
   none
 }
 
-// Extends the last of the `saved` bundles to all of `start`, and leaves ever longer parts of it
-// there. It saves one each time it has halved what's left, so that there are few, and the next try
-// is close.
-fn resume(edit saved: List<Bundle>, start: [Size]) -> Bundle {
+// Extends the last of the `saved` bundles to the first `count` features of `start`. It saves a copy
+// each time it has halved what's left, so that there are few, and one is close to the next try.
+fn resume(edit saved: List<Bundle>, start: [Size], count: Size) -> Bundle {
+  proved require not saved.is_empty(), count <= start.size
+  spec catalog = old saved[0].catalog
+  spec least = old saved[0].included.size
+  proved require leads_to(saved[0], start), are_saved(saved, catalog, start, least, count)
+  claim result.catalog == catalog and result.included == start[..count]
+  claim are_saved(saved, catalog, start, least, count - 1)
+
   var bundle = saved.pop() else panic("the required features alone are saved until the last try")
   var next_save = bundle.included.size
-  for at in bundle.included.size..start.size {
+  for at in bundle.included.size..count {
+    invariant bundle.catalog == catalog and bundle.included == start[..at]
+    invariant are_saved(saved, catalog, start, least, at - 1) and (at > least or next_save == at)
+
     if at == next_save {
       saved.push(bundle)
-      next_save = start.size - (start.size - at) / 2
+      next_save = count - (count - at) / 2
     }
 
-    bundle.include(start[at])
+    proof still_waits(bundle, start[at])
+    bundle.include(start[at])  // allow(slow-guard): it then passes over the same list anyway
   }
 
   bundle
@@ -97,13 +151,39 @@ fn resume(edit saved: List<Bundle>, start: [Size]) -> Bundle {
 // back in after a few others, and leaves just the same ledger. Seeing so spares the rest of a long
 // try.
 fn makes_no_difference(start: Bundle, last: Size) -> Bool {
+  spec manifest = start.catalog.manifest
+  proved require start.waiting.has(last)
+  claim if result {
+    rules.stands(manifest, start.included) == rules.stands(manifest, start.included + [last])
+  }
+
   var shorter = copy start, longer = copy start
-  longer.include(last)
-  while best_of(shorter, fitting(shorter)) is some(best) {
-    shorter.include(best)
-    if best == last { return shorter.ledger.accounts == longer.ledger.accounts }
-    if best_of(longer, fitting(longer)) != best { break }
-    longer.include(best)
+  longer.include(last)  // allow(slow-guard): copying has just read the same list
+  while admit_best_fit(edit shorter) is some(best) {
+    invariant shorter.catalog == start.catalog and longer.catalog == start.catalog
+    invariant rules.stands(manifest, shorter.included) == rules.stands(manifest, start.included)
+    invariant rules.stands(manifest, longer.included)
+      == rules.stands(manifest, start.included + [last])
+    invariant longer.included.size == shorter.included.size + 1
+    invariant every feature in 0..manifest.features.size {
+      longer.included.has(feature) == (shorter.included.has(feature) or feature == last)
+    }
+
+    if best == last and shorter.ledger.accounts == longer.ledger.accounts {
+      prove every at, account in shorter.ledger.accounts {
+        account.payers == longer.ledger.accounts[at].payers
+      }
+
+      prove every at in 0..manifest.components.size {
+        rules.payers(manifest, shorter.included, at) == shorter.ledger.accounts[at].payers
+          and rules.payers(manifest, longer.included, at) == longer.ledger.accounts[at].payers
+      }
+
+      proof rules.alike_overflow_alike(manifest, shorter.included, longer.included)
+      return true
+    }
+
+    if best == last or admit_best_fit(edit longer) != best { break }
   }
 
   false
@@ -114,33 +194,53 @@ fn makes_no_difference(start: Bundle, last: Size) -> Bool {
 // which can only happen if a team has borrowed.
 fn admit_all_that_fit(edit bundle: Bundle) {
   spec manifest = old bundle.catalog.manifest
-  proved require is_in_order(bundle)
   claim bundle.catalog == old bundle.catalog and bundle.waiting.size <= old bundle.waiting.size
-  claim is_in_order(bundle) and (old bundle.included).is_prefix_of(bundle.included)
+  claim rules.is_in_order(manifest, old bundle.included, bundle.included)
   claim is_settled(bundle) or not is_within_limit(bundle)
   claim if has_no_borrower(old bundle) { has_no_borrower(bundle) }
-  claim is_within_limit(bundle) or rules.overflows(manifest, old bundle.included)
+  claim is_within_limit(bundle) == rules.stands(manifest, old bundle.included)
 
-  while bundle.room() >= 0 and best_of(bundle, fitting(bundle)) is some(best) {
+  while bundle.room() >= 0 {
     invariant bundle.catalog == old bundle.catalog
-    invariant is_in_order(bundle) and (old bundle.included).is_prefix_of(bundle.included)
-    invariant if rules.overflows(manifest, bundle.included) {
-      rules.overflows(manifest, old bundle.included)
-    }
+    invariant rules.is_in_order(manifest, old bundle.included, bundle.included)
+    invariant rules.stands(manifest, bundle.included) == rules.stands(manifest, old bundle.included)
 
-    prove rules.is_best_fit(manifest, bundle.included, best)
-    proof rules.stays_in_order(manifest, bundle.included, best)
-    bundle.include(best)  // allow(slow-guard): ranking has just read the same list
+    spec before = bundle.included
+    best = admit_best_fit(edit bundle) else return
+    proof rules.stays_in_order(manifest, old bundle.included, before, best)
   }
+}
+
+// Admits the best feature that fits in its own team's allowance, if there is one, and returns it.
+fn admit_best_fit(edit bundle: Bundle) -> Size? {
+  spec manifest = old bundle.catalog.manifest
+  spec before = old bundle.included
+  claim bundle.catalog == old bundle.catalog
+  claim rules.stands(manifest, bundle.included) == rules.stands(manifest, before)
+  claim if has_no_borrower(old bundle) { has_no_borrower(bundle) }
+  claim if result is some(best) {
+    rules.is_best_fit(manifest, before, best)
+      and bundle.included == before + [best]
+      and bundle.waiting.size < old bundle.waiting.size
+  } else {
+    bundle.included == before and is_settled(bundle)
+  }
+
+  best = try best_of(bundle, fitting(bundle))
+  prove rules.is_best_fit(manifest, before, best)
+  bundle.include(best)  // allow(slow-guard): ranking has just read the same list
+  proof rules.best_fit_keeps_outcome(manifest, before, best)
+  best
 }
 
 // Admits the best waiting feature that the package has room for and whose loan isn't refused, if
 // any.
 fn grant_best_loan(edit bundle: Bundle) {
   spec manifest = old bundle.catalog.manifest
-  proved require is_within_limit(bundle), is_settled(bundle), is_in_order(bundle)
+  proved require is_within_limit(bundle), is_settled(bundle)
   claim bundle.catalog == old bundle.catalog and bundle.waiting.size <= old bundle.waiting.size
-  claim is_within_limit(bundle) and is_settled(bundle) and is_in_order(bundle)
+  claim is_within_limit(bundle) and is_settled(bundle)
+  claim rules.is_in_order(manifest, old bundle.included, bundle.included)
   claim bundle.waiting.size < old bundle.waiting.size
     or rules.is_finished(manifest, bundle.included)
 
@@ -152,8 +252,6 @@ fn grant_best_loan(edit bundle: Bundle) {
     }
 
     best = best_of(bundle, borrowers(bundle, is_refused)) else return
-    prove rules.is_best_borrower(manifest, bundle.included, best)
-    proof rules.stays_in_order(manifest, bundle.included, best)
 
     // Sharing the new feature's components can make a lender's own feature fit. That one has the
     // first call on the allowance, so the loan stands only if there's room for both.
@@ -161,6 +259,10 @@ fn grant_best_loan(edit bundle: Bundle) {
     trial.include(best)  // allow(slow-guard): ranking has just read the same list
     admit_all_that_fit(edit trial)
     if trial.room() >= 0 {
+      spec before = bundle.included
+      prove rules.is_best_borrower(manifest, before, best)
+      proof rules.stays_in_order(manifest, before, before, best)
+      proof rules.orders_join(manifest, before, before + [best], trial.included)
       bundle = trial
       return
     }

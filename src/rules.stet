@@ -180,6 +180,51 @@ pub spec fn overflows(manifest: Manifest, chosen: [Int]) -> Bool {
   }
 }
 
+pub spec fn is_required(manifest: Manifest, feature: Int) -> Bool {
+  listed = manifest.features.get(feature) else return false
+  listed.required
+}
+
+pub spec fn required(manifest: Manifest) -> [Int] {
+  claim result.all(feature => is_required(manifest, feature))
+  claim every feature in 0..manifest.features.size {
+    result.has(feature) == is_required(manifest, feature)
+  }
+
+  range_list(0, manifest.features.size).filter(feature => is_required(manifest, feature))
+}
+
+// The other features that the `previous` plan included and the manifest still has, in that order.
+pub spec fn carried_over(manifest: Manifest, previous: [Text]) -> [Int] {
+  chosen_from(manifest, previous)
+    .filter(feature => feature >= 0 and not is_required(manifest, feature))
+}
+
+pub spec fn whole_start(manifest: Manifest, previous: [Text]) -> [Int] {
+  required(manifest) + carried_over(manifest, previous)
+}
+
+pub spec fn stands(manifest: Manifest, start: [Int]) -> Bool { not overflows(manifest, start) }
+
+// How many features a start has left when it first stands, if the last is taken off each time that
+// it doesn't. It's none if that would take off a required one.
+pub spec fn standing_count(manifest: Manifest, start: [Int]) -> Int? {
+  decreases start.size
+  claim if result is some(count) {
+    min(required(manifest).size, start.size) <= count <= start.size
+  }
+
+  if stands(manifest, start) { return start.size }
+  if start.size <= required(manifest).size { return none }
+  standing_count(manifest, start[..start.size - 1])
+}
+
+// Whether the first start to stand was admitted first, and the rest in order after it.
+pub spec fn follows_start(manifest: Manifest, start: [Int], chosen: [Int]) -> Bool {
+  count = standing_count(manifest, start) else return false
+  is_in_order(manifest, start[..count], chosen)
+}
+
 // Whether each waiting feature has a reason to wait.
 pub spec fn is_finished(manifest: Manifest, chosen: [Int]) -> Bool {
   every feature in waiting(manifest, chosen) {
@@ -187,11 +232,15 @@ pub spec fn is_finished(manifest: Manifest, chosen: [Int]) -> Bool {
   }
 }
 
-// Whether each feature was the right one to admit after those before it.
-pub spec fn is_in_order(manifest: Manifest, chosen: [Int]) -> Bool {
+// Whether `chosen` begins with `start`, and each later feature was the right one to admit after
+// those before it.
+pub spec fn is_in_order(manifest: Manifest, start: [Int], chosen: [Int]) -> Bool {
   opaque
 
-  every at, feature in chosen { is_next(manifest, chosen[..at], feature) }
+  claim if result { start.is_prefix_of(chosen) }
+
+  start.is_prefix_of(chosen)
+    and every at in start.size..chosen.size { is_next(manifest, chosen[..at], chosen[at]) }
 }
 
 // A feature may borrow only when no waiting feature fits in its own team's allowance.
@@ -210,6 +259,7 @@ pub spec fn is_next(manifest: Manifest, chosen: [Int], feature: Int) -> Bool {
 pub spec fn is_best_borrower(manifest: Manifest, chosen: [Int], feature: Int) -> Bool {
   waiting(manifest, chosen).has(feature)
     and has_room(manifest, chosen, feature)
+    and not is_refused(manifest, chosen, feature)
     and every rival in waiting(manifest, chosen) {
       if has_room(manifest, chosen, rival) and outranks(manifest, chosen, rival, feature) {
         is_refused(manifest, chosen, rival)

@@ -91,3 +91,10 @@ proof fn quote_follows_rules(ledger: Ledger, catalog: Catalog, included: [Int], 
     at => quotes.charge_at(ledger.accounts, at, team),
   )
 }
+
+pub proof fn still_waits(bundle: Bundle, feature: Int) {
+  require 0 <= feature < bundle.catalog.features.size, not bundle.included.has(feature)
+  claim bundle.waiting.has(feature)
+
+  prove rules.waiting(bundle.catalog.manifest, bundle.included).has(feature)
+}

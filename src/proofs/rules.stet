@@ -58,7 +58,116 @@ pub proof fn refusals_have_causes(manifest: Manifest, chosen: [Int]) {
   }
 }
 
-pub proof fn stays_in_order(manifest: Manifest, chosen: [Int], feature: Int) {
-  require is_in_order(manifest, chosen), is_next(manifest, chosen, feature)
-  claim is_in_order(manifest, chosen + [feature])
+pub proof fn stays_in_order(manifest: Manifest, start: [Int], chosen: [Int], feature: Int) {
+  require is_in_order(manifest, start, chosen), is_next(manifest, chosen, feature)
+  claim is_in_order(manifest, start, chosen + [feature])
+}
+
+pub proof fn orders_join(manifest: Manifest, start: [Int], middle: [Int], chosen: [Int]) {
+  require is_in_order(manifest, start, middle), is_in_order(manifest, middle, chosen)
+  claim is_in_order(manifest, start, chosen)
+
+  prove every at in start.size..middle.size { chosen[..at] == middle[..at] }
+}
+
+// There's only one best fit, so admitting it doesn't change whether the package overflows.
+pub proof fn best_fit_keeps_outcome(manifest: Manifest, chosen: [Int], feature: Int) {
+  require is_best_fit(manifest, chosen, feature), chosen.size < manifest.features.size
+  claim overflows(manifest, chosen + [feature]) == overflows(manifest, chosen)
+
+  size_grows(manifest, chosen, chosen + [feature])
+  prove every other in 0..manifest.features.size {
+    other == feature or not is_best_fit(manifest, chosen, other)
+  }
+}
+
+// Whether two lists have the same features, and each component has the same payers in the same
+// order.
+pub spec fn are_alike(manifest: Manifest, ours: [Int], theirs: [Int]) -> Bool {
+  ours.size == theirs.size
+    and (every feature in 0..manifest.features.size { ours.has(feature) == theirs.has(feature) })
+    and every component in 0..manifest.components.size {
+      payers(manifest, ours, component) == payers(manifest, theirs, component)
+    }
+}
+
+pub proof fn alike_overflow_alike(manifest: Manifest, ours: [Int], theirs: [Int]) {
+  spec count = manifest.features.size
+
+  require are_alike(manifest, ours, theirs)
+  decreases max(count - ours.size, 0)
+
+  claim overflows(manifest, ours) == overflows(manifest, theirs)
+
+  alike_cost_alike(manifest, ours, theirs, 0)
+  if ours.size < count {
+    prove every feature in 0..count {
+      overflows(manifest, ours + [feature]) == overflows(manifest, theirs + [feature])
+    } by {
+      stay_alike(manifest, ours, theirs, feature)
+      alike_overflow_alike(manifest, ours + [feature], theirs + [feature])
+    }
+
+    alike_rank_alike(manifest, ours, theirs)
+  }
+}
+
+proof fn alike_rank_alike(manifest: Manifest, ours: [Int], theirs: [Int]) {
+  spec count = manifest.features.size
+
+  require are_alike(manifest, ours, theirs)
+
+  claim every feature in 0..count {
+    is_best_fit(manifest, ours, feature) == is_best_fit(manifest, theirs, feature)
+  }
+
+  alike_cost_alike(manifest, ours, theirs, 0)
+  prove every feature in 0..count {
+    fits(manifest, ours, feature) == fits(manifest, theirs, feature)
+      and added_bytes(manifest, ours, feature) == added_bytes(manifest, theirs, feature)
+  } by {
+    stay_alike(manifest, ours, theirs, feature)
+    alike_cost_alike(manifest, ours + [feature], theirs + [feature], team_of(manifest, feature))
+  }
+
+  prove waiting(manifest, ours) == waiting(manifest, theirs)
+}
+
+proof fn stay_alike(manifest: Manifest, ours: [Int], theirs: [Int], feature: Int) {
+  require are_alike(manifest, ours, theirs)
+  claim are_alike(manifest, ours + [feature], theirs + [feature])
+
+  prove (ours + [feature])[..ours.size] == ours and (theirs + [feature])[..theirs.size] == theirs
+}
+
+proof fn alike_cost_alike(manifest: Manifest, ours: [Int], theirs: [Int], team: Int) {
+  require are_alike(manifest, ours, theirs)
+  claim size(manifest, ours) == size(manifest, theirs)
+  claim charge(manifest, ours, team) == charge(manifest, theirs, team)
+
+  prove every at in 0..manifest.components.size {
+    is_shipped(manifest, ours, at) == is_shipped(manifest, theirs, at)
+  }
+}
+
+pub proof fn start_is_kept(manifest: Manifest, previous: [Text], chosen: [Int]) {
+  spec start = whole_start(manifest, previous)
+
+  require manifest.features.all_distinct(feature => feature.name)
+  require follows_start(manifest, start, chosen)
+
+  claim required(manifest).is_prefix_of(chosen)
+  claim every at, feature in manifest.features { not feature.required or chosen.has(at) }
+  claim if stands(manifest, start) {
+    every at, feature in manifest.features { not previous.has(feature.name) or chosen.has(at) }
+  }
+
+  prove every at, feature in manifest.features {
+    not previous.has(feature.name) or start.has(at)
+  } by {
+    if previous.find_where(name => name == feature.name) is some(place) {
+      prove chosen_from(manifest, previous)[place] == at
+      prove is_required(manifest, at) or carried_over(manifest, previous).has(at)
+    }
+  }
 }
