@@ -14,7 +14,7 @@ import ./src/bundle { Bundle, still_waits }
 import ./src/catalog { Catalog, has_named }
 import ./src/lending
 import ./src/manifest
-import ./src/previous { are_changes, carried_over, changes_since }
+import ./src/previous { are_changes, carried_over, changes_since, nothing_changes }
 import ./src/rules
 
 // What goes in, and why it may be refused. src/manifest.stet describes these.
@@ -68,6 +68,7 @@ pub fn plan(manifest: Manifest, previous: PreviousPlan? = none) -> Plan fails Pr
   spec is_valid = rules.is_valid(manifest) and before.all_distinct(name => name)
 
   claim terminates
+  claim never panics
 
   // Valid input gets a plan if any start stands, and no other does.
   claim succeeds == (is_valid and rules.standing_count(manifest, start) is not none)
@@ -98,7 +99,9 @@ pub fn plan(manifest: Manifest, previous: PreviousPlan? = none) -> Plan fails Pr
     are_changes(changes, before, manifest, result.included)
   }
 
-  claim if succeeds { result.size <= manifest.limit }
+  claim if succeeds {
+    result.size <= manifest.limit and result.size == rules.size(manifest, chosen)
+  }
 
   // A shipped component is counted once, and the charges add up to the same size.
   claim if succeeds {
@@ -182,6 +185,8 @@ pub fn plan(manifest: Manifest, previous: PreviousPlan? = none) -> Plan fails Pr
     }
   }
 
+  claim if succeeds { rules.is_settled(manifest, chosen) }
+
   // The first start that stands goes in first. After it, of the features that may go in, the one
   // with the most value per added byte does.
   claim if succeeds { rules.follows_start(manifest, start, chosen) }
@@ -239,6 +244,26 @@ pub fn plan(manifest: Manifest, previous: PreviousPlan? = none) -> Plan fails Pr
     loans: named_loans(manifest, bundle),
     changes: previous.map(earlier => changes_since(earlier, manifest, included)),
   }
+}
+
+// An unchanged manifest, given its own plan, gets the same features in the same order, and no
+// changes.
+pub proof fn own_plan_is_kept(manifest: Manifest, previous: PreviousPlan?, own: PreviousPlan) {
+  require plan(manifest, previous) returns first and first.included == own.included
+  claim plan(manifest, own) returns second
+    and second.included == own.included
+    and second.changes is some(changes)
+    and changes.added.is_empty()
+    and changes.dropped.is_empty()
+    and changes.removed.is_empty()
+
+  spec chosen = rules.chosen_from(manifest, own.included)
+  rules.own_start_is_whole(manifest, included_before(previous), own.included)
+  prove plan(manifest, own) succeeds
+  spec again = plan(manifest, own).included
+  rules.nothing_follows(manifest, chosen, rules.chosen_from(manifest, again))
+  positions_give_names(manifest, own.included, again)
+  if plan(manifest, own).changes is some(changes) { nothing_changes(changes, manifest, again) }
 }
 
 spec fn included_before(previous: PreviousPlan?) -> [Text] {

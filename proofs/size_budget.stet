@@ -61,3 +61,16 @@ proof fn names_keep_totals(teams: [Team], numbered: [lending.Loan], named: [Loan
     names_keep_totals(teams, numbered[..named.size - 1], named[..named.size - 1])
   }
 }
+
+proof fn positions_give_names(manifest: Manifest, ours: [Text], theirs: [Text]) {
+  spec names = manifest.features.map(feature => feature.name)
+
+  require lists_some(ours, names), lists_some(theirs, names)
+  require rules.chosen_from(manifest, ours) == rules.chosen_from(manifest, theirs)
+
+  claim ours == theirs
+
+  prove every at, name in ours { theirs[at] == name } by {
+    prove rules.chosen_from(manifest, ours)[at] == rules.chosen_from(manifest, theirs)[at]
+  }
+}

@@ -129,7 +129,7 @@ fn resume(edit saved: List<Bundle>, start: [Size], count: Size) -> Bundle {
   claim result.catalog == catalog and result.included == start[..count]
   claim are_saved(saved, catalog, start, least, count - 1)
 
-  var bundle = saved.pop() else panic("the required features alone are saved until the last try")
+  var bundle = saved.remove(saved.size - 1)
   var next_save = bundle.included.size
   for at in bundle.included.size..count {
     invariant bundle.catalog == catalog and bundle.included == start[..at]
@@ -169,6 +169,8 @@ fn makes_no_difference(start: Bundle, last: Size) -> Bool {
       longer.included.has(feature) == (shorter.included.has(feature) or feature == last)
     }
 
+    decreases shorter.waiting.size
+
     if best == last and shorter.ledger.accounts == longer.ledger.accounts {
       prove every at, account in shorter.ledger.accounts {
         account.payers == longer.ledger.accounts[at].payers
@@ -204,6 +206,7 @@ fn admit_all_that_fit(edit bundle: Bundle) {
     invariant bundle.catalog == old bundle.catalog
     invariant rules.is_in_order(manifest, old bundle.included, bundle.included)
     invariant rules.stands(manifest, bundle.included) == rules.stands(manifest, old bundle.included)
+    decreases bundle.waiting.size
 
     spec before = bundle.included
     best = admit_best_fit(edit bundle) else return
@@ -215,13 +218,12 @@ fn admit_all_that_fit(edit bundle: Bundle) {
 fn admit_best_fit(edit bundle: Bundle) -> Size? {
   spec manifest = old bundle.catalog.manifest
   spec before = old bundle.included
-  claim bundle.catalog == old bundle.catalog
+  claim bundle.catalog == old bundle.catalog and bundle.waiting.size <= old bundle.waiting.size
+  claim result is none or bundle.waiting.size < old bundle.waiting.size
   claim rules.stands(manifest, bundle.included) == rules.stands(manifest, before)
   claim if has_no_borrower(old bundle) { has_no_borrower(bundle) }
   claim if result is some(best) {
-    rules.is_best_fit(manifest, before, best)
-      and bundle.included == before + [best]
-      and bundle.waiting.size < old bundle.waiting.size
+    rules.is_best_fit(manifest, before, best) and bundle.included == before + [best]
   } else {
     bundle.included == before and is_settled(bundle)
   }

@@ -71,3 +71,13 @@ pub spec fn are_changes(changes: Changes, before: [Text], manifest: Manifest, no
 spec fn is_listed(manifest: Manifest, name: Text) -> Bool {
   manifest.features.any(feature => feature.name == name)
 }
+
+pub proof fn nothing_changes(changes: Changes, manifest: Manifest, included: [Text]) {
+  require are_changes(changes, included, manifest, included)
+  require included.all(name => manifest.features.map(feature => feature.name).has(name))
+  claim changes.added.is_empty() and changes.dropped.is_empty() and changes.removed.is_empty()
+
+  filter_none(included, name => not included.has(name))
+  filter_none(included, name => is_listed(manifest, name) and not included.has(name))
+  filter_none(included, name => not is_listed(manifest, name))
+}

@@ -171,3 +171,39 @@ pub proof fn start_is_kept(manifest: Manifest, previous: [Text], chosen: [Int]) 
     }
   }
 }
+
+// A plan has its required features first, so as a previous plan it's the whole start, and stands.
+pub proof fn own_start_is_whole(manifest: Manifest, previous: [Text], own: [Text]) {
+  spec chosen = chosen_from(manifest, own)
+  spec names = manifest.features.map(feature => feature.name)
+
+  require own.all_distinct(name => name), own.all(name => names.has(name))
+  require follows_start(manifest, whole_start(manifest, previous), chosen)
+  require size(manifest, chosen) <= manifest.limit, is_settled(manifest, chosen)
+
+  claim whole_start(manifest, own) == chosen and stands(manifest, chosen)
+
+  spec first = required(manifest)
+  spec rest = chosen[first.size..]
+  prove chosen == first + rest
+  prove every at, feature in chosen { feature >= 0 and manifest.features[feature].name == own[at] }
+  prove chosen.all_distinct(feature => feature)
+  prove every at, feature in rest { feature >= 0 and not first.has(feature) } by {
+    prove chosen[first.size + at] == feature
+  }
+
+  filter_join(first, rest, feature => feature >= 0 and not is_required(manifest, feature))
+  filter_none(first, feature => feature >= 0 and not is_required(manifest, feature))
+  filter_all(rest, feature => feature >= 0 and not is_required(manifest, feature))
+}
+
+// Nothing is admitted after a start in which every waiting feature has a reason to wait.
+pub proof fn nothing_follows(manifest: Manifest, start: [Int], chosen: [Int]) {
+  require stands(manifest, start), is_settled(manifest, start), is_finished(manifest, start)
+  require follows_start(manifest, start, chosen)
+  claim chosen == start
+
+  prove start[..start.size] == start and chosen[..start.size] == start
+
+  if chosen.size > start.size { prove is_next(manifest, start, chosen[start.size]) }
+}
