@@ -259,7 +259,6 @@ pub proof fn own_plan_is_kept(manifest: Manifest, previous: PreviousPlan?, own: 
 
   spec chosen = rules.chosen_from(manifest, own.included)
   rules.own_start_is_whole(manifest, included_before(previous), own.included)
-  prove plan(manifest, own) succeeds
   spec again = plan(manifest, own).included
   rules.nothing_follows(manifest, chosen, rules.chosen_from(manifest, again))
   positions_give_names(manifest, own.included, again)
@@ -358,9 +357,6 @@ fn required_alone(manifest: Manifest, catalog: Catalog) -> Bundle {
 
   var bundle = Bundle(catalog)
   for at, feature in manifest.features {
-    invariant bundle.catalog == catalog and bundle.included.all(each => each < at)
-    invariant bundle.included == range_list(0, at).filter(each => rules.is_required(manifest, each))
-
     proof still_waits(bundle, at)
 
     // allow(slow-guard): it then passes over the same list anyway

@@ -69,8 +69,4 @@ proof fn positions_give_names(manifest: Manifest, ours: [Text], theirs: [Text]) 
   require rules.chosen_from(manifest, ours) == rules.chosen_from(manifest, theirs)
 
   claim ours == theirs
-
-  prove every at, name in ours { theirs[at] == name } by {
-    prove rules.chosen_from(manifest, ours)[at] == rules.chosen_from(manifest, theirs)[at]
-  }
 }

@@ -32,10 +32,8 @@ pub fn choose(required: Bundle, start: [Size]) -> Bundle? {
     invariant rules.is_in_order(manifest, standing, bundle.included)
     decreases bundle.waiting.size
 
-    spec before = bundle.included
     waiting_before = bundle.waiting.size
     grant_best_loan(edit bundle)
-    proof rules.orders_join(manifest, standing, before, bundle.included)
     if bundle.waiting.size == waiting_before { return bundle }
   }
 }
@@ -263,8 +261,6 @@ fn grant_best_loan(edit bundle: Bundle) {
     if trial.room() >= 0 {
       spec before = bundle.included
       prove rules.is_best_borrower(manifest, before, best)
-      proof rules.stays_in_order(manifest, before, before, best)
-      proof rules.orders_join(manifest, before, before + [best], trial.included)
       bundle = trial
       return
     }

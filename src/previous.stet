@@ -78,6 +78,4 @@ pub proof fn nothing_changes(changes: Changes, manifest: Manifest, included: [Te
   claim changes.added.is_empty() and changes.dropped.is_empty() and changes.removed.is_empty()
 
   filter_none(included, name => not included.has(name))
-  filter_none(included, name => is_listed(manifest, name) and not included.has(name))
-  filter_none(included, name => not is_listed(manifest, name))
 }

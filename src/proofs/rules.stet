@@ -63,22 +63,10 @@ pub proof fn stays_in_order(manifest: Manifest, start: [Int], chosen: [Int], fea
   claim is_in_order(manifest, start, chosen + [feature])
 }
 
-pub proof fn orders_join(manifest: Manifest, start: [Int], middle: [Int], chosen: [Int]) {
-  require is_in_order(manifest, start, middle), is_in_order(manifest, middle, chosen)
-  claim is_in_order(manifest, start, chosen)
-
-  prove every at in start.size..middle.size { chosen[..at] == middle[..at] }
-}
-
 // There's only one best fit, so admitting it doesn't change whether the package overflows.
 pub proof fn best_fit_keeps_outcome(manifest: Manifest, chosen: [Int], feature: Int) {
   require is_best_fit(manifest, chosen, feature), chosen.size < manifest.features.size
   claim overflows(manifest, chosen + [feature]) == overflows(manifest, chosen)
-
-  size_grows(manifest, chosen, chosen + [feature])
-  prove every other in 0..manifest.features.size {
-    other == feature or not is_best_fit(manifest, chosen, other)
-  }
 }
 
 // Whether two lists have the same features, and each component has the same payers in the same
@@ -104,7 +92,6 @@ pub proof fn alike_overflow_alike(manifest: Manifest, ours: [Int], theirs: [Int]
     prove every feature in 0..count {
       overflows(manifest, ours + [feature]) == overflows(manifest, theirs + [feature])
     } by {
-      stay_alike(manifest, ours, theirs, feature)
       alike_overflow_alike(manifest, ours + [feature], theirs + [feature])
     }
 
@@ -126,18 +113,10 @@ proof fn alike_rank_alike(manifest: Manifest, ours: [Int], theirs: [Int]) {
     fits(manifest, ours, feature) == fits(manifest, theirs, feature)
       and added_bytes(manifest, ours, feature) == added_bytes(manifest, theirs, feature)
   } by {
-    stay_alike(manifest, ours, theirs, feature)
     alike_cost_alike(manifest, ours + [feature], theirs + [feature], team_of(manifest, feature))
   }
 
   prove waiting(manifest, ours) == waiting(manifest, theirs)
-}
-
-proof fn stay_alike(manifest: Manifest, ours: [Int], theirs: [Int], feature: Int) {
-  require are_alike(manifest, ours, theirs)
-  claim are_alike(manifest, ours + [feature], theirs + [feature])
-
-  prove (ours + [feature])[..ours.size] == ours and (theirs + [feature])[..theirs.size] == theirs
 }
 
 proof fn alike_cost_alike(manifest: Manifest, ours: [Int], theirs: [Int], team: Int) {
@@ -162,14 +141,7 @@ pub proof fn start_is_kept(manifest: Manifest, previous: [Text], chosen: [Int]) 
     every at, feature in manifest.features { not previous.has(feature.name) or chosen.has(at) }
   }
 
-  prove every at, feature in manifest.features {
-    not previous.has(feature.name) or start.has(at)
-  } by {
-    if previous.find_where(name => name == feature.name) is some(place) {
-      prove chosen_from(manifest, previous)[place] == at
-      prove is_required(manifest, at) or carried_over(manifest, previous).has(at)
-    }
-  }
+  prove every at, feature in manifest.features { not previous.has(feature.name) or start.has(at) }
 }
 
 // A plan has its required features first, so as a previous plan it's the whole start, and stands.
@@ -188,11 +160,7 @@ pub proof fn own_start_is_whole(manifest: Manifest, previous: [Text], own: [Text
   prove chosen == first + rest
   prove every at, feature in chosen { feature >= 0 and manifest.features[feature].name == own[at] }
   prove chosen.all_distinct(feature => feature)
-  prove every at, feature in rest { feature >= 0 and not first.has(feature) } by {
-    prove chosen[first.size + at] == feature
-  }
 
-  filter_join(first, rest, feature => feature >= 0 and not is_required(manifest, feature))
   filter_none(first, feature => feature >= 0 and not is_required(manifest, feature))
   filter_all(rest, feature => feature >= 0 and not is_required(manifest, feature))
 }
@@ -202,8 +170,6 @@ pub proof fn nothing_follows(manifest: Manifest, start: [Int], chosen: [Int]) {
   require stands(manifest, start), is_settled(manifest, start), is_finished(manifest, start)
   require follows_start(manifest, start, chosen)
   claim chosen == start
-
-  prove start[..start.size] == start and chosen[..start.size] == start
 
   if chosen.size > start.size { prove is_next(manifest, start, chosen[start.size]) }
 }
