@@ -99,13 +99,21 @@ fn first_to_stand(required: Bundle, start: [Size]) -> Bundle? {
     invariant rules.standing_count(manifest, start)
       == if count > least { rules.standing_count(manifest, start[..count - 1]) } else { none }
 
+    prove count == 0 or start[..count][..count - 1] == start[..count - 1]
+
+    // There's no need to build a start if a part of it is over the limit already.
+    nearest = saved[saved.size - 1]
+    if nearest.included.size < count and nearest.room() < 0 {
+      proof rules.size_grows(manifest, nearest.included, start[..count])
+      continue
+    }
+
     var trial = resume(edit saved, start, count)
     prove if count < start.size { trial.waiting.has(start[count]) } by {
       still_waits(trial, start[count])
     }
 
     prove count == start.size or trial.included + [start[count]] == start[..count + 1]
-    prove count == 0 or start[..count][..count - 1] == start[..count - 1]
     proof within_limit(trial)
     if trial.room() < 0 { continue }
     if least < count < start.size and makes_no_difference(trial, start[count]) { continue }

@@ -138,10 +138,18 @@ for moved in resized(app, 0.98, 1.02), resized(app, 1.02, 1.02):
     assert next_plan["included"][:1_500] == plan["included"][:1_500]
 
 app = crowded_app(5_000)
+plan = run(app)
 moved = resized(app, 1, 1.02)
-next_plan = run(moved, run(app))
+next_plan = run(moved, plan)
 check(moved, next_plan)
 assert 0 < len(next_plan["changes"]["dropped"]) < 100
+
+# The first feature is now larger than the limit, so the whole start has to be taken off.
+huge = {"name": "huge", "size": app["limit"] + 1}
+first = {"name": "first", "team": "t0", "priority": 1, "needs": ["huge"]}
+grown = {**app, "components": app["components"] + [huge], "features": [first] + app["features"]}
+everything = {"included": [feature["name"] for feature in grown["features"]]}
+assert run(grown, everything)["included"] == plan["included"]
 
 chain = long_chain(200_000)
 plan = run(chain)
