@@ -8,14 +8,17 @@ charge, and who lent what.
 ## The command
 
     stet build
-    tmp/main examples/travel.json
+    tmp/main examples/travel.json > plan.json
+    tmp/main examples/travel.json --previous plan.json
 
 It reads a manifest from a file or from standard input, and prints the plan as JSON. It exits with 1
-for a bad manifest, 2 for a wrong option or a file that it can't read, and 3 if its output was lost.
+for a bad manifest or previous plan, 2 for a wrong option or a file that it can't read, 3 if its output
+was lost, and 4 if it found no way to include the required features.
 
 [The example](examples/travel.json) has every field of a manifest. Sizes are in bytes, and a larger
 priority is worth more. A component may need others, even in a cycle. A feature has no size of its
-own, so list its code as a component. Here is the example's plan, on fewer lines:
+own, so list its code as a component. One with `"required": true` is in every plan. Here is the
+example's plan, on fewer lines:
 
 ```json
 {
@@ -41,6 +44,11 @@ own, so list its code as a component. Here is the example's plan, on fewer lines
 A feature is deferred as `over_limit` if the package has no room for it, or as `lender_first` if its
 loan was refused (step 2 below). A lender of `null` is the part of the limit that's in no allowance.
 
+`--previous` names an earlier plan, whose features are kept if they can be. Only its `included` is
+read. The new plan then ends with `changes`, which has three lists of features: `added` are included
+now and weren't before, `dropped` were included and are deferred now, and `removed` were included and
+are no longer in the manifest.
+
 ## The library
 
 In your project, run `stet add DIR acme/size_budget`, where DIR is this folder. The first time, it
@@ -64,6 +72,12 @@ fn main() {
 }
 ```
 
+To start from an earlier plan, call `size_budget.plan(manifest, PreviousPlan { included: last.included })`,
+and read the result's `changes`. If there's no plan, `plan` fails with a `Problem`. Its cases
+`required_over_limit(size, limit)` and `required_over_allowances(teams)` are those for which the
+command exits with 4. Those two and `repeated_in_previous` are new, so a `match` that names every case
+needs arms for them.
+
 To read a manifest from JSON, use `json.decode_strict<Manifest>`, as the command does. `json.decode`
 skips a misspelled `needs` in a component, which would then ship without what it needs.
 
@@ -72,6 +86,11 @@ skips a misspelled `needs` in a component, which would then ship without what it
 Features are ranked by priority per added byte, which counts only the components that aren't in the
 package yet. A component's bytes are split evenly among the teams that use it. A feature that's larger
 than the whole limit fits in no allowance, so it holds up no loan.
+
+The **start** is the required features in the manifest's order, and then the previous plan's others in
+that plan's order. It's admitted first, whatever its value per byte, and may borrow. It **stands** if
+the package is within the limit after step 1 below. If it doesn't, its last feature is taken off to
+compete like any other, and it's tried again. A required feature is never taken off.
 
 1. Features that fit in their own teams' allowances are admitted, best first.
 2. The best of the rest that the package has room for borrows unused allowance. Sharing its
@@ -82,26 +101,44 @@ than the whole limit fits in no allowance, so it holds up no loan.
 This is greedy, so another set may have a higher total priority. [NOTES.md](NOTES.md) has the finer
 rules.
 
+If no start stands, there's no plan. The message gives the required features' size if they're over the
+limit, and otherwise each team that they put over its allowance, and by how much. No other order is
+searched, so a way to fit them may still exist. There's always a plan if each team's allowance covers
+its charge for the required features alone.
+
 ## Time and memory
 
-A plan for 5,000 features, 20,000 components and 100 teams took about 1.3 s and 130 MB. Two things
-cost much more:
+A plan for 5,000 features, 20,000 components and 100 teams took about 1.3 s and 130 MB. Planning it
+against its last plan, after sizes had moved by 2%, took about as long, and 150 MB. Three things cost
+much more:
 
 - **Needs that most features share.** Each feature keeps a list of all that it needs. At that size, with
   15,000 of the components needed by every feature, it took 14 s and 1.6 GB.
 - **Many refused loans that outrank many granted ones.** Each is tried again after every loan, so at
   worst the time grows as the fourth power of the number of features. A manifest built for that took
   0.5 s with 300 features, and 4 s with 500.
+- **A long start that's far from standing.** Each feature that's taken off can cost most of a plan. At
+  the first size, a previous plan that listed all 5,000 features took nearly 4 minutes. With a
+  required feature far over its team's allowance, it hadn't finished after 12 minutes. Without
+  `--previous` there's only one start to try, so that quickly shows whether the required ones stand.
 
 ## What's proved, and what's tested
 
-These are proved of the library's `plan`, for every manifest, in terms of the manifest and the plan
-that you get back. The claims are in [size_budget.stet](size_budget.stet), and
+These are proved of the library's `plan`, for every manifest and previous plan, in terms of those and
+the plan that you get back. The claims are in [size_budget.stet](size_budget.stet), and
 [src/rules.stet](src/rules.stet) defines their terms, such as "needs" and "fits", without using the
 planner's code.
 
-- **Manifests.** One is accepted exactly when its names are distinct and known, its allowances are
-  within the limit, and its sizes add up to at most 2^63 - 1. Planning always ends, and never panics.
+- **Input.** A manifest is valid exactly when its names are distinct and known, its allowances are
+  within the limit, and its sizes add up to at most 2^63 - 1. A previous plan is valid when it repeats
+  no name. There's a plan exactly when both are valid and a start stands. Planning always ends, and
+  never panics.
+- **Required features.** Every plan includes them all. Valid input gets a plan if each team's allowance
+  covers its charge for them alone. If no start stands, the failure has the right size and limit, or
+  the right teams and bytes in the manifest's order. Bad input never gets such a failure.
+- **The previous plan.** None of its features is dropped if the whole start stands. `changes` is there
+  just when a previous plan is, and its lists have the right names in the right order. An unchanged
+  manifest, given its own plan, includes the same features in the same order, with no changes.
 - **Size.** The package is within the limit. Its size counts each shipped component once, and the
   teams' charges add up to that size.
 - **Contents.** The package has just the components that the included features need, directly or
@@ -115,17 +152,20 @@ planner's code.
 - **Waiting.** A feature is deferred only if the package has no room for it, or step 2 would refuse
   its loan, and no loan is refused for a feature that's larger than the limit. Its `team`,
   `added_bytes` and `reason` are right. If the whole app is within the limit, nothing is deferred.
-- **Order.** While any feature fits in its own team's allowance, the best of those goes in next.
-  Otherwise it's the best that there's room for, leaving out only features whose loans step 2
-  refuses at that point. Ties go as NOTES.md says.
+- **Order.** The first start that stands goes in first, in its order. After it, while any feature fits
+  in its own team's allowance, the best of those goes in next. Otherwise it's the best that there's
+  room for, leaving out just the features whose loans step 2 refuses at that point. Ties go as
+  NOTES.md says.
 
 The proofs stop there. They don't limit time or memory, and they assume the claims of Stet's standard
 library. These are only tested, by examples, against a plain model on random manifests, or by running
 the built command:
 
-- That removing the features that are larger than the limit changes nothing else in the plan.
-- Which lender is paired with which borrower, and the order of `loans` and `components`.
-- Which problem is reported for a refused manifest, and its message.
+- That removing the features that are larger than the limit changes nothing else in the plan, if
+  nothing is required and there's no previous plan.
+- Which lender is paired with which borrower, and the order of `loans` and `components`. So it's also
+  only tested that these stay the same when a manifest is given its own plan.
+- Which problem is reported for bad input, and every problem's message.
 - The command: reading and writing JSON, refusing a bad number or field, and its exit codes.
 
 One thing is checked at run time: a size, an allowance, a limit or a priority can't be negative. Code

@@ -27,7 +27,7 @@ expect_exit 0 "$PROGRAM" --previous last.json "$(dirname "$0")/../examples/trave
 expect_text out '"size": 8500000'
 expect_text out '"added": []'
 
-sed 's/"priority"/"required": true, &/' "$(dirname "$0")/../examples/travel.json" > in
+sed '/"required"/!s/"priority"/"required": true, &/' "$(dirname "$0")/../examples/travel.json" > in
 expect_exit 4 "$PROGRAM" in
 expect_text err 'take 14500000 bytes'
 [ ! -s out ]
