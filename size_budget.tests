@@ -1,4 +1,4 @@
-import ./src/samples { component, feature, messenger, shipped, team }
+import ./src/samples { component, feature, messenger, renamed_messenger, shipped, team }
 
 // Plans for one team, "app", that has the whole limit.
 fn plan_alone(limit: ByteCount, components: [Component], features: [Feature]) -> Plan {
@@ -355,4 +355,23 @@ test "one odd byte can decide whether a start stands" {
   }
 
   expect plan(manifest, shipped("map")).included == ["login", "inbox", "map"]
+}
+
+test "without a previous plan, former names don't matter" {
+  result = plan(renamed_messenger(each("launcher shell", "shell shell", "home", "search", "")))
+  expect result.included == ["search", "inbox", "stickers"] and result.size == 86
+  expect result.deferred
+    == [Deferred { name: "home", team: "core", added_bytes: 40, reason: :over_limit }]
+  expect result.changes is none
+}
+
+test "two features can't give the same former name, even if no start would stand" {
+  var manifest = renamed_messenger()
+  manifest.features[each(1, 3)].formerly = ["find", "shell"]
+  if each(false, true) {
+    for edit listed in manifest.features { listed.required = true }
+  }
+
+  expect plan(manifest) fails :shared_former_name("shell")
+  expect plan(manifest, shipped(each("", "shell"))) fails :shared_former_name("shell")
 }

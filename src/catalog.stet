@@ -77,6 +77,7 @@ pub fn Catalog.new(manifest: Manifest) -> Catalog fails Problem {
   teams = positions(:team, manifest.teams.map(team => team.name))
   components = positions(:component, manifest.components.map(component => component.name))
   _ = positions(:feature, manifest.features.map(feature => feature.name))
+  check_former_names(manifest)
 
   allowances = manifest.teams.map(team => team.allowance)
   if not sum_is_within(allowances, manifest.limit) { fail :allowances_over_limit }
@@ -208,6 +209,24 @@ fn positions(kind: Kind, names: [Text]) -> Map<Text, Size> fails Problem {
   }
 
   found
+}
+
+// One feature may repeat a former name, but two may not share one.
+fn check_former_names(manifest: Manifest) fails Problem {
+  claim succeeds == rules.shares_no_former_name(manifest.features)
+  claim if fails Problem(problem) {
+    problem is :shared_former_name(name)
+      and manifest.features.count(feature => feature.formerly.has(name)) >= 2
+  }
+
+  var taken = Set<Text>()
+  for feature in manifest.features {
+    if feature.formerly.first_where(name => taken.has(name)) is some(name) {
+      fail :shared_former_name(name)
+    }
+
+    taken.extend(feature.formerly)
+  }
 }
 
 // `kind` and `name` say whose needs these are, for the error.

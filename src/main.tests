@@ -1,6 +1,6 @@
 // These tests run the real main on a simulated machine.
 import server/scenarios { CommandResult, run_command, start_command }
-import ./samples { messenger }
+import ./samples { messenger, renamed_messenger }
 
 const small = `
   {
@@ -239,4 +239,29 @@ test "a previous plan that can't be read exits with 2" with scenarios {
     expect run_command("app.json --previous x") == CommandResult { exit_code: 2, stderr }
     expect run_command("--previous x", input: "\{}") == CommandResult { exit_code: 2, stderr }
   })
+}
+
+test "a feature's `formerly` is a list of names, and nothing else" with scenarios {
+  (formerly, message) = each(
+    (`"shell"`, `"features[0].formerly": must be a list`),
+    ("null", `"features[0].formerly": is null`),
+    (`["shell", 1]`, `"features[0].formerly[1]": must be a string`),
+  )
+
+  input = json.encode(renamed_messenger()).replace(`["launcher","shell"]`, formerly)
+  with_tool(() => expect_refusal(input, message))
+}
+
+test "a former name that two features give exits with 1, and is named" with scenarios {
+  var manifest = renamed_messenger()
+  manifest.features[1].formerly = ["shell"]
+  stderr = "size-budget: two features were formerly named \"shell\"\n"
+  expected = CommandResult { exit_code: 1, stderr }
+  if each(false, true) {
+    expect_with_previous(`{"included": ["inbox"]}`, manifest, expected)
+  } else {
+    with_tool(() => {
+      expect run_command("", input: json.encode(manifest)) == expected
+    })
+  }
 }

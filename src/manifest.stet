@@ -23,7 +23,8 @@ pub data Feature {
   team: Text,
   priority: Priority,
   needs: List<Text>,
-  required: Bool = false,  // whether every plan has to include it
+  required: Bool = false,     // whether every plan has to include it
+  formerly: List<Text> = [],  // the names that it had in earlier releases
 }
 
 // All that's used of an earlier plan: the features that it included, in its order.
@@ -37,6 +38,7 @@ pub type Kind = team | component | feature
 // Why there's no plan. The last two cases are for valid input for which no start stands.
 pub type Problem =
   | repeated_name(kind: Kind, name: Text)
+  | shared_former_name(name: Text)
   | unknown_team(feature: Text, team: Text)
   | unknown_component(kind: Kind, name: Text, component: Text)
   | allowances_over_limit
@@ -52,6 +54,7 @@ pub Problem is Shown {
   fn text(self) -> Text {
     match self {
       :repeated_name(kind, name) => "two {kind.name}s are named {json.quote(name)}"
+      :shared_former_name(name) => "two features were formerly named {json.quote(name)}"
       :unknown_team(feature, team) =>
         "feature {json.quote(feature)} belongs to the unknown team {json.quote(team)}"
       :unknown_component(kind, name, component) =>

@@ -3,18 +3,27 @@
 
 part proofs/rules
 
-import ./manifest { Component, Manifest }
+import ./manifest { Component, Feature, Manifest }
 
 // Whether a manifest has to be accepted.
 pub spec fn is_valid(manifest: Manifest) -> Bool {
   manifest.teams.all_distinct(team => team.name)
     and manifest.components.all_distinct(component => component.name)
     and manifest.features.all_distinct(feature => feature.name)
+    and shares_no_former_name(manifest.features)
     and manifest.teams.sum(team => team.allowance) <= manifest.limit
     and manifest.components.sum(component => component.size) <= Int.max_value()
     and manifest.components.all(component => are_components(manifest, component.needs))
     and manifest.features.all(feature => are_components(manifest, feature.needs))
     and manifest.features.all(feature => manifest.teams.any(team => team.name == feature.team))
+}
+
+pub spec fn shares_no_former_name(features: [Feature]) -> Bool {
+  every later, feature in features {
+    every earlier in 0..later {
+      feature.formerly.all(name => not features[earlier].formerly.has(name))
+    }
+  }
 }
 
 pub spec fn are_components(manifest: Manifest, names: [Text]) -> Bool {

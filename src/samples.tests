@@ -15,7 +15,7 @@ pub fn feature(name: Str, owner: Str, priority: Priority, needs: Str) -> Feature
 
 pub fn shipped(features: Str) -> PreviousPlan { PreviousPlan { included: names(features) } }
 
-fn names(words: Str) -> List<Text> { words.words().map(word => copy word) }
+pub fn names(words: Str) -> List<Text> { words.words().map(word => copy word) }
 
 // The manifest that the cases about a start begin from. `required` is a list of names too.
 pub fn messenger(required: Str = "", shell: ByteCount = 40, stickers: ByteCount = 20) -> Manifest {
@@ -38,4 +38,12 @@ pub fn messenger(required: Str = "", shell: ByteCount = 40, stickers: ByteCount 
     ],
     features: features.map(each => Feature { ..each, required: names(required).has(each.name) }),
   }
+}
+
+// The manifest that the cases about former names begin from, in which "shell" has become "home".
+pub fn renamed_messenger(formerly: Str = "launcher shell") -> Manifest {
+  var manifest = messenger()
+  manifest.features[0].name = "home"
+  manifest.features[0].formerly = names(formerly)
+  manifest
 }
