@@ -14,7 +14,9 @@ import ./src/bundle { Bundle, still_waits }
 import ./src/catalog { Catalog, has_named }
 import ./src/lending
 import ./src/manifest
-import ./src/previous { are_changes, carried_over, changes_since, nothing_changes }
+import ./src/previous {
+  are_changes, carried_over, changes_since, nothing_changes, with_todays_names,
+}
 import ./src/rules
 
 // What goes in, and why it may be refused. src/manifest.stet describes these.
@@ -59,13 +61,14 @@ pub Plan is Json
 pub Loan is Json { writes_null = true }
 
 // Chooses the features for the initial download, and works out each team's charge. It starts from
-// the required features and those of the `previous` plan. The same input always gives the same
-// plan.
+// the required features and those of the `previous` plan, which may have them under former names.
+// The same input always gives the same plan.
 pub fn plan(manifest: Manifest, previous: PreviousPlan? = none) -> Plan fails Problem {
   spec chosen = rules.chosen_from(manifest, result.included)
-  spec before = included_before(previous)
+  spec as_given = included_before(previous)
+  spec before = rules.names_today(manifest, as_given)
   spec start = rules.whole_start(manifest, before)
-  spec is_valid = rules.is_valid(manifest) and before.all_distinct(name => name)
+  spec is_valid = rules.is_valid(manifest) and as_given.all_distinct(name => name)
 
   claim terminates
   claim never panics
@@ -89,7 +92,7 @@ pub fn plan(manifest: Manifest, previous: PreviousPlan? = none) -> Plan fails Pr
   // Nothing that shipped last time is dropped if the whole start stands.
   claim if succeeds and rules.stands(manifest, start) {
     manifest.features.all(
-      feature => not before.has(feature.name) or result.included.has(feature.name)
+      feature => not as_given.has(feature.name) or result.included.has(feature.name)
     )
   }
 
@@ -227,7 +230,8 @@ pub fn plan(manifest: Manifest, previous: PreviousPlan? = none) -> Plan fails Pr
 
   catalog = Catalog(manifest)
   required = required_alone(manifest, catalog)
-  carried = if previous is some(earlier) { carried_over(manifest, earlier) } else { [] }
+  updated = previous.map(earlier => with_todays_names(manifest, earlier))
+  carried = if updated is some(earlier) { carried_over(manifest, earlier) } else { [] }
   bundle = admission.choose(required, required.included + carried)
     else fail why_no_start(manifest, required)
   proof rules.all_that_fits_goes_in(manifest, bundle.included)
@@ -242,7 +246,7 @@ pub fn plan(manifest: Manifest, previous: PreviousPlan? = none) -> Plan fails Pr
     deferred: deferred_features(manifest, bundle),
     teams: team_charges(manifest, bundle),
     loans: named_loans(manifest, bundle),
-    changes: previous.map(earlier => changes_since(earlier, manifest, included)),
+    changes: updated.map(earlier => changes_since(earlier, manifest, included)),
   }
 }
 
@@ -258,7 +262,11 @@ pub proof fn own_plan_is_kept(manifest: Manifest, previous: PreviousPlan?, own: 
     and changes.removed.is_empty()
 
   spec chosen = rules.chosen_from(manifest, own.included)
-  rules.own_start_is_whole(manifest, included_before(previous), own.included)
+  rules.own_start_is_whole(
+    manifest,
+    rules.names_today(manifest, included_before(previous)),
+    own.included,
+  )
   spec again = plan(manifest, own).included
   rules.nothing_follows(manifest, chosen, rules.chosen_from(manifest, again))
   positions_give_names(manifest, own.included, again)

@@ -1,4 +1,4 @@
-import ./src/samples { component, feature, messenger, renamed_messenger, shipped, team }
+import ./src/samples { component, feature, messenger, names, renamed_messenger, shipped, team }
 
 // Plans for one team, "app", that has the whole limit.
 fn plan_alone(limit: ByteCount, components: [Component], features: [Feature]) -> Plan {
@@ -374,4 +374,62 @@ test "two features can't give the same former name, even if no start would stand
 
   expect plan(manifest) fails :shared_former_name("shell")
   expect plan(manifest, shipped(each("", "shell"))) fails :shared_former_name("shell")
+}
+
+test "a renamed feature keeps its place, and is neither added nor removed" {
+  manifest = renamed_messenger(each("launcher shell", "shell shell", "home shell"))
+  result = plan(manifest, shipped("shell inbox stickers"))
+  expect result.included == ["home", "inbox", "stickers"] and result.size == 96
+  expect result.teams.map(each => each.charge) == [46, 50] and result.loans.is_empty()
+  expect result.deferred.map(each => each.name) == ["search"]
+  expect result.changes == Changes { added: [], dropped: [], removed: [] }
+}
+
+test "a renamed feature that's deferred is dropped once, under today's name" {
+  result = plan(renamed_messenger(), shipped(each("search shell", "search shell home launcher")))
+  expect result.included == ["search", "inbox", "stickers"]
+  expect result.changes == Changes { added: ["inbox", "stickers"], dropped: ["home"], removed: [] }
+}
+
+test "several names that lead to one feature count once, at the earliest" {
+  result = plan(
+    renamed_messenger(),
+    shipped(
+      each(
+        "inbox shell fax stickers launcher",
+        "inbox shell fax stickers home",
+        "inbox home fax stickers shell",
+      )
+    ),
+  )
+  expect result.included == ["inbox", "home", "stickers"] and result.size == 96
+  expect result.teams.map(each => each.charge) == [45, 51]
+  expect result.loans == [Loan { lender: "core", borrower: "chat", bytes: 1 }]
+  expect result.changes == Changes { added: [], dropped: [], removed: ["fax"] }
+}
+
+test "a renamed feature that's required comes earlier" {
+  var manifest = renamed_messenger()
+  manifest.features[0].required = true
+  result = plan(manifest, shipped("inbox launcher"))
+  expect result.included == ["home", "inbox", "stickers"]
+  expect result.changes == Changes { added: ["stickers"], dropped: [], removed: [] }
+}
+
+test "the very same former name twice in the previous plan is refused" {
+  expect plan(
+    renamed_messenger(),
+    shipped(each("shell shell", "shell home shell")),
+  ) fails :repeated_in_previous("shell")
+}
+
+test "a name that's in use means the feature that has it today" {
+  // Otherwise this manifest's own plan would put "home" in the place of "search".
+  var manifest = renamed_messenger("shell search")
+  manifest.features[1].formerly = names(each("", "home"))
+  first = plan(manifest)
+  changes = Changes { added: [], dropped: [], removed: [] }
+  expect first.included == ["search", "inbox", "stickers"]
+  expect plan(manifest, PreviousPlan { included: first.included }) == Plan { ..first, changes }
+  expect plan(manifest, shipped(each("home", "shell"))).included == ["home", "inbox", "stickers"]
 }

@@ -265,3 +265,26 @@ test "a former name that two features give exits with 1, and is named" with scen
     })
   }
 }
+
+test "it reads a former name in the previous plan as today's, and prints no new field"
+    with scenarios {
+  plan = `
+    {"limit":100,"size":96,"included":["inbox","home","stickers"],
+    "components":["ui","shell","inbox","stickers"],
+    "deferred":[{"name":"search","team":"core","added_bytes":30,"reason":"over_limit"}],
+    "teams":[{"name":"core","allowance":50,"charge":45},{"name":"chat","allowance":50,"charge":51}],
+    "loans":[{"lender":"core","borrower":"chat","bytes":1}],
+    "changes":{"added":[],"dropped":[],"removed":["fax"]}}
+    `
+
+  previous = `{"included": ["inbox", "shell", "fax", "stickers", "launcher"]}`
+  stdout = json.pretty(plan.replace("\n", "")) + "\n"
+  expect_with_previous(previous, renamed_messenger(), CommandResult { stdout })
+}
+
+test "the same former name twice in the previous plan exits with 1" with scenarios {
+  expect_with_previous(`{"included": ["shell", "shell"]}`, renamed_messenger(), CommandResult {
+    exit_code: 1,
+    stderr: "size-budget: the previous plan includes \"shell\" twice\n",
+  })
+}

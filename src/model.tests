@@ -66,14 +66,28 @@ pub fn required(manifest: Manifest) -> List<Feature> {
   manifest.features.filter(feature => feature.required)
 }
 
-pub fn whole_start(manifest: Manifest, previous: [Text]) -> List<Feature> {
-  var start = required(manifest)
-  for name in previous {
-    for feature in manifest.features {
-      if feature.name == name { start.push_unique(feature) }
-    }
+// The feature that a name in a previous plan leads to. A name that's in use stays with its feature.
+pub fn feature_for(manifest: Manifest, name: Str) -> Feature? {
+  for feature in manifest.features {
+    if feature.name == name { return feature }
   }
 
+  manifest.features.first_where(feature => feature.formerly.has(name))
+}
+
+// The features that a previous plan's names lead to, each at its earliest place.
+pub fn shipped_before(manifest: Manifest, previous: [Text]) -> List<Feature> {
+  var features = List<Feature>()
+  for name in previous {
+    if feature_for(manifest, name) is some(feature) { features.push_unique(feature) }
+  }
+
+  features
+}
+
+pub fn whole_start(manifest: Manifest, previous: [Text]) -> List<Feature> {
+  var start = required(manifest)
+  for feature in shipped_before(manifest, previous) { start.push_unique(feature) }
   start
 }
 

@@ -9,14 +9,51 @@ pub data Changes {
   removed: List<Text>,  // included before and no longer in the manifest, in that order too
 }
 
-// The features that shipped last time and aren't required now, in the previous plan's order. It
-// skips names that are no longer in the manifest.
-pub fn carried_over(manifest: Manifest, previous: PreviousPlan) -> List<Size> fails Problem {
-  proved require manifest.features.all_distinct(feature => feature.name)
+// The previous plan with each former name replaced by today's. A feature that several names lead to
+// is listed once, at the earliest.
+pub fn with_todays_names(manifest: Manifest, previous: PreviousPlan) -> PreviousPlan fails Problem {
+  proved require rules.shares_no_former_name(manifest.features)
   claim succeeds == previous.included.all_distinct(name => name)
   claim succeeds or fails :repeated_in_previous(_)
-  claim if succeeds { result == rules.carried_over(manifest, previous.included) }
-  claim if succeeds { result.all_distinct(at => at) }
+  claim if succeeds {
+    result.included == rules.names_today(manifest, previous.included)
+  }
+
+  renamed = retired_names(manifest)
+  var seen = Set<Text>(), included = Set<Text>()
+  for done, name in previous.included {
+    invariant seen.keys() == previous.included[..done]
+    invariant included.keys() == rules.names_today(manifest, previous.included[..done])
+
+    if seen.has(name) { fail :repeated_in_previous(name) }
+    seen.add(name)
+    included.add(if renamed.get(name) is some(at) { manifest.features[at].name } else { name })
+  }
+
+  PreviousPlan { included: included.keys() }
+}
+
+// Each former name, with its feature's position. One that a feature has today is left out, or the
+// manifest's own plan would give that feature's place to another.
+fn retired_names(manifest: Manifest) -> Map<Text, Size> {
+  in_use = Set.of(manifest.features.map(feature => feature.name))
+  var retired = Map<Text, Size>()
+  for at, feature in manifest.features {
+    for name in feature.formerly {
+      if not in_use.has(name) { retired[name] = at }
+    }
+  }
+
+  retired
+}
+
+// The features that shipped last time and aren't required now, in the previous plan's order. It
+// skips names that are no longer in the manifest.
+pub fn carried_over(manifest: Manifest, previous: PreviousPlan) -> List<Size> {
+  proved require manifest.features.all_distinct(feature => feature.name)
+  proved require previous.included.all_distinct(name => name)
+  claim result == rules.carried_over(manifest, previous.included)
+  claim result.all_distinct(at => at)
 
   var positions = Map<Text, Size>()
   for at, feature in manifest.features {
@@ -29,17 +66,15 @@ pub fn carried_over(manifest: Manifest, previous: PreviousPlan) -> List<Size> fa
     positions[feature.name] = at
   }
 
-  var seen = Set<Text>(), carried = List<Size>()
+  var carried = List<Size>()
   for done, name in previous.included {
-    invariant seen.keys() == previous.included[..done]
     invariant carried == rules.carried_over(manifest, previous.included[..done])
     invariant carried.all_distinct(at => at)
     invariant carried.all(
-      at => at < manifest.features.size and seen.has(manifest.features[at].name)
+      at => at < manifest.features.size
+        and previous.included[..done].has(manifest.features[at].name)
     )
 
-    if seen.has(name) { fail :repeated_in_previous(name) }
-    seen.add(name)
     if positions.get(name) is some(at) and not manifest.features[at].required { carried.push(at) }
   }
 

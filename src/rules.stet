@@ -30,6 +30,25 @@ pub spec fn are_components(manifest: Manifest, names: [Text]) -> Bool {
   every name in names { manifest.components.any(component => component.name == name) }
 }
 
+// What a name in an earlier plan stands for. One that's in use means the feature that has it now,
+// and one that no feature ever had stays as it is.
+pub spec fn name_today(manifest: Manifest, name: Text) -> Text {
+  if manifest.features.any(feature => feature.name == name) { return name }
+  at = manifest.features.find_where(feature => feature.formerly.has(name)) else return name
+  manifest.features[at].name
+}
+
+// What each of these names stands for, in order. Where several stand for one, the earliest counts.
+pub spec fn names_today(manifest: Manifest, names: [Text]) -> [Text] {
+  claim result.all_distinct(name => name)
+  claim names.all(name => result.has(name_today(manifest, name)))
+
+  last = names.last() else return []
+  before = names_today(manifest, names[..names.size - 1])
+  today = name_today(manifest, last)
+  if before.has(today) { before } else { before + [today] }
+}
+
 // From here on, a team, a component or a feature is given by its position in the manifest.
 
 pub spec fn team_of(manifest: Manifest, feature: Int) -> Int {
