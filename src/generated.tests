@@ -1,7 +1,7 @@
 // Tries the library on random manifests, which are small enough that features often share and tie.
 
 import random
-import /size_budget { Changes, Plan, plan }
+import /size_budget { Changes, Deferred, Plan, plan }
 import ./manifest { Component, Feature, Manifest, PreviousPlan, Team }
 import ./model
 
@@ -49,6 +49,18 @@ fn random_previous(seed: u64) -> PreviousPlan {
   var rng = random.new(seed +% 1), names = List.filled_by(10, at => name_at(at))
   rng.shuffle(edit names)
   PreviousPlan { included: names.first_items(rng.below(11)) }
+}
+
+// A random release in which about half of the ten names are former ones. Some of those are in use
+// too.
+fn random_history(seed: u64) -> Manifest {
+  var rng = random.new(seed +% 2), manifest = random_release(seed)
+  for position in 0..10 {
+    at = rng.below(2 * manifest.features.size + 1)
+    if at < manifest.features.size { manifest.features[at].formerly.push(name_at(position)) }
+  }
+
+  manifest
 }
 
 fn expect_same_as_model(manifest: Manifest, result: Plan, previous: [Text] = []) {
@@ -217,4 +229,107 @@ test "an unchanged manifest, given its own plan, gets that plan again" {
   }
 
   expect found >= 10_000
+}
+
+test "with former names, the plan or the refusal is the same as the model's" {
+  var renamed = 0, merged = 0, reused = 0
+  for seed in 0..3_000 {
+    manifest = random_history(u64(seed))
+    previous = random_previous(u64(seed))
+    result = plan(manifest, previous) catch e {
+      expect model.choose(manifest, previous.included) is none and e == model.why_no_start(manifest)
+      continue
+    }
+
+    expect_same_as_model(manifest, result, previous.included)
+    expect_fair(manifest, result)
+    before = model.shipped_before(manifest, previous.included).map(feature => feature.name)
+    removed = previous.included.filter(name => model.feature_for(manifest, name) is none)
+    expect result.changes == Changes {
+      added: result.included.filter(name => not before.has(name)),
+      dropped: before.filter(name => not result.included.has(name)),
+      removed,
+    }
+
+    if before.any(name => not previous.included.has(name)) { renamed += 1 }
+    if before.size + removed.size < previous.included.size { merged += 1 }
+    if manifest.features.any(
+      each => each.formerly.any(name => name != each.name and before.has(name))
+    ) {
+      reused += 1
+    }
+  }
+
+  expect renamed >= 300 and merged >= 300 and reused >= 300
+}
+
+test "a manifest with former names, given its own plan, gets that plan again" {
+  var found = 0
+  for seed in 0..10_000 {
+    manifest = random_history(u64(seed))
+    first = plan(manifest, random_previous(u64(seed))) catch _ { continue }
+    changes = Changes { added: [], dropped: [], removed: [] }
+    expect plan(manifest, PreviousPlan { included: first.included }) == Plan { ..first, changes }
+    found += 1
+  }
+
+  expect found >= 5_000
+}
+
+test "without a previous plan, former names change nothing" (seed: u64) {
+  expected = plan(random_release(seed)) catch e {
+    expect plan(random_history(seed)) fails e
+    return
+  }
+
+  expect plan(random_history(seed)) == expected
+}
+
+fn with_new_name(names: [Text], from: Str) -> List<Text> {
+  names.map(name => if name == from { "new" } else { name })
+}
+
+// The same plan, with the feature `from` named "new".
+fn renamed_in(result: Plan, from: Str) -> Plan {
+  Plan {
+    ..result,
+    included: with_new_name(result.included, from),
+    deferred: result.deferred.map(each => if each.name == from {
+      Deferred { ..each, name: "new" }
+    } else {
+      each
+    }),
+    changes: result.changes.map(changes => Changes {
+      ..changes,
+      added: with_new_name(changes.added, from),
+      dropped: with_new_name(changes.dropped, from),
+    }),
+  }
+}
+
+test "renaming one feature changes nothing in the plan but that name" {
+  var found = 0
+  for seed in 0..5_000 {
+    manifest = random_history(u64(seed))
+    previous = if seed % 5 == 0 { none } else { some(random_previous(u64(seed))) }
+    for at, feature in manifest.features {
+      var renamed = copy manifest
+      renamed.features[at].name = "new"
+      renamed.features[at].formerly.push(feature.name)
+      if manifest.features.any(other => other != feature and other.formerly.has(feature.name)) {
+        expect plan(renamed, previous) fails :shared_former_name(feature.name)
+        continue
+      }
+
+      first = plan(manifest, previous) catch e {
+        expect plan(renamed, previous) fails e
+        continue
+      }
+
+      expect plan(renamed, previous) == renamed_in(first, feature.name)
+      found += 1
+    }
+  }
+
+  expect found >= 5_000
 }
