@@ -87,6 +87,16 @@ def resized(manifest, low, high):
     return {**manifest, "components": components}
 
 
+def renamed(manifest):
+    """Gives every feature a new name, after 40 others that it never shipped under."""
+    features = []
+    for feature in manifest["features"]:
+        name = feature["name"]
+        formerly = [f"{name}.{at}" for at in range(40)] + [name]
+        features.append({**feature, "name": f"new {name}", "formerly": formerly})
+    return {**manifest, "features": features}
+
+
 def check(manifest, plan):
     components = {component["name"]: component for component in manifest["components"]}
     features = {feature["name"]: feature for feature in manifest["features"]}
@@ -131,7 +141,14 @@ plan = run(app)
 check(app, plan)
 assert plan["loans"] and plan["deferred"]
 
-assert run(app, plan) == {**plan, "changes": {"added": [], "dropped": [], "removed": []}}
+no_changes = {"added": [], "dropped": [], "removed": []}
+assert run(app, plan) == {**plan, "changes": no_changes}
+assert run(renamed(app), plan) == {
+    **plan,
+    "included": [f"new {name}" for name in plan["included"]],
+    "deferred": [{**each, "name": f"new {each['name']}"} for each in plan["deferred"]],
+    "changes": no_changes,
+}
 for moved in resized(app, 0.98, 1.02), resized(app, 1.02, 1.02):
     next_plan = run(moved, plan)
     check(moved, next_plan)
