@@ -89,10 +89,11 @@ pub fn plan(manifest: Manifest, previous: PreviousPlan? = none) -> Plan fails Pr
     manifest.features.all(feature => not feature.required or result.included.has(feature.name))
   }
 
-  // Nothing that shipped last time is dropped if the whole start stands.
+  // Nothing that shipped last time is dropped if the whole start stands, even if it's been renamed.
   claim if succeeds and rules.stands(manifest, start) {
     manifest.features.all(
-      feature => not as_given.has(feature.name) or result.included.has(feature.name)
+      feature => not rules.mentions(manifest, as_given, feature)
+        or result.included.has(feature.name)
     )
   }
 
@@ -100,6 +101,23 @@ pub fn plan(manifest: Manifest, previous: PreviousPlan? = none) -> Plan fails Pr
   claim if succeeds { (result.changes is none) == (previous is none) }
   claim if succeeds and result.changes is some(changes) {
     are_changes(changes, before, manifest, result.included)
+  }
+
+  // A feature that shipped is never lost unnoticed, or taken for a new one, whatever it was called.
+  claim if succeeds and result.changes is some(changes) {
+    every feature in manifest.features {
+      if rules.mentions(manifest, as_given, feature) {
+        result.included.has(feature.name) != changes.dropped.has(feature.name)
+          and not changes.added.has(feature.name)
+      }
+    }
+  }
+
+  // No name that a feature has or had is reported as removed.
+  claim if succeeds and result.changes is some(changes) {
+    every name in changes.removed {
+      manifest.features.all(feature => feature.name != name and not feature.formerly.has(name))
+    }
   }
 
   claim if succeeds {
@@ -236,6 +254,7 @@ pub fn plan(manifest: Manifest, previous: PreviousPlan? = none) -> Plan fails Pr
     else fail why_no_start(manifest, required)
   proof rules.all_that_fits_goes_in(manifest, bundle.included)
   proof rules.refusals_have_causes(manifest, bundle.included)
+  proof rules.mentions_are_found(manifest, as_given)
   proof rules.start_is_kept(manifest, before, bundle.included)
   included = included_features(manifest, bundle)
   Plan {
@@ -267,6 +286,7 @@ pub proof fn own_plan_is_kept(manifest: Manifest, previous: PreviousPlan?, own: 
     rules.names_today(manifest, included_before(previous)),
     own.included,
   )
+  rules.todays_names_stay(manifest, own.included)
   spec again = plan(manifest, own).included
   rules.nothing_follows(manifest, chosen, rules.chosen_from(manifest, again))
   positions_give_names(manifest, own.included, again)

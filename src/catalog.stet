@@ -73,6 +73,7 @@ pub spec fn has_named(chosen: [Size], names: [Text], components: [Component]) ->
 pub fn Catalog.new(manifest: Manifest) -> Catalog fails Problem {
   claim succeeds == rules.is_valid(manifest)
   claim if succeeds { result.manifest == manifest }
+  claim not (fails :required_over_limit(_, _) or fails :required_over_allowances(_))
 
   teams = positions(:team, manifest.teams.map(team => team.name))
   components = positions(:component, manifest.components.map(component => component.name))
@@ -215,12 +216,19 @@ fn positions(kind: Kind, names: [Text]) -> Map<Text, Size> fails Problem {
 fn check_former_names(manifest: Manifest) fails Problem {
   claim succeeds == rules.shares_no_former_name(manifest.features)
   claim if fails Problem(problem) {
-    problem is :shared_former_name(name)
-      and manifest.features.count(feature => feature.formerly.has(name)) >= 2
+    problem is :shared_former_name(name) and any later, feature in manifest.features {
+      feature.formerly.has(name)
+        and manifest.features[..later].any(earlier => earlier.formerly.has(name))
+    }
   }
 
   var taken = Set<Text>()
-  for feature in manifest.features {
+  for at, feature in manifest.features {
+    invariant rules.shares_no_former_name(manifest.features[..at])
+    invariant every name: Text {
+      taken.has(name) == manifest.features[..at].any(earlier => earlier.formerly.has(name))
+    }
+
     if feature.formerly.first_where(name => taken.has(name)) is some(name) {
       fail :shared_former_name(name)
     }

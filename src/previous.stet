@@ -19,7 +19,7 @@ pub fn with_todays_names(manifest: Manifest, previous: PreviousPlan) -> Previous
     result.included == rules.names_today(manifest, previous.included)
   }
 
-  renamed = retired_names(manifest)
+  retired = retired_names(manifest)
   var seen = Set<Text>(), included = Set<Text>()
   for done, name in previous.included {
     invariant seen.keys() == previous.included[..done]
@@ -27,7 +27,9 @@ pub fn with_todays_names(manifest: Manifest, previous: PreviousPlan) -> Previous
 
     if seen.has(name) { fail :repeated_in_previous(name) }
     seen.add(name)
-    included.add(if renamed.get(name) is some(at) { manifest.features[at].name } else { name })
+    today = if retired.get(name) is some(at) { manifest.features[at].name } else { name }
+    prove today == rules.name_today(manifest, name)
+    included.add(today)
   }
 
   PreviousPlan { included: included.keys() }
@@ -36,15 +38,37 @@ pub fn with_todays_names(manifest: Manifest, previous: PreviousPlan) -> Previous
 // Each former name, with its feature's position. One that a feature has today is left out, or the
 // manifest's own plan would give that feature's place to another.
 fn retired_names(manifest: Manifest) -> Map<Text, Size> {
+  claim are_retired(result, manifest)
+  claim manifest.features.all(feature => has_retired(result, manifest, feature.formerly))
+
   in_use = Set.of(manifest.features.map(feature => feature.name))
   var retired = Map<Text, Size>()
   for at, feature in manifest.features {
-    for name in feature.formerly {
+    invariant are_retired(retired, manifest)
+    invariant manifest.features[..at].all(each => has_retired(retired, manifest, each.formerly))
+
+    for done, name in feature.formerly {
+      invariant are_retired(retired, manifest)
+      invariant manifest.features[..at].all(each => has_retired(retired, manifest, each.formerly))
+      invariant has_retired(retired, manifest, feature.formerly[..done])
+
       if not in_use.has(name) { retired[name] = at }
     }
   }
 
   retired
+}
+
+spec fn are_retired(retired: Map<Text, Size>, manifest: Manifest) -> Bool {
+  every name, at in retired {
+    at < manifest.features.size
+      and manifest.features[at].formerly.has(name)
+      and not is_listed(manifest, name)
+  }
+}
+
+spec fn has_retired(retired: Map<Text, Size>, manifest: Manifest, names: [Text]) -> Bool {
+  names.all(name => retired.has(name) or is_listed(manifest, name))
 }
 
 // The features that shipped last time and aren't required now, in the previous plan's order. It

@@ -42,11 +42,19 @@ pub spec fn name_today(manifest: Manifest, name: Text) -> Text {
 pub spec fn names_today(manifest: Manifest, names: [Text]) -> [Text] {
   claim result.all_distinct(name => name)
   claim names.all(name => result.has(name_today(manifest, name)))
+  claim result.all(today => names.any(name => name_today(manifest, name) == today))
 
   last = names.last() else return []
   before = names_today(manifest, names[..names.size - 1])
   today = name_today(manifest, last)
   if before.has(today) { before } else { before + [today] }
+}
+
+// Whether these names have a feature's own, or a former one of its that no feature has now.
+pub spec fn mentions(manifest: Manifest, names: [Text], feature: Feature) -> Bool {
+  names.has(feature.name) or any name in feature.formerly {
+    names.has(name) and manifest.features.all(other => other.name != name)
+  }
 }
 
 // From here on, a team, a component or a feature is given by its position in the manifest.

@@ -173,3 +173,26 @@ pub proof fn nothing_follows(manifest: Manifest, start: [Int], chosen: [Int]) {
 
   if chosen.size > start.size { prove is_next(manifest, start, chosen[start.size]) }
 }
+
+pub proof fn mentions_are_found(manifest: Manifest, names: [Text]) {
+  require manifest.features.all_distinct(feature => feature.name)
+  require shares_no_former_name(manifest.features)
+  claim every feature in manifest.features {
+    names_today(manifest, names).has(feature.name) == mentions(manifest, names, feature)
+  }
+
+  claim every name in names_today(manifest, names) {
+    manifest.features.any(feature => feature.name == name)
+      or manifest.features.all(feature => not feature.formerly.has(name))
+  }
+}
+
+// Names that are all in use are read as they are.
+pub proof fn todays_names_stay(manifest: Manifest, names: [Text]) {
+  require names.all_distinct(name => name)
+  require names.all(name => manifest.features.map(feature => feature.name).has(name))
+  decreases names.size
+  claim names_today(manifest, names) == names
+
+  if names.size > 0 { todays_names_stay(manifest, names[..names.size - 1]) }
+}
