@@ -293,6 +293,39 @@ pub proof fn own_plan_is_kept(manifest: Manifest, previous: PreviousPlan?, own: 
   if plan(manifest, own).changes is some(changes) { nothing_changes(changes, manifest, again) }
 }
 
+// Giving a feature a brand-new name, and adding its old one to `formerly`, keeps the same features
+// in the same order.
+pub proof fn renaming_keeps_plan(
+  manifest: Manifest,
+  renamed: Manifest,
+  feature: Size,
+  previous: PreviousPlan?,
+) {
+  require rules.is_renaming(manifest, renamed, feature)
+  require not included_before(previous).has(renamed.features[feature].name)
+  require plan(manifest, previous) succeeds
+  claim plan(manifest, previous) returns first
+    and plan(renamed, previous) returns second
+    and rules.chosen_from(renamed, second.included) == rules.chosen_from(manifest, first.included)
+
+  rules.renaming_keeps_valid(manifest, renamed, feature)
+  rules.renaming_keeps_start(manifest, renamed, feature, included_before(previous))
+  same_start_same_plan(manifest, renamed, previous)
+}
+
+// Without a previous plan, no feature's name or former names affect which are included, or their
+// order.
+pub proof fn fresh_plan_ignores_names(ours: Manifest, theirs: Manifest) {
+  require rules.differ_in_names(ours, theirs), rules.is_valid(theirs)
+  require plan(ours) succeeds
+  claim plan(ours) returns first
+    and plan(theirs) returns second
+    and rules.chosen_from(theirs, second.included) == rules.chosen_from(ours, first.included)
+
+  rules.standing_ignores_names(ours, theirs, [])
+  same_start_same_plan(ours, theirs, none)
+}
+
 spec fn included_before(previous: PreviousPlan?) -> [Text] {
   if previous is some(earlier) { earlier.included } else { [] }
 }

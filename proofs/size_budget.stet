@@ -70,3 +70,24 @@ proof fn positions_give_names(manifest: Manifest, ours: [Text], theirs: [Text]) 
 
   claim ours == theirs
 }
+
+proof fn same_start_same_plan(ours: Manifest, theirs: Manifest, previous: PreviousPlan?) {
+  spec start = rules.whole_start(ours, rules.names_today(ours, included_before(previous)))
+
+  require rules.differ_in_names(ours, theirs), rules.is_valid(theirs)
+  require start == rules.whole_start(theirs, rules.names_today(theirs, included_before(previous)))
+  require plan(ours, previous) succeeds
+
+  claim plan(ours, previous) returns first
+    and plan(theirs, previous) returns second
+    and rules.chosen_from(theirs, second.included) == rules.chosen_from(ours, first.included)
+
+  rules.standing_ignores_names(ours, theirs, start)
+  rules.choice_ignores_names(
+    ours,
+    theirs,
+    start[..rules.standing_count(ours, start) else 0],
+    rules.chosen_from(ours, plan(ours, previous).included),
+    rules.chosen_from(theirs, plan(theirs, previous).included),
+  )
+}

@@ -1,7 +1,7 @@
 // The rules, in terms of the manifest alone. Claims use these, and none of it runs. They mustn't
 // share a helper with the planner, or one slip would change both.
 
-part proofs/rules
+part proofs/rules, proofs/renaming
 
 import ./manifest { Component, Feature, Manifest }
 

@@ -1,0 +1,236 @@
+// Why the rules choose the same features, whatever those are called.
+
+part of rules
+
+// Whether two manifests are the same, apart from their features' names and former names.
+pub spec fn differ_in_names(ours: Manifest, theirs: Manifest) -> Bool {
+  ours.limit == theirs.limit
+    and ours.teams == theirs.teams
+    and ours.components == theirs.components
+    and ours.features.size == theirs.features.size
+    and every at, feature in ours.features {
+      other = theirs.features[at]
+      feature.team == other.team
+        and feature.priority == other.priority
+        and feature.needs == other.needs
+        and feature.required == other.required
+    }
+}
+
+proof fn payers_ignore_names(ours: Manifest, theirs: Manifest, chosen: [Int], component: Int) {
+  require differ_in_names(ours, theirs)
+  decreases chosen.size
+  claim payers(ours, chosen, component) == payers(theirs, chosen, component)
+  claim is_shipped(ours, chosen, component) == is_shipped(theirs, chosen, component)
+
+  if chosen.last() is some(last) {
+    prove needs(ours, last, component) == needs(theirs, last, component)
+    prove team_of(ours, last) == team_of(theirs, last)
+    payers_ignore_names(ours, theirs, chosen[..chosen.size - 1], component)
+  }
+}
+
+pub proof fn costs_ignore_names(ours: Manifest, theirs: Manifest, chosen: [Int], team: Int) {
+  require differ_in_names(ours, theirs)
+  claim size(ours, chosen) == size(theirs, chosen)
+  claim charge(ours, chosen, team) == charge(theirs, chosen, team)
+
+  prove every at in 0..ours.components.size {
+    shipped_bytes(ours, chosen, at) == shipped_bytes(theirs, chosen, at)
+      and share(ours, chosen, team, at) == share(theirs, chosen, team, at)
+  } by {
+    payers_ignore_names(ours, theirs, chosen, at)
+  }
+}
+
+proof fn ranks_ignore_names(ours: Manifest, theirs: Manifest, chosen: [Int]) {
+  spec count = ours.features.size
+
+  require differ_in_names(ours, theirs)
+
+  claim waiting(ours, chosen) == waiting(theirs, chosen)
+  claim is_settled(ours, chosen) == is_settled(theirs, chosen)
+  claim every feature in 0..count {
+    has_room(ours, chosen, feature) == has_room(theirs, chosen, feature)
+      and is_best_fit(ours, chosen, feature) == is_best_fit(theirs, chosen, feature)
+  }
+
+  claim every feature in 0..count {
+    every rival in 0..count {
+      outranks(ours, chosen, feature, rival) == outranks(theirs, chosen, feature, rival)
+    }
+  }
+
+  costs_ignore_names(ours, theirs, chosen, 0)
+  prove every feature in 0..count {
+    fits(ours, chosen, feature) == fits(theirs, chosen, feature)
+      and added_bytes(ours, chosen, feature) == added_bytes(theirs, chosen, feature)
+  } by {
+    costs_ignore_names(ours, theirs, [feature], 0)
+    costs_ignore_names(ours, theirs, chosen + [feature], team_of(ours, feature))
+  }
+}
+
+proof fn overflow_ignores_names(ours: Manifest, theirs: Manifest, chosen: [Int]) {
+  spec count = ours.features.size
+
+  require differ_in_names(ours, theirs)
+  decreases max(count - chosen.size, 0)
+
+  claim overflows(ours, chosen) == overflows(theirs, chosen)
+
+  costs_ignore_names(ours, theirs, chosen, 0)
+  if chosen.size < count {
+    prove every feature in 0..count {
+      overflows(ours, chosen + [feature]) == overflows(theirs, chosen + [feature])
+    } by {
+      overflow_ignores_names(ours, theirs, chosen + [feature])
+    }
+
+    ranks_ignore_names(ours, theirs, chosen)
+  }
+}
+
+pub proof fn standing_ignores_names(ours: Manifest, theirs: Manifest, start: [Int]) {
+  require differ_in_names(ours, theirs)
+  decreases start.size
+  claim required(ours) == required(theirs)
+  claim standing_count(ours, start) == standing_count(theirs, start)
+
+  prove required(ours) == required(theirs)
+
+  overflow_ignores_names(ours, theirs, start)
+  if start.size > 0 {
+    standing_ignores_names(ours, theirs, start[..start.size - 1])
+  }
+}
+
+proof fn next_ignores_names(ours: Manifest, theirs: Manifest, chosen: [Int], feature: Int) {
+  require differ_in_names(ours, theirs)
+  claim is_next(ours, chosen, feature) == is_next(theirs, chosen, feature)
+
+  ranks_ignore_names(ours, theirs, chosen)
+  prove every rival in 0..ours.features.size {
+    is_refused(ours, chosen, rival) == is_refused(theirs, chosen, rival)
+  } by {
+    overflow_ignores_names(ours, theirs, chosen + [rival])
+  }
+}
+
+proof fn only_one_is_next(manifest: Manifest, chosen: [Int], feature: Int, rival: Int) {
+  require is_next(manifest, chosen, feature)
+  claim not (is_settled(manifest, chosen) and is_finished(manifest, chosen))
+  claim if is_next(manifest, chosen, rival) { feature == rival }
+}
+
+// Whether `chosen` is a finished plan that begins with `start`.
+pub spec fn completes(manifest: Manifest, start: [Int], chosen: [Int]) -> Bool {
+  is_in_order(manifest, start, chosen)
+    and is_settled(manifest, chosen)
+    and is_finished(manifest, chosen)
+}
+
+proof fn takes_a_step(manifest: Manifest, start: [Int], chosen: [Int]) {
+  require is_in_order(manifest, start, chosen), start.size < chosen.size
+  claim is_next(manifest, start, chosen[start.size])
+  claim is_in_order(manifest, start + [chosen[start.size]], chosen)
+}
+
+// A start leads to just one plan.
+pub proof fn choice_ignores_names(
+  ours: Manifest,
+  theirs: Manifest,
+  start: [Int],
+  first: [Int],
+  second: [Int],
+) {
+  require differ_in_names(ours, theirs)
+  require completes(ours, start, first), completes(theirs, start, second)
+  decreases max(first.size - start.size, 0)
+  claim first == second
+
+  if start.size < second.size {
+    takes_a_step(theirs, start, second)
+    next_ignores_names(ours, theirs, start, second[start.size])
+    only_one_is_next(ours, start, second[start.size], 0)
+    prove start.size < first.size by {
+      prove if start.size == first.size { start == first }
+    }
+  }
+
+  if start.size < first.size {
+    next = first[start.size]
+    takes_a_step(ours, start, first)
+    next_ignores_names(ours, theirs, start, next)
+    only_one_is_next(theirs, start, next, second.get(start.size) else 0)
+    prove start.size < second.size by {
+      prove if start.size == second.size { start == second }
+    }
+
+    choice_ignores_names(ours, theirs, start + [next], first, second)
+  }
+}
+
+// Whether `theirs` is `ours` with one feature given a name that's new to it, and the old one added
+// to its `formerly`.
+pub spec fn is_renaming(ours: Manifest, theirs: Manifest, renamed: Int) -> Bool {
+  before = ours.features.get(renamed) else return false
+  after = theirs.features.get(renamed) else return false
+  differ_in_names(ours, theirs)
+    and after.formerly == before.formerly + [before.name]
+    and every at, feature in ours.features {
+      feature.name != after.name
+        and not feature.formerly.has(after.name)
+        and (at == renamed
+          or (theirs.features[at] == feature and not feature.formerly.has(before.name)))
+    }
+}
+
+pub proof fn renaming_keeps_valid(ours: Manifest, theirs: Manifest, renamed: Int) {
+  require is_renaming(ours, theirs, renamed), is_valid(ours)
+  claim is_valid(theirs)
+}
+
+// Whether two lists of names have the same features in the same places, and the same unknown names.
+spec fn correspond(
+  ours: Manifest,
+  theirs: Manifest,
+  renamed: Int,
+  first: [Text],
+  second: [Text],
+) -> Bool {
+  before = ours.features.get(renamed) else return false
+  after = theirs.features.get(renamed) else return false
+  first.size == second.size and every at, name in first {
+    name != after.name and second[at] == if name == before.name { after.name } else { name }
+  }
+}
+
+proof fn names_follow_renaming(ours: Manifest, theirs: Manifest, renamed: Int, names: [Text]) {
+  require is_renaming(ours, theirs, renamed), is_valid(ours), is_valid(theirs)
+  require not names.has(theirs.features[renamed].name)
+  decreases names.size
+  claim correspond(ours, theirs, renamed, names_today(ours, names), names_today(theirs, names))
+
+  if names.last() is some(last) {
+    prove correspond(ours, theirs, renamed, [name_today(ours, last)], [name_today(theirs, last)])
+    names_follow_renaming(ours, theirs, renamed, names[..names.size - 1])
+  }
+}
+
+pub proof fn renaming_keeps_start(ours: Manifest, theirs: Manifest, renamed: Int, names: [Text]) {
+  require is_renaming(ours, theirs, renamed), is_valid(ours), is_valid(theirs)
+  require not names.has(theirs.features[renamed].name)
+  claim whole_start(ours, names_today(ours, names))
+    == whole_start(theirs, names_today(theirs, names))
+
+  names_follow_renaming(ours, theirs, renamed, names)
+  prove chosen_from(ours, names_today(ours, names))
+    == chosen_from(theirs, names_today(theirs, names))
+  filter_same(
+    chosen_from(ours, names_today(ours, names)),
+    feature => feature >= 0 and not is_required(ours, feature),
+    feature => feature >= 0 and not is_required(theirs, feature),
+  )
+  standing_ignores_names(ours, theirs, [])
+}
