@@ -49,6 +49,12 @@ read. The new plan then ends with `changes`, which has three lists of features: 
 now and weren't before, `dropped` were included and are deferred now, and `removed` were included and
 are no longer in the manifest.
 
+When you rename a feature, add its old name to its `formerly`. The previous plan's name for it is then
+read as today's, so it keeps its place, and is `dropped` under today's name if it's deferred. After a
+merge, list each of the old names, and the earliest place counts. Two features can't give the same
+former name. A name that a feature has today always means that feature, so don't reuse an old name
+until the previous plan has the new one.
+
 ## The library
 
 In your project, run `stet add DIR acme/size_budget`, where DIR is this folder. The first time, it
@@ -75,8 +81,8 @@ fn main() {
 To start from an earlier plan, call `size_budget.plan(manifest, PreviousPlan { included: last.included })`,
 and read the result's `changes`. If there's no plan, `plan` fails with a `Problem`. Its cases
 `required_over_limit(size, limit)` and `required_over_allowances(teams)` are those for which the
-command exits with 4. Those two and `repeated_in_previous` are new, so a `match` that names every case
-needs arms for them.
+command exits with 4. `Problem` may gain cases, as it has `shared_former_name(name)`, so a `match` that
+names every case will need arms for them. A feature's `formerly` works as it does in the command.
 
 To read a manifest from JSON, use `json.decode_strict<Manifest>`, as the command does. `json.decode`
 skips a misspelled `needs` in a component, which would then ship without what it needs.
@@ -129,16 +135,22 @@ the plan that you get back. The claims are in [size_budget.stet](size_budget.ste
 [src/rules.stet](src/rules.stet) defines their terms, such as "needs" and "fits", without using the
 planner's code.
 
-- **Input.** A manifest is valid exactly when its names are distinct and known, its allowances are
-  within the limit, and its sizes add up to at most 2^63 - 1. A previous plan is valid when it repeats
-  no name. There's a plan exactly when both are valid and a start stands. Planning always ends, and
-  never panics.
+- **Input.** A manifest is valid exactly when its names are distinct and known, no two features give
+  the same former name, its allowances are within the limit, and its sizes add up to at most 2^63 - 1.
+  A previous plan is valid when it repeats no name. There's a plan exactly when both are valid and a
+  start stands. Planning always ends, and never panics.
 - **Required features.** Every plan includes them all. Valid input gets a plan if each team's allowance
   covers its charge for them alone. If no start stands, the failure has the right size and limit, or
   the right teams and bytes in the manifest's order. Bad input never gets such a failure.
 - **The previous plan.** None of its features is dropped if the whole start stands. `changes` is there
   just when a previous plan is, and its lists have the right names in the right order. An unchanged
   manifest, given its own plan, includes the same features in the same order, with no changes.
+- **Former names.** In the start and in `changes`, a former name that no feature has today is read as
+  its feature's name, and a feature counts once, at the earliest. A feature that shipped under such a
+  name is either included or `dropped`, and is never `added` or `removed`. If there's a plan, giving one
+  feature a brand-new name and adding its old one to `formerly` keeps the same features in the same
+  order, unless another feature lists that old name. Without a previous plan, so does any valid change
+  to the features' names or former names.
 - **Size.** The package is within the limit. Its size counts each shipped component once, and the
   teams' charges add up to that size.
 - **Contents.** The package has just the components that the included features need, directly or
@@ -165,6 +177,8 @@ the built command:
   nothing is required and there's no previous plan.
 - Which lender is paired with which borrower, and the order of `loans` and `components`. So it's also
   only tested that these stay the same when a manifest is given its own plan.
+- That a renaming, or former names with no previous plan, leave the whole of the rest of the answer as
+  it was, including those orders and a refusal.
 - Which problem is reported for bad input, and every problem's message.
 - The command: reading and writing JSON, refusing a bad number or field, and its exit codes.
 

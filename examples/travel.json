@@ -14,7 +14,7 @@
   ],
   "features": [
     {"name": "book-hotel", "team": "booking", "priority": 100, "needs": ["checkout"], "required": true},
-    {"name": "city-map", "team": "maps", "priority": 60, "needs": ["map-engine"]},
+    {"name": "city-map", "team": "maps", "priority": 60, "needs": ["map-engine"], "formerly": ["map"]},
     {"name": "read-reviews", "team": "social", "priority": 30, "needs": ["reviews"]},
     {"name": "video-tours", "team": "social", "priority": 40, "needs": ["video-codec", "ui-kit"]}
   ]
