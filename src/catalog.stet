@@ -224,7 +224,6 @@ fn check_former_names(manifest: Manifest) fails Problem {
 
   var taken = Set<Text>()
   for at, feature in manifest.features {
-    invariant rules.shares_no_former_name(manifest.features[..at])
     invariant every name: Text {
       taken.has(name) == manifest.features[..at].any(earlier => earlier.formerly.has(name))
     }

@@ -44,11 +44,7 @@ fn retired_names(manifest: Manifest) -> Map<Text, Size> {
   in_use = Set.of(manifest.features.map(feature => feature.name))
   var retired = Map<Text, Size>()
   for at, feature in manifest.features {
-    invariant are_retired(retired, manifest)
-    invariant manifest.features[..at].all(each => has_retired(retired, manifest, each.formerly))
-
     for done, name in feature.formerly {
-      invariant are_retired(retired, manifest)
       invariant manifest.features[..at].all(each => has_retired(retired, manifest, each.formerly))
       invariant has_retired(retired, manifest, feature.formerly[..done])
 
@@ -93,11 +89,6 @@ pub fn carried_over(manifest: Manifest, previous: PreviousPlan) -> List<Size> {
   var carried = List<Size>()
   for done, name in previous.included {
     invariant carried == rules.carried_over(manifest, previous.included[..done])
-    invariant carried.all_distinct(at => at)
-    invariant carried.all(
-      at => at < manifest.features.size
-        and previous.included[..done].has(manifest.features[at].name)
-    )
 
     if positions.get(name) is some(at) and not manifest.features[at].required { carried.push(at) }
   }

@@ -24,8 +24,6 @@ proof fn payers_ignore_names(ours: Manifest, theirs: Manifest, chosen: [Int], co
   claim is_shipped(ours, chosen, component) == is_shipped(theirs, chosen, component)
 
   if chosen.last() is some(last) {
-    prove needs(ours, last, component) == needs(theirs, last, component)
-    prove team_of(ours, last) == team_of(theirs, last)
     payers_ignore_names(ours, theirs, chosen[..chosen.size - 1], component)
   }
 }
@@ -97,8 +95,6 @@ pub proof fn standing_ignores_names(ours: Manifest, theirs: Manifest, start: [In
   claim required(ours) == required(theirs)
   claim standing_count(ours, start) == standing_count(theirs, start)
 
-  prove required(ours) == required(theirs)
-
   overflow_ignores_names(ours, theirs, start)
   if start.size > 0 {
     standing_ignores_names(ours, theirs, start[..start.size - 1])
@@ -130,12 +126,6 @@ pub spec fn completes(manifest: Manifest, start: [Int], chosen: [Int]) -> Bool {
     and is_finished(manifest, chosen)
 }
 
-proof fn takes_a_step(manifest: Manifest, start: [Int], chosen: [Int]) {
-  require is_in_order(manifest, start, chosen), start.size < chosen.size
-  claim is_next(manifest, start, chosen[start.size])
-  claim is_in_order(manifest, start + [chosen[start.size]], chosen)
-}
-
 // A start leads to just one plan.
 pub proof fn choice_ignores_names(
   ours: Manifest,
@@ -149,23 +139,14 @@ pub proof fn choice_ignores_names(
   decreases max(first.size - start.size, 0)
   claim first == second
 
-  if start.size < second.size {
-    takes_a_step(theirs, start, second)
-    next_ignores_names(ours, theirs, start, second[start.size])
-    only_one_is_next(ours, start, second[start.size], 0)
-    prove start.size < first.size by {
-      prove if start.size == first.size { start == first }
-    }
-  }
+  if start.size < second.size { next_ignores_names(ours, theirs, start, second[start.size]) }
 
   if start.size < first.size {
     next = first[start.size]
-    takes_a_step(ours, start, first)
+
+    // What's next in one manifest is next in the other, and nothing else is.
     next_ignores_names(ours, theirs, start, next)
     only_one_is_next(theirs, start, next, second.get(start.size) else 0)
-    prove start.size < second.size by {
-      prove if start.size == second.size { start == second }
-    }
 
     choice_ignores_names(ours, theirs, start + [next], first, second)
   }
