@@ -58,7 +58,7 @@ until the previous plan has the new one.
 ## The library
 
 In your project, run `stet add DIR acme/size_budget`, where DIR is this folder. The first time, it
-takes about half a minute to prove that the library can't panic. Then:
+takes up to a minute to prove that the library can't panic. Then:
 
 ```stet
 import acme/size_budget { Component, Feature, Manifest, Team }
