@@ -140,17 +140,17 @@ planner's code.
   A previous plan is valid when it repeats no name. There's a plan exactly when both are valid and a
   start stands. Planning always ends, and never panics.
 - **Required features.** Every plan includes them all. Valid input gets a plan if each team's allowance
-  covers its charge for them alone. If no start stands, the failure has the right size and limit, or
-  the right teams and bytes in the manifest's order. Bad input never gets such a failure.
+  covers its charge for them alone. If no start stands, the failure gives their size and the limit, or
+  else each team that they put over its allowance, and by how much. Bad input is reported first.
 - **The previous plan.** None of its features is dropped if the whole start stands. `changes` is there
   just when a previous plan is, and its lists have the right names in the right order. An unchanged
   manifest, given its own plan, includes the same features in the same order, with no changes.
-- **Former names.** In the start and in `changes`, a former name that no feature has today is read as
-  its feature's name, and a feature counts once, at the earliest. A feature that shipped under such a
-  name is either included or `dropped`, and is never `added` or `removed`. If there's a plan, giving one
-  feature a brand-new name and adding its old one to `formerly` keeps the same features in the same
-  order, unless another feature lists that old name. Without a previous plan, so does any valid change
-  to the features' names or former names.
+- **Former names.** A former name in the previous plan is read as its feature's name today, unless the
+  name has been reused (see below). So a renamed feature that shipped is either included or `dropped`,
+  and is never `added` or `removed`. If it shipped under several names, the earliest place counts.
+- **Renaming.** If you give one feature a brand-new name and add its old one to `formerly`, the plan
+  includes the same features in the same order. (If another feature lists that old name, the manifest
+  is bad.) Without a previous plan, names and former names don't affect what's included, or its order.
 - **Size.** The package is within the limit. Its size counts each shipped component once, and the
   teams' charges add up to that size.
 - **Contents.** The package has just the components that the included features need, directly or
@@ -160,25 +160,36 @@ planner's code.
   features need, and nothing else. The odd bytes go to the teams that needed it first.
 - **Loans.** Each team, by name, borrows exactly what it's over its allowance by. No team lends more
   than it has spare, and no more is lent from outside the allowances than the limit leaves.
-- **Lenders.** No team has a waiting feature that would fit in its own allowance, so no lender has.
+- **Lenders.** No waiting feature would fit in its own team's allowance, even counting what that team
+  has lent as its own. A feature that's larger than the whole limit never counts as fitting, so it
+  holds up no loan.
 - **Waiting.** A feature is deferred only if the package has no room for it, or step 2 would refuse
-  its loan, and no loan is refused for a feature that's larger than the limit. Its `team`,
-  `added_bytes` and `reason` are right. If the whole app is within the limit, nothing is deferred.
-- **Order.** The first start that stands goes in first, in its order. After it, while any feature fits
-  in its own team's allowance, the best of those goes in next. Otherwise it's the best that there's
-  room for, leaving out just the features whose loans step 2 refuses at that point. Ties go as
-  NOTES.md says.
+  its loan. Its `team`, `added_bytes` and `reason` are right. If the whole app is within the limit,
+  nothing is deferred.
+- **Order.** The first start that stands goes in first, in its order. After it, the best feature that
+  fits in its own team's allowance goes in next. If none fits, it's the best that there's room for and
+  whose loan isn't refused at that point. Ties go as NOTES.md says.
 
-The proofs stop there. They don't limit time or memory, and they assume the claims of Stet's standard
-library. These are only tested, by examples, against a plain model on random manifests, or by running
-the built command:
+Those rules leave three gaps. [REVIEWS.md](REVIEWS.md) has an example of each.
+
+- **A reused name.** A name that a feature has today always means that feature. If you rename a feature
+  and give its old name to another in the same release, the other takes its place. The renamed one can
+  then be deferred without being listed as `dropped`.
+- **Teams that only fit together.** Features are tested for fit one at a time, so teams that could
+  afford a large component only by joining in together aren't protected. Their loans can all be refused
+  while another team borrows their allowances, and much of the limit can go unused.
+- **Time and memory.** The proofs don't limit them. An ordinary app of 1,000 features that share one
+  large component has taken over two minutes.
+
+The proofs assume the claims of Stet's standard library. These are only tested, by examples, against a
+plain model on random manifests, or by running the built command:
 
 - That removing the features that are larger than the limit changes nothing else in the plan, if
   nothing is required and there's no previous plan.
-- Which lender is paired with which borrower, and the order of `loans` and `components`. So it's also
-  only tested that these stay the same when a manifest is given its own plan.
-- That a renaming, or former names with no previous plan, leave the whole of the rest of the answer as
-  it was, including those orders and a refusal.
+- Who lends first, which lender is paired with which borrower, and the order of `loans` and
+  `components`. So it's also only tested that these stay the same when a manifest is given its own plan.
+- That the rest of the answer, or a refusal, stays the same after a renaming, or when former names are
+  added and there's no previous plan.
 - Which problem is reported for bad input, and every problem's message.
 - The command: reading and writing JSON, refusing a bad number or field, and its exit codes.
 
