@@ -69,3 +69,61 @@ print(json.dumps({
 5. **A feature of priority 0 can stop a release.** The limit is 100, and teams a and b have 50 each. a's
    sign-in is required and has 51 bytes, and b's one feature has priority 0 and 50 bytes. It exits with 4,
    as the rules ask. The message says that a is 1 byte over, but not which feature is in the way.
+
+## 2027-01-09, of 35a43ed
+
+**No bug found.** This review looked where the one above didn't, mostly at how a plan moves from one
+release to the next. It adds five gaps for the owner to decide, numbered on from those. Each follows the
+rules as written. Gaps 6 and 7 matter most.
+
+### What was tried
+- About 36,000 small random manifests, each planned again after a change that looks harmless: a higher
+  limit or priority, a smaller component, a feature added, removed or made required, or a new order.
+- Twelve apps of 400 features through 30 releases each, with one team's code growing by 5% each time. No
+  release dropped more than five features.
+- Fourteen shapes of app, of up to 5,000 features: no allowances, one team with all of them, 1,000 teams,
+  all ties, and dense or flattened needs. The slowest took 29 s, for a manifest of 217 MB.
+- Known answers for 5,000 features, with many ties, and with priorities and total size near 2^63.
+- Links, slow pipes, closed streams, a byte-order mark, UTF-16, and the command piped into `--previous`.
+  A refusal that names 5,000 teams, or a name of 100,000 letters, is printed whole.
+- A project that adds the library, has its own `manifest` module, and reads the fields of a `Problem`.
+
+### For the owner to decide
+6. **A new feature that doesn't ship can still push out another team's, or stop the release.** The limit
+   is 100, team a has 20 and b has 80. b's mail has priority 5 and 30 bytes. a's map has priority 9, and
+   needs a 50-byte engine and 10 bytes of its own. Both ship, in 90 bytes. Now b adds tour, of priority 1,
+   which needs the engine and 25 bytes of its own. With that previous plan or without, only mail ships,
+   and 70 bytes go unused: map waits as `lender_first` to protect tour, and tour waits as `over_limit`.
+   If map is required, it exits with 4. tour fits b's allowance only while map pays for half of the
+   engine, which NOTES.md says is protected. Should a loan be refused when the lender gains nothing by it?
+
+7. **Raising the limit, or making a component smaller, can stop a release that worked.** The limit is 100,
+   team a has 10 and b has 90. Both of these need a 50-byte ui: a's required sign-in, with 50 bytes of its
+   own, and b's video, with 60. sign-in ships. Raise the limit to 110, or cut video's own bytes to 50, and
+   it exits with 4, since video is no longer larger than the whole limit and so is protected. At 160 there's
+   a plan again. The message says only that a is 90 bytes over its allowance, as it was when it shipped.
+   In the random manifests, a higher limit dropped a shipped feature 70 times and ended in exit 4 eight
+   times, and a smaller component did so 163 and 32 times. README.md warns of neither.
+
+8. **Marking a shipped feature as required can leave no plan at all.** The limit is 100, team a has 20 and
+   b has 80. b's mail, a's map and b's video, in that order, have priority 1, a shared 41-byte ui, and 20,
+   11 and 40 bytes of their own. mail and map ship, in 72 bytes. Make map required, change nothing else,
+   and it exits with 4, even given that plan, which has map and still keeps rules 1 to 6. README.md does say
+   that no other order is searched. Should the previous plan's own order be tried before giving up?
+
+9. **A former name that's left in place can hide a removal, releases later.** This isn't gap 3, since the
+   name is reused only when README.md says that it's safe. One team has the whole limit of 100.
+   - Release 1 ships `classic`, which has priority 1, 60 bytes and `"formerly": ["search"]`.
+   - Release 2 adds a required `search` of 60 bytes, and mail, with priority 9 and 50 bytes. Only `search`
+     ships, and `classic` is rightly `dropped`.
+   - Release 3 deletes `search`. `classic` takes its place ahead of mail, and all three lists of `changes`
+     are empty, though users lose one feature and gain another.
+
+   Without the old `formerly`, mail is `added` and `search` is `removed`. Should README.md say to take a
+   name out of `formerly` when it's reused?
+
+10. **The empty package that NOTES.md warns of takes only two features.** The limit is 100, and teams a and
+    b have 50 each. Each has one feature, with a shared 51-byte ui and 25 bytes of its own. Either would
+    ship alone, in 76 bytes, but both wait as `lender_first`. It exits with 0 and includes nothing, even if
+    the previous plan had both. With a ui of 50 bytes both ship, and with 52 one does. It takes such an exact
+    tie that none of the random manifests met it. Should an empty package be a failure?
