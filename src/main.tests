@@ -1,6 +1,7 @@
 // These tests run the real main on a simulated machine.
 import server/scenarios { CommandResult, run_command, start_command }
-import ./samples { messenger, renamed_messenger }
+import ./manifest { Feature }
+import ./samples { component, feature, messenger, renamed_messenger, team }
 
 const small = `
   {
@@ -286,5 +287,36 @@ test "the same former name twice in the previous plan exits with 1" with scenari
   expect_with_previous(`{"included": ["shell", "shell"]}`, renamed_messenger(), CommandResult {
     exit_code: 1,
     stderr: "size-budget: the previous plan includes \"shell\" twice\n",
+  })
+}
+
+// One team has the whole limit, which has room for only one of "classic" and "search".
+fn two_searches(formerly: Str) -> Manifest {
+  Manifest {
+    limit: 100,
+    teams: [team("app", 100)],
+    components: [component("classic", 60), component("search", 60)],
+    features: [
+      Feature { ..feature("classic", "app", 9, "classic"), formerly: [formerly] },
+      feature("search", "app", 1, "search"),
+    ],
+  }
+}
+
+test "a name that one feature has and another had exits with 1, and is named" with scenarios {
+  message = `a feature is named "search", which another lists as a former name`
+  if each(false, true) {
+    expect_with_previous(`{"included": ["search"]}`, two_searches("search"), CommandResult {
+      exit_code: 1,
+      stderr: "size-budget: {message}\n",
+    })
+  } else {
+    with_tool(() => expect_refusal(json.encode(two_searches("search")), message))
+  }
+}
+
+test "a feature may list its own name as a former one" with scenarios {
+  with_tool(() => {
+    expect run_command("", input: json.encode(two_searches("classic"))).exit_code == 0
   })
 }
