@@ -92,8 +92,7 @@ pub fn plan(manifest: Manifest, previous: PreviousPlan? = none) -> Plan fails Pr
   // Nothing that shipped last time is dropped if the whole start stands, even if it's been renamed.
   claim if succeeds and rules.stands(manifest, start) {
     manifest.features.all(
-      feature => not rules.mentions(manifest, as_given, feature)
-        or result.included.has(feature.name)
+      feature => not rules.mentions(as_given, feature) or result.included.has(feature.name)
     )
   }
 
@@ -106,7 +105,7 @@ pub fn plan(manifest: Manifest, previous: PreviousPlan? = none) -> Plan fails Pr
   // A feature that shipped is never lost unnoticed, or taken for a new one, whatever it was called.
   claim if succeeds and result.changes is some(changes) {
     every feature in manifest.features {
-      if rules.mentions(manifest, as_given, feature) {
+      if rules.mentions(as_given, feature) {
         result.included.has(feature.name) != changes.dropped.has(feature.name)
           and not changes.added.has(feature.name)
       }

@@ -263,6 +263,24 @@ test "with former names, the plan or the refusal is the same as the model's" {
   expect renamed >= 300 and merged >= 300 and reused >= 300
 }
 
+test "a feature that shipped, under any of its names, is either included or dropped" {
+  var found = 0
+  for seed in 0..10_000 {
+    manifest = random_history(u64(seed))
+    previous = random_previous(u64(seed))
+    result = plan(manifest, previous) catch _ { continue }
+    changes = result.changes else panic("a plan with a previous one has changes")
+    for feature in manifest.features {
+      if previous.included.any(name => name == feature.name or feature.formerly.has(name)) {
+        expect result.included.has(feature.name) != changes.dropped.has(feature.name)
+        found += 1
+      }
+    }
+  }
+
+  expect found >= 5_000
+}
+
 test "a manifest with former names, given its own plan, gets that plan again" {
   var found = 0
   for seed in 0..10_000 {

@@ -50,11 +50,9 @@ pub spec fn names_today(manifest: Manifest, names: [Text]) -> [Text] {
   if before.has(today) { before } else { before + [today] }
 }
 
-// Whether these names have a feature's own, or a former one of its that no feature has now.
-pub spec fn mentions(manifest: Manifest, names: [Text], feature: Feature) -> Bool {
-  names.has(feature.name) or any name in feature.formerly {
-    names.has(name) and manifest.features.all(other => other.name != name)
-  }
+// Whether these names have a feature's own, or a former one of its.
+pub spec fn mentions(names: [Text], feature: Feature) -> Bool {
+  names.has(feature.name) or feature.formerly.any(name => names.has(name))
 }
 
 // From here on, a team, a component or a feature is given by its position in the manifest.

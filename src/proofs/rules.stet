@@ -178,7 +178,7 @@ pub proof fn mentions_are_found(manifest: Manifest, names: [Text]) {
   require manifest.features.all_distinct(feature => feature.name)
   require shares_no_former_name(manifest.features)
   claim every feature in manifest.features {
-    names_today(manifest, names).has(feature.name) == mentions(manifest, names, feature)
+    names_today(manifest, names).has(feature.name) == mentions(names, feature)
   }
 
   claim every name in names_today(manifest, names) {
