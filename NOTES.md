@@ -1,12 +1,7 @@
 # Notes
 
 ## Open questions
-- **Which feature does a name mean, if one has it today and another had it formerly?** It's read as the
-  one that has it today, though the ticket says to read every former name as its feature's. A plan
-  doesn't say which release its names are from, so the other reading would break rule 9: the manifest's
-  own plan would give that place to the wrong feature. So if a name is reused or two are swapped in the
-  release that renames them, the place goes with the name, and the renamed feature competes afresh.
-  Should such a manifest be refused instead? The ticket doesn't list it as bad.
+None.
 
 ## Rules that must always hold
 1. The initial download is never over the limit.
@@ -24,8 +19,9 @@
 9. Nothing that shipped last time is dropped if the whole start stands. So an unchanged manifest, given
    its own plan, gets that plan again, with no changes.
 10. Giving one feature a brand-new name, and adding its old one to `formerly`, changes nothing in the
-    plan but that name. (If another feature lists that old name already, the manifest is then bad.)
-11. Without a previous plan, former names don't affect the plan.
+    plan but that name.
+11. Without a previous plan, a valid manifest's former names don't affect the plan.
+12. A feature that shipped, under any of its names, is either included or `dropped`.
 
 Rules 1 to 6 hold whatever is required or shipped before.
 
@@ -45,9 +41,8 @@ Rules 1 to 6 hold whatever is required or shipped before.
   are still in the manifest, in that plan's order. It stands if the package is within the limit once
   the features that then fit have gone in. Until it does, its last feature is taken off, but never a
   required one. If none stands there's no plan, and no other order is tried.
-- A former name in the previous plan is read as its feature's name today, in the start and in `changes`,
-  unless a feature has that name today. If several names lead to one feature, it counts once, at the
-  earliest.
+- A former name in the previous plan is read as its feature's name today, in the start and in `changes`.
+  If several names lead to one feature, it counts once, at the earliest.
 - A longer start can stand where a shorter one doesn't, so a manifest may have a plan only with
   `--previous`.
 - A tie in value per added byte goes to the higher priority, and then to the feature listed first.
@@ -60,8 +55,9 @@ Rules 1 to 6 hold whatever is required or shipped before.
 - Names are compared exactly. Teams, components and features each have their own set of names.
 - A manifest is refused for a repeated or unknown name, or component sizes that add up to more than
   2^63 - 1 bytes. A repeated need is accepted. There's no cap on a manifest's size.
-- A manifest is also refused if two features give the same former name, with or without a previous
-  plan. One feature may repeat a former name, or list its own name or another's name of today.
+- A manifest is also refused if two features give the same former name, or one has a name that another
+  lists as a former one, with or without a previous plan. One feature may repeat a former name, or list
+  its own name.
 - A previous plan is refused for the very same name twice, even one that's no longer in the manifest.
 - The command also refuses a field that's unknown, repeated or missing (a component may leave out
   `needs`, and a feature `required` and `formerly`), and a number that's negative or has a point or an

@@ -52,8 +52,8 @@ are no longer in the manifest.
 When you rename a feature, add its old name to its `formerly`. The previous plan's name for it is then
 read as today's, so it keeps its place, and is `dropped` under today's name if it's deferred. After a
 merge, list each of the old names, and the earliest place counts. Two features can't give the same
-former name. A name that a feature has today always means that feature, so don't reuse an old name
-until the previous plan has the new one.
+former name, and no feature can have a name that another lists. To reuse a name, ship the rename first,
+so that the previous plan has the new name. Then take the old one out of `formerly`, and it's free.
 
 ## The library
 
@@ -81,7 +81,7 @@ fn main() {
 To start from an earlier plan, call `size_budget.plan(manifest, PreviousPlan { included: last.included })`,
 and read the result's `changes`. If there's no plan, `plan` fails with a `Problem`. Its cases
 `required_over_limit(size, limit)` and `required_over_allowances(teams)` are those for which the
-command exits with 4. `Problem` may gain cases, as it has `shared_former_name(name)`, so a `match` that
+command exits with 4. `Problem` may gain cases, as it has `reused_name(name)`, so a `match` that
 names every case will need arms for them. A feature's `formerly` works as it does in the command.
 
 To read a manifest from JSON, use `json.decode_strict<Manifest>`, as the command does. `json.decode`
@@ -136,21 +136,21 @@ the plan that you get back. The claims are in [size_budget.stet](size_budget.ste
 planner's code.
 
 - **Input.** A manifest is valid exactly when its names are distinct and known, no two features give
-  the same former name, its allowances are within the limit, and its sizes add up to at most 2^63 - 1.
-  A previous plan is valid when it repeats no name. There's a plan exactly when both are valid and a
-  start stands. Planning always ends, and never panics.
+  the same former name, none has a name that another lists, its allowances are within the limit, and
+  its sizes add up to at most 2^63 - 1. A previous plan is valid when it repeats no name. There's a plan
+  exactly when both are valid and a start stands. Planning always ends, and never panics.
 - **Required features.** Every plan includes them all. Valid input gets a plan if each team's allowance
   covers its charge for them alone. If no start stands, the failure gives their size and the limit, or
   else each team that they put over its allowance, and by how much. Bad input is reported first.
 - **The previous plan.** None of its features is dropped if the whole start stands. `changes` is there
   just when a previous plan is, and its lists have the right names in the right order. An unchanged
   manifest, given its own plan, includes the same features in the same order, with no changes.
-- **Former names.** A former name in the previous plan is read as its feature's name today, unless the
-  name has been reused (see below). So a renamed feature that shipped is either included or `dropped`,
-  and is never `added` or `removed`. If it shipped under several names, the earliest place counts.
+- **Former names.** A former name in the previous plan is read as its feature's name today. So a
+  feature that shipped, under any of its names, is either included or `dropped`, and is never `added`
+  or `removed`. If it shipped under several names, the earliest place counts.
 - **Renaming.** If you give one feature a brand-new name and add its old one to `formerly`, the plan
-  includes the same features in the same order. (If another feature lists that old name, the manifest
-  is bad.) Without a previous plan, names and former names don't affect what's included, or its order.
+  includes the same features in the same order. Without a previous plan, a valid manifest's names and
+  former names don't affect what's included, or its order.
 - **Size.** The package is within the limit. Its size counts each shipped component once, and the
   teams' charges add up to that size.
 - **Contents.** The package has just the components that the included features need, directly or
@@ -170,11 +170,8 @@ planner's code.
   fits in its own team's allowance goes in next. If none fits, it's the best that there's room for and
   whose loan isn't refused at that point. Ties go as NOTES.md says.
 
-Those rules leave three gaps. [REVIEWS.md](REVIEWS.md) has an example of each.
+Those rules leave two gaps. [REVIEWS.md](REVIEWS.md) has an example of each.
 
-- **A reused name.** A name that a feature has today always means that feature. If you rename a feature
-  and give its old name to another in the same release, the other takes its place. The renamed one can
-  then be deferred without being listed as `dropped`.
 - **Teams that only fit together.** Features are tested for fit one at a time, so teams that could
   afford a large component only by joining in together aren't protected. Their loans can all be refused
   while another team borrows their allowances, and much of the limit can go unused.

@@ -358,7 +358,7 @@ test "one odd byte can decide whether a start stands" {
 }
 
 test "without a previous plan, former names don't matter" {
-  result = plan(renamed_messenger(each("launcher shell", "shell shell", "home", "search", "")))
+  result = plan(renamed_messenger(each("launcher shell", "shell shell", "home", "")))
   expect result.included == ["search", "inbox", "stickers"] and result.size == 86
   expect result.deferred
     == [Deferred { name: "home", team: "core", added_bytes: 40, reason: :over_limit }]
@@ -423,13 +423,21 @@ test "the very same former name twice in the previous plan is refused" {
   ) fails :repeated_in_previous("shell")
 }
 
-test "a name that's in use means the feature that has it today" {
-  // Otherwise this manifest's own plan would put "home" in the place of "search".
-  var manifest = renamed_messenger("shell search")
+test "one feature can't have a name that another lists, even if no start would stand" {
+  var manifest = renamed_messenger(each("search", "shell search"))
   manifest.features[1].formerly = names(each("", "home"))
-  first = plan(manifest)
-  changes = Changes { added: [], dropped: [], removed: [] }
-  expect first.included == ["search", "inbox", "stickers"]
-  expect plan(manifest, PreviousPlan { included: first.included }) == Plan { ..first, changes }
-  expect plan(manifest, shipped(each("home", "shell"))).included == ["home", "inbox", "stickers"]
+  if each(false, true) {
+    for edit listed in manifest.features { listed.required = true }
+  }
+
+  expect plan(manifest) fails :reused_name("search")
+  expect plan(manifest, shipped(each("", "home", "search"))) fails :reused_name("search")
+}
+
+test "a name can be reused once the rename has shipped, and the name is out of `formerly`" {
+  first = plan(renamed_messenger("shell"), shipped("shell inbox stickers"))
+  var manifest = renamed_messenger("")
+  manifest.features.push(feature("shell", "core", 1, ""))
+  expect plan(manifest, PreviousPlan { included: first.included }).changes
+    == Changes { added: ["shell"], dropped: [], removed: [] }
 }

@@ -106,6 +106,7 @@ pub fn Catalog.new(manifest: Manifest) -> Catalog fails Problem {
     features.push(Feature { team, priority: feature.priority, needs })
   }
 
+  check_reused_names(manifest)
   users = users_by_component(features, sizes.size)
   Catalog {
     manifest: proof_only(manifest),
@@ -233,6 +234,24 @@ fn check_former_names(manifest: Manifest) fails Problem {
     }
 
     taken.extend(feature.formerly)
+  }
+}
+
+// A previous plan doesn't say which release its names are from, so a name that one feature has and
+// another had could mean either.
+fn check_reused_names(manifest: Manifest) fails Problem {
+  claim succeeds == rules.reuses_no_name(manifest.features)
+  claim if fails Problem(problem) {
+    problem is :reused_name(name)
+      and manifest.features.any(feature => feature.name == name)
+      and manifest.features.any(other => other.name != name and other.formerly.has(name))
+  }
+
+  in_use = Set.of(manifest.features.map(feature => feature.name))
+  for feature in manifest.features {
+    for name in feature.formerly {
+      if name != feature.name and in_use.has(name) { fail :reused_name(name) }
+    }
   }
 }
 

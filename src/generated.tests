@@ -52,14 +52,22 @@ fn random_previous(seed: u64) -> PreviousPlan {
 }
 
 // A random release in which about half of the ten names are former ones. Some of those are in use
-// too.
-fn random_history(seed: u64) -> Manifest {
+// too, which makes the manifest bad if it's by another feature.
+fn random_former_names(seed: u64) -> Manifest {
   var rng = random.new(seed +% 2), manifest = random_release(seed)
   for position in 0..10 {
     at = rng.below(2 * manifest.features.size + 1)
     if at < manifest.features.size { manifest.features[at].formerly.push(name_at(position)) }
   }
 
+  manifest
+}
+
+// The same, without the former names that make it bad.
+fn random_history(seed: u64) -> Manifest {
+  var manifest = random_former_names(seed)
+  reused = model.reused_names(manifest)
+  for edit feature in manifest.features { feature.formerly.retain(name => not reused.has(name)) }
   manifest
 }
 
@@ -232,7 +240,7 @@ test "an unchanged manifest, given its own plan, gets that plan again" {
 }
 
 test "with former names, the plan or the refusal is the same as the model's" {
-  var renamed = 0, merged = 0, reused = 0
+  var renamed = 0, merged = 0
   for seed in 0..3_000 {
     manifest = random_history(u64(seed))
     previous = random_previous(u64(seed))
@@ -253,20 +261,33 @@ test "with former names, the plan or the refusal is the same as the model's" {
 
     if before.any(name => not previous.included.has(name)) { renamed += 1 }
     if before.size + removed.size < previous.included.size { merged += 1 }
-    if manifest.features.any(
-      each => each.formerly.any(name => name != each.name and before.has(name))
-    ) {
-      reused += 1
-    }
   }
 
-  expect renamed >= 300 and merged >= 300 and reused >= 300
+  expect renamed >= 300 and merged >= 300
+}
+
+test "a manifest is refused if one feature has a name that another lists" {
+  var found = 0
+  for seed in 0..3_000 {
+    manifest = random_former_names(u64(seed))
+    reused = model.reused_names(manifest).first() else continue
+    expect plan(manifest) fails :reused_name(reused)
+    expect plan(manifest, random_previous(u64(seed))) fails :reused_name(reused)
+    found += 1
+  }
+
+  expect found >= 300
 }
 
 test "a feature that shipped, under any of its names, is either included or dropped" {
   var found = 0
   for seed in 0..10_000 {
-    manifest = random_history(u64(seed))
+    manifest = if seed % 2 == 0 {
+      random_former_names(u64(seed))
+    } else {
+      random_history(u64(seed))
+    }
+
     previous = random_previous(u64(seed))
     result = plan(manifest, previous) catch _ { continue }
     changes = result.changes else panic("a plan with a previous one has changes")
@@ -334,11 +355,6 @@ test "renaming one feature changes nothing in the plan but that name" {
       var renamed = copy manifest
       renamed.features[at].name = "new"
       renamed.features[at].formerly.push(feature.name)
-      if manifest.features.any(other => other != feature and other.formerly.has(feature.name)) {
-        expect plan(renamed, previous) fails :shared_former_name(feature.name)
-        continue
-      }
-
       first = plan(manifest, previous) catch e {
         expect plan(renamed, previous) fails e
         continue

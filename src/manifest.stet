@@ -39,6 +39,7 @@ pub type Kind = team | component | feature
 pub type Problem =
   | repeated_name(kind: Kind, name: Text)
   | shared_former_name(name: Text)
+  | reused_name(name: Text)
   | unknown_team(feature: Text, team: Text)
   | unknown_component(kind: Kind, name: Text, component: Text)
   | allowances_over_limit
@@ -55,6 +56,8 @@ pub Problem is Shown {
     match self {
       :repeated_name(kind, name) => "two {kind.name}s are named {json.quote(name)}"
       :shared_former_name(name) => "two features were formerly named {json.quote(name)}"
+      :reused_name(name) =>
+        "a feature is named {json.quote(name)}, which another lists as a former name"
       :unknown_team(feature, team) =>
         "feature {json.quote(feature)} belongs to the unknown team {json.quote(team)}"
       :unknown_component(kind, name, component) =>

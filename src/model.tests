@@ -66,13 +66,18 @@ pub fn required(manifest: Manifest) -> List<Feature> {
   manifest.features.filter(feature => feature.required)
 }
 
-// The feature that a name in a previous plan leads to. A name that's in use stays with its feature.
-pub fn feature_for(manifest: Manifest, name: Str) -> Feature? {
-  for feature in manifest.features {
-    if feature.name == name { return feature }
-  }
+// The former names that another feature has today.
+pub fn reused_names(manifest: Manifest) -> List<Text> {
+  manifest.features.flat_map(
+    feature => feature.formerly.filter(
+      name => manifest.features.any(other => other != feature and other.name == name)
+    )
+  )
+}
 
-  manifest.features.first_where(feature => feature.formerly.has(name))
+// The feature that a name in a previous plan leads to.
+pub fn feature_for(manifest: Manifest, name: Str) -> Feature? {
+  manifest.features.first_where(feature => feature.name == name or feature.formerly.has(name))
 }
 
 // The features that a previous plan's names lead to, each at its earliest place.

@@ -19,7 +19,7 @@ pub fn with_todays_names(manifest: Manifest, previous: PreviousPlan) -> Previous
     result.included == rules.names_today(manifest, previous.included)
   }
 
-  retired = retired_names(manifest)
+  former = former_names(manifest)
   var seen = Set<Text>(), included = Set<Text>()
   for done, name in previous.included {
     invariant seen.keys() == previous.included[..done]
@@ -27,7 +27,7 @@ pub fn with_todays_names(manifest: Manifest, previous: PreviousPlan) -> Previous
 
     if seen.has(name) { fail :repeated_in_previous(name) }
     seen.add(name)
-    today = if retired.get(name) is some(at) { manifest.features[at].name } else { name }
+    today = if former.get(name) is some(at) { manifest.features[at].name } else { name }
     prove today == rules.name_today(manifest, name)
     included.add(today)
   }
@@ -35,36 +35,25 @@ pub fn with_todays_names(manifest: Manifest, previous: PreviousPlan) -> Previous
   PreviousPlan { included: included.keys() }
 }
 
-// Each former name, with its feature's position. One that a feature has today is left out, or the
-// manifest's own plan would give that feature's place to another.
-fn retired_names(manifest: Manifest) -> Map<Text, Size> {
-  claim are_retired(result, manifest)
-  claim manifest.features.all(feature => has_retired(result, manifest, feature.formerly))
+// Each former name, with its feature's position.
+fn former_names(manifest: Manifest) -> Map<Text, Size> {
+  claim every name, at in result {
+    at < manifest.features.size and manifest.features[at].formerly.has(name)
+  }
 
-  in_use = Set.of(manifest.features.map(feature => feature.name))
-  var retired = Map<Text, Size>()
+  claim manifest.features.all(feature => feature.formerly.all(name => result.has(name)))
+
+  var former = Map<Text, Size>()
   for at, feature in manifest.features {
     for done, name in feature.formerly {
-      invariant manifest.features[..at].all(each => has_retired(retired, manifest, each.formerly))
-      invariant has_retired(retired, manifest, feature.formerly[..done])
+      invariant manifest.features[..at].all(each => each.formerly.all(known => former.has(known)))
+      invariant feature.formerly[..done].all(known => former.has(known))
 
-      if not in_use.has(name) { retired[name] = at }
+      former[name] = at
     }
   }
 
-  retired
-}
-
-spec fn are_retired(retired: Map<Text, Size>, manifest: Manifest) -> Bool {
-  every name, at in retired {
-    at < manifest.features.size
-      and manifest.features[at].formerly.has(name)
-      and not is_listed(manifest, name)
-  }
-}
-
-spec fn has_retired(retired: Map<Text, Size>, manifest: Manifest, names: [Text]) -> Bool {
-  names.all(name => retired.has(name) or is_listed(manifest, name))
+  former
 }
 
 // The features that shipped last time and aren't required now, in the previous plan's order. It

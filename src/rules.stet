@@ -11,6 +11,7 @@ pub spec fn is_valid(manifest: Manifest) -> Bool {
     and manifest.components.all_distinct(component => component.name)
     and manifest.features.all_distinct(feature => feature.name)
     and shares_no_former_name(manifest.features)
+    and reuses_no_name(manifest.features)
     and manifest.teams.sum(team => team.allowance) <= manifest.limit
     and manifest.components.sum(component => component.size) <= Int.max_value()
     and manifest.components.all(component => are_components(manifest, component.needs))
@@ -26,14 +27,18 @@ pub spec fn shares_no_former_name(features: [Feature]) -> Bool {
   }
 }
 
+pub spec fn reuses_no_name(features: [Feature]) -> Bool {
+  every feature in features {
+    features.all(other => other.name == feature.name or not other.formerly.has(feature.name))
+  }
+}
+
 pub spec fn are_components(manifest: Manifest, names: [Text]) -> Bool {
   every name in names { manifest.components.any(component => component.name == name) }
 }
 
-// What a name in an earlier plan stands for. One that's in use means the feature that has it now,
-// and one that no feature ever had stays as it is.
+// What a name in an earlier plan stands for.
 pub spec fn name_today(manifest: Manifest, name: Text) -> Text {
-  if manifest.features.any(feature => feature.name == name) { return name }
   at = manifest.features.find_where(feature => feature.formerly.has(name)) else return name
   manifest.features[at].name
 }

@@ -162,8 +162,7 @@ pub spec fn is_renaming(ours: Manifest, theirs: Manifest, renamed: Int) -> Bool 
     and every at, feature in ours.features {
       feature.name != after.name
         and not feature.formerly.has(after.name)
-        and (at == renamed
-          or (theirs.features[at] == feature and not feature.formerly.has(before.name)))
+        and (at == renamed or theirs.features[at] == feature)
     }
 }
 

@@ -176,7 +176,7 @@ pub proof fn nothing_follows(manifest: Manifest, start: [Int], chosen: [Int]) {
 
 pub proof fn mentions_are_found(manifest: Manifest, names: [Text]) {
   require manifest.features.all_distinct(feature => feature.name)
-  require shares_no_former_name(manifest.features)
+  require shares_no_former_name(manifest.features), reuses_no_name(manifest.features)
   claim every feature in manifest.features {
     names_today(manifest, names).has(feature.name) == mentions(names, feature)
   }
@@ -189,7 +189,7 @@ pub proof fn mentions_are_found(manifest: Manifest, names: [Text]) {
 
 // Names that are all in use are read as they are.
 pub proof fn todays_names_stay(manifest: Manifest, names: [Text]) {
-  require names.all_distinct(name => name)
+  require names.all_distinct(name => name), reuses_no_name(manifest.features)
   require names.all(name => manifest.features.map(feature => feature.name).has(name))
   decreases names.size
   claim names_today(manifest, names) == names
