@@ -441,3 +441,33 @@ test "a name can be reused once the rename has shipped, and the name is out of `
   expect plan(manifest, PreviousPlan { included: first.included }).changes
     == Changes { added: ["shell"], dropped: [], removed: [] }
 }
+
+// One team has the whole limit, which has room for only one of "mail" and "news".
+fn media(video: ByteCount) -> Manifest {
+  Manifest {
+    limit: 100,
+    teams: [team("app", 100)],
+    components: [component("video", video), component("mail", 60), component("news", 60)],
+    features: [
+      feature("video", "app", 1, "video"),
+      feature("mail", "app", 1, "mail"),
+      feature("news", "app", 2, "news"),
+    ],
+  }
+}
+
+test "a feature that has outgrown the limit costs no other its place" {
+  result = plan(media(video: 101), shipped("video mail"))
+  expect result.included == ["mail"]
+  expect result.changes == Changes { added: [], dropped: ["video"], removed: [] }
+}
+
+test "a feature is left out of the start just if the required ones leave no room for it" {
+  (video, kept, dropped) = each((91, "mail", "video"), (90, "video", "mail"))
+  var manifest = media(video)
+  manifest.components.push(component("sign-in", 10))
+  manifest.features.push(Feature { ..feature("sign-in", "app", 1, "sign-in"), required: true })
+  result = plan(manifest, shipped("video mail"))
+  expect result.included == ["sign-in", kept]
+  expect result.changes == Changes { added: ["sign-in"], dropped: [dropped], removed: [] }
+}
