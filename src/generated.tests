@@ -226,6 +226,31 @@ test "with a previous plan too, the plan or the refusal is the same as the model
   expect whole >= 300 and cut_short >= 300 and refused >= 300
 }
 
+test "a shipped feature that can't stay is dropped, and changes nothing for the others" {
+  var found = 0
+  for seed in 0..10_000 {
+    manifest = random_release(u64(seed))
+    previous = random_previous(u64(seed))
+    overgrown = manifest.features
+      .filter(each => model.size(manifest, model.required(manifest) + [each]) > manifest.limit)
+      .map(each => each.name)
+
+    others = PreviousPlan { included: previous.included.filter(name => not overgrown.has(name)) }
+    expected = plan(manifest, others) catch e {
+      expect plan(manifest, previous) fails e
+      continue
+    }
+
+    result = plan(manifest, previous)
+    changes = result.changes else panic("a plan with a previous one has changes")
+    expect Plan { ..result, changes: none } == Plan { ..expected, changes: none }
+    expect previous.included.all(name => not overgrown.has(name) or changes.dropped.has(name))
+    if others != previous { found += 1 }
+  }
+
+  expect found >= 500
+}
+
 test "an unchanged manifest, given its own plan, gets that plan again" {
   var found = 0
   for seed in 0..20_000 {
