@@ -16,8 +16,8 @@ None.
    allowances come before any that borrow.
 8. Every plan includes every required feature. There's always a plan if each team's allowance covers
    its charge for the required features alone.
-9. Nothing that shipped last time is dropped if the whole start stands. So an unchanged manifest, given
-   its own plan, gets that plan again, with no changes.
+9. Nothing in the start is dropped if the whole start stands. An unchanged manifest, given its own plan,
+   gets that plan again, with no changes.
 10. Giving one feature a brand-new name, and adding its old one to `formerly`, changes nothing in the
     plan but that name.
 11. Without a previous plan, a valid manifest's former names don't affect the plan.
@@ -38,7 +38,8 @@ Rules 1 to 6 hold whatever is required or shipped before.
 - A manifest whose allowances add up to more than the limit is refused. The part of the limit that's in
   no allowance is lent before any team's allowance is.
 - The start is the required features in the manifest's order, and then the previous plan's others that
-  are still in the manifest, in that plan's order. It stands if the package is within the limit once
+  are still in the manifest, in that plan's order. Any that's over the limit together with the required
+  features alone is left out, and is `dropped`. The start stands if the package is within the limit once
   the features that then fit have gone in. Until it does, its last feature is taken off, but never a
   required one. If none stands there's no plan, and no other order is tried.
 - A former name in the previous plan is read as its feature's name today, in the start and in `changes`.

@@ -94,9 +94,10 @@ package yet. A component's bytes are split evenly among the teams that use it. A
 than the whole limit fits in no allowance, so it holds up no loan.
 
 The **start** is the required features in the manifest's order, and then the previous plan's others in
-that plan's order. It's admitted first, whatever its value per byte, and may borrow. It **stands** if
-the package is within the limit after step 1 below. If it doesn't, its last feature is taken off to
-compete like any other, and it's tried again. A required feature is never taken off.
+that plan's order. Any of those that's over the limit together with the required features alone is left
+out, and is `dropped`. The start is admitted first, whatever its value per byte, and may borrow. It
+**stands** if the package is within the limit after step 1 below. If it doesn't, its last feature is
+taken off to compete like any other, and it's tried again. A required feature is never taken off.
 
 1. Features that fit in their own teams' allowances are admitted, best first.
 2. The best of the rest that the package has room for borrows unused allowance. Sharing its
@@ -142,9 +143,10 @@ planner's code.
 - **Required features.** Every plan includes them all. Valid input gets a plan if each team's allowance
   covers its charge for them alone. If no start stands, the failure gives their size and the limit, or
   else each team that they put over its allowance, and by how much. Bad input is reported first.
-- **The previous plan.** None of its features is dropped if the whole start stands. `changes` is there
-  just when a previous plan is, and its lists have the right names in the right order. An unchanged
-  manifest, given its own plan, includes the same features in the same order, with no changes.
+- **The previous plan.** If the whole start stands, the only features that are dropped are those that are
+  over the limit together with the required ones alone. `changes` is there just when a previous plan is,
+  and its lists have the right names in the right order. An unchanged manifest, given its own plan,
+  includes the same features in the same order, with no changes.
 - **Former names.** A former name in the previous plan is read as its feature's name today. So a
   feature that shipped, under any of its names, is either included or `dropped`, and is never `added`
   or `removed`. If it shipped under several names, the earliest place counts.

@@ -89,11 +89,14 @@ pub fn plan(manifest: Manifest, previous: PreviousPlan? = none) -> Plan fails Pr
     manifest.features.all(feature => not feature.required or result.included.has(feature.name))
   }
 
-  // Nothing that shipped last time is dropped if the whole start stands, even if it's been renamed.
+  // If the whole start stands, a feature that shipped last time is kept, even if it's been renamed,
+  // unless it's over the limit together with the required features alone.
   claim if succeeds and rules.stands(manifest, start) {
-    manifest.features.all(
-      feature => not rules.mentions(as_given, feature) or result.included.has(feature.name)
-    )
+    every at, feature in manifest.features {
+      if rules.mentions(as_given, feature) and rules.can_stay(manifest, at) {
+        result.included.has(feature.name)
+      }
+    }
   }
 
   // There are changes just if there's a previous plan, and they list what's different.
@@ -248,7 +251,7 @@ pub fn plan(manifest: Manifest, previous: PreviousPlan? = none) -> Plan fails Pr
   catalog = Catalog(manifest)
   required = required_alone(manifest, catalog)
   updated = previous.map(earlier => with_todays_names(manifest, earlier))
-  carried = if updated is some(earlier) { carried_over(manifest, earlier) } else { [] }
+  carried = if updated is some(earlier) { carried_over(manifest, earlier, required) } else { [] }
   bundle = admission.choose(required, required.included + carried)
     else fail why_no_start(manifest, required)
   proof rules.all_that_fits_goes_in(manifest, bundle.included)

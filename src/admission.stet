@@ -294,7 +294,5 @@ fn borrowers(bundle: Bundle, is_refused: [Bool]) -> List<Size> {
       and rules.has_room(bundle.catalog.manifest, bundle.included, feature)
   })
 
-  bundle.waiting.filter(
-    feature => not is_refused[feature] and bundle.added_bytes(feature) <= bundle.room()
-  )
+  bundle.waiting.filter(feature => not is_refused[feature] and bundle.has_room_for(feature))
 }

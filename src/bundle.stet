@@ -79,6 +79,14 @@ pub fn Bundle.added_bytes(self, feature: Size) -> Int {
   @quotes[feature].added_bytes
 }
 
+// Whether the package would be within the limit with this feature included.
+pub fn Bundle.has_room_for(self, feature: Size) -> Bool {
+  proved require feature < @catalog.features.size
+  claim result == rules.has_room(@catalog.manifest, @included, feature)
+
+  @added_bytes(feature) <= @room()
+}
+
 // Whether a feature's team would be within its own allowance with the feature included. Sharing can
 // make that true of one that's larger than the whole limit, which still doesn't fit.
 pub fn Bundle.fits_allowance(self, feature: Size) -> Bool {

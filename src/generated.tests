@@ -215,8 +215,9 @@ test "with a previous plan too, the plan or the refusal is the same as the model
       removed: previous.included.filter(name => manifest.features.all(each => each.name != name)),
     }
 
-    if model.stands(manifest, model.whole_start(manifest, previous.included)) {
-      expect result.deferred.all(each => not previous.included.has(each.name))
+    start = model.whole_start(manifest, previous.included)
+    if model.stands(manifest, start) {
+      expect start.all(feature => result.included.has(feature.name))
       whole += 1
     } else {
       cut_short += 1

@@ -92,7 +92,12 @@ pub fn shipped_before(manifest: Manifest, previous: [Text]) -> List<Feature> {
 
 pub fn whole_start(manifest: Manifest, previous: [Text]) -> List<Feature> {
   var start = required(manifest)
-  for feature in shipped_before(manifest, previous) { start.push_unique(feature) }
+  for feature in shipped_before(manifest, previous) {
+    if size(manifest, required(manifest) + [feature]) <= manifest.limit {
+      start.push_unique(feature)
+    }
+  }
+
   start
 }
 

@@ -1,5 +1,6 @@
 // Relates the previous plan's features, which are only names, to today's manifest.
 
+import ./bundle { Bundle }
 import ./manifest { Manifest, PreviousPlan, Problem }
 import ./rules
 
@@ -57,9 +58,11 @@ fn former_names(manifest: Manifest) -> Map<Text, Size> {
 }
 
 // The features that shipped last time and aren't required now, in the previous plan's order. It
-// skips names that are no longer in the manifest.
-pub fn carried_over(manifest: Manifest, previous: PreviousPlan) -> List<Size> {
-  proved require manifest.features.all_distinct(feature => feature.name)
+// skips names that are no longer in the manifest, and features that the `required` ones leave no
+// room for.
+pub fn carried_over(manifest: Manifest, previous: PreviousPlan, required: Bundle) -> List<Size> {
+  proved require required.catalog.manifest == manifest
+  proved require required.included == rules.required(manifest)
   proved require previous.included.all_distinct(name => name)
   claim result == rules.carried_over(manifest, previous.included)
   claim result.all_distinct(at => at)
@@ -79,7 +82,8 @@ pub fn carried_over(manifest: Manifest, previous: PreviousPlan) -> List<Size> {
   for done, name in previous.included {
     invariant carried == rules.carried_over(manifest, previous.included[..done])
 
-    if positions.get(name) is some(at) and not manifest.features[at].required { carried.push(at) }
+    at = positions.get(name) else continue
+    if not manifest.features[at].required and required.has_room_for(at) { carried.push(at) }
   }
 
   carried

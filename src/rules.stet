@@ -233,10 +233,19 @@ pub spec fn required(manifest: Manifest) -> [Int] {
   range_list(0, manifest.features.size).filter(feature => is_required(manifest, feature))
 }
 
-// The other features that the `previous` plan included and the manifest still has, in that order.
+// Whether a feature is within the limit together with the required features alone.
+pub spec fn can_stay(manifest: Manifest, feature: Int) -> Bool {
+  has_room(manifest, required(manifest), feature)
+}
+
+pub spec fn is_carried(manifest: Manifest, feature: Int) -> Bool {
+  feature >= 0 and not is_required(manifest, feature) and can_stay(manifest, feature)
+}
+
+// The other features that the `previous` plan included, that the manifest still has and that can
+// stay, in that plan's order.
 pub spec fn carried_over(manifest: Manifest, previous: [Text]) -> [Int] {
-  chosen_from(manifest, previous)
-    .filter(feature => feature >= 0 and not is_required(manifest, feature))
+  chosen_from(manifest, previous).filter(feature => is_carried(manifest, feature))
 }
 
 pub spec fn whole_start(manifest: Manifest, previous: [Text]) -> [Int] {

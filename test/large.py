@@ -97,6 +97,19 @@ def renamed(manifest):
     return {**manifest, "features": features}
 
 
+def with_first(manifest, sizes):
+    """Lists a feature of each of these sizes before the others."""
+    components = [{"name": f"first{at}", "size": size} for at, size in enumerate(sizes)]
+    features = [
+        {"name": each["name"], "team": "t0", "priority": 1, "needs": [each["name"]]} for each in components
+    ]
+    return {
+        **manifest,
+        "components": manifest["components"] + components,
+        "features": features + manifest["features"],
+    }
+
+
 def check(manifest, plan):
     components = {component["name"]: component for component in manifest["components"]}
     features = {feature["name"]: feature for feature in manifest["features"]}
@@ -161,10 +174,13 @@ next_plan = run(moved, plan)
 check(moved, next_plan)
 assert 0 < len(next_plan["changes"]["dropped"]) < 100
 
-# The first feature is now larger than the limit, so the whole start has to be taken off.
-huge = {"name": "huge", "size": app["limit"] + 1}
-first = {"name": "first", "team": "t0", "priority": 1, "needs": ["huge"]}
-grown = {**app, "components": app["components"] + [huge], "features": [first] + app["features"]}
+# The first feature is now larger than the limit, so it's dropped, and the others keep their places.
+kept = run(with_first(app, [app["limit"] + 1]), {"included": ["first0"] + next_plan["included"]})
+assert kept["included"][: len(next_plan["included"])] == next_plan["included"]
+assert kept["changes"]["dropped"] == ["first0"]
+
+# The first two features are over the limit together, so the whole start has to be taken off.
+grown = with_first(app, [app["limit"] // 2 + 1] * 2)
 everything = {"included": [feature["name"] for feature in grown["features"]]}
 assert run(grown, everything)["included"] == plan["included"]
 

@@ -207,10 +207,12 @@ pub proof fn renaming_keeps_start(ours: Manifest, theirs: Manifest, renamed: Int
   names_follow_renaming(ours, theirs, renamed, names)
   prove chosen_from(ours, names_today(ours, names))
     == chosen_from(theirs, names_today(theirs, names))
-  filter_same(
-    chosen_from(ours, names_today(ours, names)),
-    feature => feature >= 0 and not is_required(ours, feature),
-    feature => feature >= 0 and not is_required(theirs, feature),
-  )
   standing_ignores_names(ours, theirs, [])
+
+  spec shipped = chosen_from(ours, names_today(ours, names))
+  prove every feature in shipped { is_carried(ours, feature) == is_carried(theirs, feature) } by {
+    costs_ignore_names(ours, theirs, required(ours) + [feature], 0)
+  }
+
+  filter_same(shipped, feature => is_carried(ours, feature), feature => is_carried(theirs, feature))
 }

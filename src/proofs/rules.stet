@@ -138,10 +138,14 @@ pub proof fn start_is_kept(manifest: Manifest, previous: [Text], chosen: [Int]) 
   claim required(manifest).is_prefix_of(chosen)
   claim every at, feature in manifest.features { not feature.required or chosen.has(at) }
   claim if stands(manifest, start) {
-    every at, feature in manifest.features { not previous.has(feature.name) or chosen.has(at) }
+    every at, feature in manifest.features {
+      if previous.has(feature.name) and can_stay(manifest, at) { chosen.has(at) }
+    }
   }
 
-  prove every at, feature in manifest.features { not previous.has(feature.name) or start.has(at) }
+  prove every at, feature in manifest.features {
+    if previous.has(feature.name) and can_stay(manifest, at) { start.has(at) }
+  }
 }
 
 // A plan has its required features first, so as a previous plan it's the whole start, and stands.
@@ -161,8 +165,12 @@ pub proof fn own_start_is_whole(manifest: Manifest, previous: [Text], own: [Text
   prove every at, feature in chosen { feature >= 0 and manifest.features[feature].name == own[at] }
   prove chosen.all_distinct(feature => feature)
 
-  filter_none(first, feature => feature >= 0 and not is_required(manifest, feature))
-  filter_all(rest, feature => feature >= 0 and not is_required(manifest, feature))
+  prove every feature in rest { can_stay(manifest, feature) } by {
+    size_grows(manifest, first + [feature], chosen)
+  }
+
+  filter_none(first, feature => is_carried(manifest, feature))
+  filter_all(rest, feature => is_carried(manifest, feature))
 }
 
 // Nothing is admitted after a start in which every waiting feature has a reason to wait.
