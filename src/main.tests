@@ -185,6 +185,57 @@ test "required features that can't borrow exit with 4, and say who is over" with
   })
 }
 
+test "a higher limit that stops a release names the feature in the way" with scenarios {
+  manifest = Manifest {
+    limit: 100,
+    teams: [team("a", 10), team("b", 90)],
+    components: [component("ui", 50), component("sign-in", 50), component("video", 60)],
+    features: [
+      Feature { ..feature("sign-in", "a", 1, "ui sign-in"), required: true },
+      feature("video", "b", 1, "ui video"),
+    ],
+  }
+
+  expect size_budget.plan(manifest).included == ["sign-in"]
+  message = `the required features can't borrow enough: team "a" is 90 bytes over its allowance`
+  with_tool(() => {
+    expect_no_start(
+      json.encode(Manifest { ..manifest, limit: 110 }),
+      message + `; in the way: "video"`,
+    )
+  })
+}
+
+test "the features in the way end with the one that passes the limit" with scenarios {
+  manifest = Manifest {
+    limit: 100,
+    teams: [team("a", 50), team("b", 50)],
+    components: [
+      component("sign-in", 70),
+      component("tips", 5),
+      component("chat", 20),
+      component("mail", 20),
+    ],
+    features: [
+      Feature { ..feature("sign-in", "a", 1, "sign-in"), required: true },
+      feature("tips", "b", 0, "tips"),
+      feature("chat", "b", 2, "chat"),
+      feature("mail", "b", 9, "mail"),
+    ],
+  }
+
+  message = `the required features can't borrow enough: team "a" is 20 bytes over its allowance`
+    + `; in the way: "mail", "chat"`
+  if each(false, true) {
+    expect_with_previous(`{"included": ["tips", "chat"]}`, manifest, CommandResult {
+      exit_code: 4,
+      stderr: "size-budget: {message}\n",
+    })
+  } else {
+    with_tool(() => expect_no_start(json.encode(manifest), message))
+  }
+}
+
 test "a feature's `required` is true or false, and nothing else" with scenarios {
   input = json.encode(messenger("shell"))
   with_tool(() => {
