@@ -196,6 +196,32 @@ test "with required features, the plan or the refusal is the same as the model's
   expect plans >= 500 and over_limit >= 500 and over_allowances >= 100
 }
 
+test "the features that a refusal names, in order, are enough to stop the release" {
+  var found = 0
+  for seed in 0..10_000 {
+    manifest = random_release(u64(seed))
+    _ = plan(manifest) catch e {
+      if e is :required_over_limit(_, _) { continue }
+      message = "{e}"
+      (_, names) = message.cut_text("; in the way: ")
+      var included = model.required(manifest)
+      for name in (names else "").split_text(", ") {
+        for feature in manifest.features.filter(each => name == "\"{each.name}\"") {
+          expect model.size(manifest, included) <= manifest.limit
+          expect not included.has(feature) and model.fits(manifest, included, feature)
+          included.push(feature)
+        }
+      }
+
+      expect model.size(manifest, included) > manifest.limit
+      found += 1
+      continue
+    }
+  }
+
+  expect found >= 200
+}
+
 test "with a previous plan too, the plan or the refusal is the same as the model's" {
   var whole = 0, cut_short = 0, refused = 0
   for seed in 0..3_000 {
