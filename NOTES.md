@@ -19,7 +19,7 @@ None.
 9. Nothing in the start is dropped if the whole start stands. An unchanged manifest, given its own plan,
    gets that plan again, with no changes.
 10. Giving one feature a brand-new name, and adding its old one to `formerly`, changes nothing in the
-    plan but that name.
+    plan, or in a refusal, but that name.
 11. Without a previous plan, a valid manifest's former names don't affect the plan.
 12. A feature that shipped, under any of its names, is either included or `dropped`.
 
@@ -46,6 +46,8 @@ Rules 1 to 6 hold whatever is required or shipped before.
   If several names lead to one feature, it counts once, at the earliest.
 - A longer start can stand where a shorter one doesn't, so a manifest may have a plan only with
   `--previous`.
+- The features in the way are worked out from the required ones alone, whatever the previous plan had.
+  A comma and a space separate their names in the message.
 - A tie in value per added byte goes to the higher priority, and then to the feature listed first.
 - A feature that adds no bytes ranks first, unless its priority is 0. Those rank last, but still go
   in if they fit.

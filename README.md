@@ -80,8 +80,8 @@ fn main() {
 
 To start from an earlier plan, call `size_budget.plan(manifest, PreviousPlan { included: last.included })`,
 and read the result's `changes`. If there's no plan, `plan` fails with a `Problem`. Its cases
-`required_over_limit(size, limit)` and `required_over_allowances(teams)` are those for which the
-command exits with 4. `Problem` may gain cases, as it has `reused_name(name)`, so a `match` that
+`required_over_limit(size, limit)` and `required_over_allowances(teams, in_the_way)` are those for which
+the command exits with 4. `Problem` may gain cases, as it has `reused_name(name)`, so a `match` that
 names every case will need arms for them. A feature's `formerly` works as it does in the command.
 
 To read a manifest from JSON, use `json.decode_strict<Manifest>`, as the command does. `json.decode`
@@ -109,9 +109,15 @@ This is greedy, so another set may have a higher total priority. [NOTES.md](NOTE
 rules.
 
 If no start stands, there's no plan. The message gives the required features' size if they're over the
-limit, and otherwise each team that they put over its allowance, and by how much. No other order is
-searched, so a way to fit them may still exist. There's always a plan if each team's allowance covers
-its charge for the required features alone.
+limit. Otherwise it gives each team that they put over its allowance, and by how much, and then names the
+features **in the way**. Those fit in their own teams' allowances and go in, best first, after the
+required features alone, up to and including the one that passes the limit. No other order is searched,
+so a way to fit the required features may still exist. There's always a plan if each team's allowance
+covers its charge for them alone.
+
+**A higher limit, a smaller component or a new feature can stop a release, or drop a shipped feature.**
+Each can make a waiting feature fit in its own team's allowance. That one then has the first call on
+bytes that the start had borrowed, even if it doesn't ship in the end.
 
 ## Time and memory
 
@@ -142,7 +148,8 @@ planner's code.
   exactly when both are valid and a start stands. Planning always ends, and never panics.
 - **Required features.** Every plan includes them all. Valid input gets a plan if each team's allowance
   covers its charge for them alone. If no start stands, the failure gives their size and the limit, or
-  else each team that they put over its allowance, and by how much. Bad input is reported first.
+  else each team that they put over its allowance, by how much, and the features in the way, in order.
+  Bad input is reported first.
 - **The previous plan.** If the whole start stands, the only features that are dropped are those that are
   over the limit together with the required ones alone. `changes` is there just when a previous plan is,
   and its lists have the right names in the right order. An unchanged manifest, given its own plan,

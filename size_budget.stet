@@ -80,7 +80,7 @@ pub fn plan(manifest: Manifest, previous: PreviousPlan? = none) -> Plan fails Pr
   claim if is_valid and overruns_of(manifest).is_empty() { succeeds }
 
   // Bad input is reported first. Otherwise a failure says what's wrong with the required features.
-  claim (fails :required_over_limit(_, _) or fails :required_over_allowances(_))
+  claim (fails :required_over_limit(_, _) or fails :required_over_allowances(_, _))
     == (is_valid and fails)
   claim if is_valid and fails Problem(problem) { explains_no_start(problem, manifest) }
 
@@ -355,9 +355,18 @@ spec fn explains_no_start(problem: Problem, manifest: Manifest) -> Bool {
   if bytes > manifest.limit {
     problem is :required_over_limit(size, limit) and size == bytes and limit == manifest.limit
   } else {
-    problem is :required_over_allowances(teams)
+    problem is :required_over_allowances(teams, in_the_way)
       and are_overruns(teams, manifest, overruns_of(manifest))
+      and are_in_the_way(in_the_way, manifest)
   }
+}
+
+// Whether these are the features that fit and go in after the required ones alone, and they take
+// the package past the limit.
+spec fn are_in_the_way(names: [Text], manifest: Manifest) -> Bool {
+  tried = rules.required(manifest) + rules.chosen_from(manifest, names)
+  tried == rules.with_all_that_fit(manifest, rules.required(manifest))
+    and rules.size(manifest, tried) > manifest.limit
 }
 
 // Whether `names` has only `known` names, and none of them twice.
@@ -432,6 +441,7 @@ fn required_alone(manifest: Manifest, catalog: Catalog) -> Bundle {
 fn why_no_start(manifest: Manifest, required: Bundle) -> Problem {
   proved require required.catalog.manifest == manifest
   proved require required.included == rules.required(manifest)
+  proved require not rules.stands(manifest, required.included)
   claim explains_no_start(result, manifest)
 
   if required.room() < 0 {
@@ -450,7 +460,18 @@ fn why_no_start(manifest: Manifest, required: Bundle) -> Problem {
     if bytes > 0 { overruns.push(Overrun { team: team.name, bytes }) }
   }
 
-  :required_over_allowances(overruns)
+  :required_over_allowances(overruns, features_in_the_way(manifest, required))
+}
+
+fn features_in_the_way(manifest: Manifest, required: Bundle) -> List<Text> {
+  proved require required.catalog.manifest == manifest
+  proved require required.included == rules.required(manifest)
+  proved require not rules.stands(manifest, required.included)
+  claim are_in_the_way(result, manifest)
+
+  var trial = copy required
+  admission.admit_all_that_fit(edit trial)
+  included_features(manifest, trial)[required.included.size..]
 }
 
 fn included_features(manifest: Manifest, bundle: Bundle) -> List<Text> {

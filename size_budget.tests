@@ -269,17 +269,19 @@ test "a required feature may borrow" {
 }
 
 test "there's no plan if a required feature would push out a lender's own" {
-  expect plan(messenger("shell", shell: 60)) fails :required_over_allowances([
-    Overrun { team: "core", bytes: 21 },
-  ])
+  expect plan(messenger("shell", shell: 60)) fails :required_over_allowances(
+    [Overrun { team: "core", bytes: 21 }],
+    ["inbox", "stickers"],
+  )
 }
 
 test "there's no plan if the required features are over the limit" {
   expect plan(messenger("shell search inbox")) fails :required_over_limit(106, 100)
   expect plan(messenger("shell", shell: 90)) fails :required_over_limit(101, 100)
-  expect plan(messenger("shell", shell: 89)) fails :required_over_allowances([
-    Overrun { team: "core", bytes: 50 },
-  ])
+  expect plan(messenger("shell", shell: 89)) fails :required_over_allowances(
+    [Overrun { team: "core", bytes: 50 }],
+    ["inbox"],
+  )
 }
 
 test "what shipped last time is kept, and a name that's gone is skipped" {
@@ -309,7 +311,10 @@ test "a feature that's required and shipped before takes its place among the req
 test "a start can stand though the required features alone don't" {
   // With "stickers" in, "inbox" no longer fits in its team's allowance.
   manifest = messenger("shell", shell: 65, stickers: 21)
-  expect plan(manifest) fails :required_over_allowances([Overrun { team: "core", bytes: 26 }])
+  expect plan(manifest) fails :required_over_allowances(
+    [Overrun { team: "core", bytes: 26 }],
+    ["inbox"],
+  )
   expect plan(manifest, shipped("stickers")).included == ["shell", "stickers"]
 }
 

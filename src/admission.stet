@@ -12,6 +12,7 @@ pub fn choose(required: Bundle, start: [Size]) -> Bundle? {
   spec manifest = catalog.manifest
   proved require is_start(required, start)
   claim (result is none) == (rules.standing_count(manifest, start) is none)
+  claim if result is none { not rules.stands(manifest, required.included) }
   claim if has_no_borrower(required) { result is not none }
   claim if result is some(chosen) {
     chosen.catalog == catalog and is_within_limit(chosen) and is_settled(chosen)
@@ -22,6 +23,7 @@ pub fn choose(required: Bundle, start: [Size]) -> Bundle? {
       and rules.is_finished(manifest, chosen.included)
   }
 
+  proof rules.required_are_tried(manifest, start)
   var bundle = try first_to_stand(required, start)
   spec standing = start[..rules.standing_count(manifest, start) else 0]
 
@@ -200,9 +202,10 @@ fn makes_no_difference(start: Bundle, last: Size) -> Bool {
 // Admits the features that fit in their own teams' allowances, best first. Each may make another
 // cheaper, so it looks at them all again every time. It gives up if the package passes the limit,
 // which can only happen if a team has borrowed.
-fn admit_all_that_fit(edit bundle: Bundle) {
+pub fn admit_all_that_fit(edit bundle: Bundle) {
   spec manifest = old bundle.catalog.manifest
   claim bundle.catalog == old bundle.catalog and bundle.waiting.size <= old bundle.waiting.size
+  claim bundle.included == rules.with_all_that_fit(manifest, old bundle.included)
   claim rules.is_in_order(manifest, old bundle.included, bundle.included)
   claim is_settled(bundle) or not is_within_limit(bundle)
   claim if has_no_borrower(old bundle) { has_no_borrower(bundle) }
@@ -210,6 +213,8 @@ fn admit_all_that_fit(edit bundle: Bundle) {
 
   while bundle.room() >= 0 {
     invariant bundle.catalog == old bundle.catalog
+    invariant rules.with_all_that_fit(manifest, bundle.included)
+      == rules.with_all_that_fit(manifest, old bundle.included)
     invariant rules.is_in_order(manifest, old bundle.included, bundle.included)
     invariant rules.stands(manifest, bundle.included) == rules.stands(manifest, old bundle.included)
     decreases bundle.waiting.size
@@ -227,6 +232,10 @@ fn admit_best_fit(edit bundle: Bundle) -> Size? {
   claim bundle.catalog == old bundle.catalog and bundle.waiting.size <= old bundle.waiting.size
   claim result is none or bundle.waiting.size < old bundle.waiting.size
   claim rules.stands(manifest, bundle.included) == rules.stands(manifest, before)
+  claim if is_within_limit(old bundle) {
+    rules.with_all_that_fit(manifest, bundle.included) == rules.with_all_that_fit(manifest, before)
+  }
+
   claim if has_no_borrower(old bundle) { has_no_borrower(bundle) }
   claim if result is some(best) {
     rules.is_best_fit(manifest, before, best) and bundle.included == before + [best]

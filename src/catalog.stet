@@ -73,7 +73,7 @@ pub spec fn has_named(chosen: [Size], names: [Text], components: [Component]) ->
 pub fn Catalog.new(manifest: Manifest) -> Catalog fails Problem {
   claim succeeds == rules.is_valid(manifest)
   claim if succeeds { result.manifest == manifest }
-  claim not (fails :required_over_limit(_, _) or fails :required_over_allowances(_))
+  claim not (fails :required_over_limit(_, _) or fails :required_over_allowances(_, _))
 
   teams = positions(:team, manifest.teams.map(team => team.name))
   components = positions(:component, manifest.components.map(component => component.name))

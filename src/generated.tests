@@ -2,7 +2,7 @@
 
 import random
 import /size_budget { Changes, Deferred, Plan, plan }
-import ./manifest { Component, Feature, Manifest, PreviousPlan, Team }
+import ./manifest { Component, Feature, Manifest, PreviousPlan, Problem, Team }
 import ./model
 
 // These aren't in order, so that a list which is sorted by mistake looks different.
@@ -183,7 +183,7 @@ test "with required features, the plan or the refusal is the same as the model's
     manifest = random_release(u64(seed))
     result = plan(manifest) catch e {
       expect model.choose(manifest) is none and e == model.why_no_start(manifest)
-      expect e != :required_over_allowances([])
+      expect e is not :required_over_allowances([], _)
       if e is :required_over_limit(_, _) { over_limit += 1 } else { over_allowances += 1 }
       continue
     }
@@ -408,7 +408,13 @@ test "renaming one feature changes nothing in the plan but that name" {
       renamed.features[at].name = "new"
       renamed.features[at].formerly.push(feature.name)
       first = plan(manifest, previous) catch e {
-        expect plan(renamed, previous) fails e
+        expected = if e is :required_over_allowances(teams, in_the_way) {
+          Problem.required_over_allowances(teams, with_new_name(in_the_way, feature.name))
+        } else {
+          e
+        }
+
+        expect plan(renamed, previous) fails expected
         continue
       }
 

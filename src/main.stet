@@ -21,7 +21,7 @@ fn report_error(exit_code: u8, message: Str) -> u8 {
 }
 
 fn exit_code_for(problem: Problem) -> u8 {
-  if problem is :required_over_limit(_, _) | :required_over_allowances(_) { 4 } else { 1 }
+  if problem is :required_over_limit(_, _) | :required_over_allowances(_, _) { 4 } else { 1 }
 }
 
 // Prints the command's answer, and returns its exit code.

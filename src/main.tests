@@ -176,11 +176,13 @@ test "required features that can't borrow exit with 4, and say who is over" with
   with_tool(() => {
     expect_no_start(
       json.encode(messenger("shell", shell: 60)),
-      lead + `team "core" is 21 bytes over its allowance`,
+      lead + `team "core" is 21 bytes over its allowance; in the way: "inbox", "stickers"`,
     )
     expect_no_start(
       input,
-      lead + `team "z" is 1 byte over its allowance, team "a" is 10 bytes over its allowance`,
+      lead
+        + `team "z" is 1 byte over its allowance, team "a" is 10 bytes over its allowance`
+        + `; in the way: "4"`,
     )
   })
 }

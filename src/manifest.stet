@@ -35,7 +35,9 @@ pub PreviousPlan is Json
 
 pub type Kind = team | component | feature
 
-// Why there's no plan. The last two cases are for valid input for which no start stands.
+// Why there's no plan. The last two cases are for valid input for which no start stands. The
+// features `in_the_way` fit in their own teams' allowances and go in, best first, after the
+// required ones alone, and the last of them passes the limit.
 pub type Problem =
   | repeated_name(kind: Kind, name: Text)
   | shared_former_name(name: Text)
@@ -46,7 +48,7 @@ pub type Problem =
   | sizes_too_large
   | repeated_in_previous(feature: Text)
   | required_over_limit(size: Int, limit: Int)
-  | required_over_allowances(teams: List<Overrun>)
+  | required_over_allowances(teams: List<Overrun>, in_the_way: List<Text>)
 
 // How far a team's charge for the required features alone is over its allowance.
 pub data Overrun { team: Text, bytes: Int }
@@ -67,9 +69,10 @@ pub Problem is Shown {
       :repeated_in_previous(feature) => "the previous plan includes {json.quote(feature)} twice"
       :required_over_limit(size, limit) =>
         "the required features take {size} bytes, and the limit is {limit}"
-      :required_over_allowances(teams) => {
+      :required_over_allowances(teams, in_the_way) => {
         overruns = teams.map(each => each.describe()).join(", ")
-        "the required features can't borrow enough: {overruns}"
+        names = in_the_way.map(name => json.quote(name)).join(", ")
+        "the required features can't borrow enough: {overruns}; in the way: {names}"
       }
     }
   }

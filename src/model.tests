@@ -130,7 +130,13 @@ pub fn why_no_start(manifest: Manifest) -> Problem {
     if over > 0 { overruns.push(Overrun { team: team.name, bytes: over }) }
   }
 
-  :required_over_allowances(overruns)
+  var in_the_way = List<Text>()
+  tried = with_all_that_fit(manifest, required(manifest))
+  for at in required(manifest).size..tried.size {
+    if size(manifest, tried[..at]) <= manifest.limit { in_the_way.push(tried[at].name) }
+  }
+
+  :required_over_allowances(overruns, in_the_way)
 }
 
 // Pairs each byte that a team is short of with a spare one, both in the order that teams are

@@ -219,6 +219,25 @@ pub spec fn overflows(manifest: Manifest, chosen: [Int]) -> Bool {
   }
 }
 
+// `chosen`, and then the best feature that fits, for as long as any does and the package hasn't
+// passed the limit.
+pub spec fn with_all_that_fit(manifest: Manifest, chosen: [Int]) -> [Int] {
+  decreases max(manifest.features.size - chosen.size, 0)
+  claim chosen.is_prefix_of(result)
+
+  if size(manifest, chosen) > manifest.limit or chosen.size >= manifest.features.size {
+    return chosen
+  }
+
+  best = best_fit(manifest, chosen) else return chosen
+  with_all_that_fit(manifest, chosen + [best])
+}
+
+pub spec fn best_fit(manifest: Manifest, chosen: [Int]) -> Int? {
+  range_list(0, manifest.features.size)
+    .find_where(feature => is_best_fit(manifest, chosen, feature))
+}
+
 pub spec fn is_required(manifest: Manifest, feature: Int) -> Bool {
   listed = manifest.features.get(feature) else return false
   listed.required

@@ -67,6 +67,11 @@ pub proof fn stays_in_order(manifest: Manifest, start: [Int], chosen: [Int], fea
 pub proof fn best_fit_keeps_outcome(manifest: Manifest, chosen: [Int], feature: Int) {
   require is_best_fit(manifest, chosen, feature), chosen.size < manifest.features.size
   claim overflows(manifest, chosen + [feature]) == overflows(manifest, chosen)
+  claim if size(manifest, chosen) <= manifest.limit {
+    with_all_that_fit(manifest, chosen + [feature]) == with_all_that_fit(manifest, chosen)
+  }
+
+  prove best_fit(manifest, chosen) == feature
 }
 
 // Whether two lists have the same features, and each component has the same payers in the same
@@ -127,6 +132,14 @@ proof fn alike_cost_alike(manifest: Manifest, ours: [Int], theirs: [Int], team: 
   prove every at in 0..manifest.components.size {
     is_shipped(manifest, ours, at) == is_shipped(manifest, theirs, at)
   }
+}
+
+pub proof fn required_are_tried(manifest: Manifest, start: [Int]) {
+  require required(manifest).is_prefix_of(start)
+  decreases start.size
+  claim if stands(manifest, required(manifest)) { standing_count(manifest, start) is not none }
+
+  if start.size > required(manifest).size { required_are_tried(manifest, start[..start.size - 1]) }
 }
 
 pub proof fn start_is_kept(manifest: Manifest, previous: [Text], chosen: [Int]) {
