@@ -476,3 +476,54 @@ test "a feature is left out of the start just if the required ones leave no room
   expect result.included == ["sign-in", kept]
   expect result.changes == Changes { added: ["sign-in"], dropped: [dropped], removed: [] }
 }
+
+// Every feature needs an engine that no team can afford alone.
+fn engine_app(shop: ByteCount = 10) -> Manifest {
+  Manifest {
+    limit: 100,
+    teams: [team("a", 10), team("b", 30), team("c", 30), team("d", 30)],
+    components: [
+      component("engine", 60),
+      component("map", 11),
+      component("mail", 10),
+      component("chat", 10),
+      component("shop", shop),
+    ],
+    features: [
+      feature("map", "a", 2, "engine map"),
+      feature("mail", "b", 1, "engine mail"),
+      feature("chat", "c", 1, "engine chat"),
+      feature("shop", "d", 1, "engine shop"),
+    ],
+  }
+}
+
+test "teams join together before another borrows their allowances" {
+  result = plan(engine_app())
+  expect result.included == ["mail", "chat", "shop"] and result.size == 90
+  expect result.teams.map(each => each.charge) == [0, 30, 30, 30] and result.loans.is_empty()
+  expect result.deferred
+    == [Deferred { name: "map", team: "a", added_bytes: 11, reason: :over_limit }]
+
+  changes = Changes { added: result.included, dropped: [], removed: ["fax"] }
+  expect plan(engine_app(), shipped("fax")) == Plan { ..result, changes }
+}
+
+fn expect_only_map(result: Plan) {
+  expect result.included == ["map"] and result.size == 71
+  expect result.deferred.map(each => each.reason) == [:lender_first, :lender_first, :lender_first]
+}
+
+test "no group is tried after a start that has a feature of the previous plan" {
+  expect_only_map(plan(engine_app(), shipped("map")))
+}
+
+test "none of a group goes in if the package would pass the limit" {
+  var manifest = engine_app()
+  manifest.features[0].required = true
+  expect_only_map(plan(manifest))
+}
+
+test "leaving one member out of a group can put the others over their allowances" {
+  expect_only_map(plan(engine_app(shop: 11)))
+}

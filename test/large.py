@@ -65,6 +65,29 @@ def crowded_app(feature_count):
     return {"limit": limit, "teams": teams, "components": components, "features": features}
 
 
+def engine_app(feature_count, seed):
+    """Ten teams have uneven allowances, and every feature needs an engine that takes half of the limit."""
+    rng = random.Random(seed)
+    own = [{"name": f"c{at}", "size": rng.randint(1_000, 200_000)} for at in range(feature_count)]
+    engine = sum(component["size"] for component in own) // 2
+    weights = [rng.randint(1, 20) for _ in range(10)]
+    teams = [
+        {"name": f"t{at}", "allowance": 2 * engine * weight // sum(weights)}
+        for at, weight in enumerate(weights)
+    ]
+    features = [
+        {
+            "name": f"f{at}",
+            "team": f"t{rng.randrange(10)}",
+            "priority": rng.randint(1, 100),
+            "needs": ["engine", f"c{at}"],
+        }
+        for at in range(feature_count)
+    ]
+    components = [{"name": "engine", "size": engine}] + own
+    return {"limit": 2 * engine, "teams": teams, "components": components, "features": features}
+
+
 def long_chain(length):
     """One feature needs a cycle of components that's too long to follow by recursion."""
     return {
@@ -188,3 +211,9 @@ chain = long_chain(200_000)
 plan = run(chain)
 check(chain, plan)
 assert plan["included"] == ["all"]
+
+plan = run(engine_app(1_000, 14))
+assert (len(plan["included"]), plan["size"]) == (609, 97_943_347)
+assert [team["name"] for team in plan["teams"] if team["charge"] == 0] == ["t9"]
+plan = run(engine_app(1_000, 19))
+assert (len(plan["included"]), plan["size"]) == (565, 100_004_839)
