@@ -6,13 +6,14 @@ import random
 import subprocess
 
 
-def run(manifest, previous=None):
+def run(manifest, previous=None, timeout=None):
     command = [os.environ["PROGRAM"]]
     if previous:
         with open("previous.json", "w") as file:
             json.dump(previous, file)
         command += ["--previous", "previous.json"]
-    done = subprocess.run(command, input=json.dumps(manifest).encode(), stdout=subprocess.PIPE, check=True)
+    encoded = json.dumps(manifest).encode()
+    done = subprocess.run(command, input=encoded, stdout=subprocess.PIPE, check=True, timeout=timeout)
     return json.loads(done.stdout)
 
 
@@ -212,8 +213,12 @@ plan = run(chain)
 check(chain, plan)
 assert plan["included"] == ["all"]
 
-plan = run(engine_app(1_000, 14))
-assert (len(plan["included"]), plan["size"]) == (609, 97_943_347)
-assert [team["name"] for team in plan["teams"] if team["charge"] == 0] == ["t9"]
-plan = run(engine_app(1_000, 19))
-assert (len(plan["included"]), plan["size"]) == (565, 100_004_839)
+plans = {}
+for seed in range(1, 41):
+    app = engine_app(1_000, seed)
+    plans[seed] = run(app, timeout=10)
+    check(app, plans[seed])
+
+assert (len(plans[14]["included"]), plans[14]["size"]) == (609, 97_943_347)
+assert [team["name"] for team in plans[14]["teams"] if team["charge"] == 0] == ["t9"]
+assert (len(plans[19]["included"]), plans[19]["size"]) == (565, 100_004_839)
