@@ -210,8 +210,9 @@ pub fn plan(manifest: Manifest, previous: PreviousPlan? = none) -> Plan fails Pr
 
   claim if succeeds { rules.is_settled(manifest, chosen) }
 
-  // The first start that stands goes in first. After it, of the features that may go in, the one
-  // with the most value per added byte does.
+  // The first start that stands goes in first, then the features that fit, and then any teams that
+  // join together. After that, of the features that may go in, the one with the most value per
+  // added byte does.
   claim if succeeds { rules.follows_start(manifest, start, chosen) }
 
   // A feature waits only if the package has no room for it, or its loan is refused.

@@ -44,6 +44,26 @@ fn random_release(seed: u64) -> Manifest {
   manifest
 }
 
+// A random app whose features mostly need one engine, which takes about half of the limit. About
+// one feature in twelve is required.
+fn random_engine_app(seed: u64) -> Manifest {
+  var rng = random.new(seed)
+  teams =
+    List.filled_by(2 + rng.below(4), at => Team { name: name_at(at), allowance: rng.below(30) })
+  limit = teams.sum(team => team.allowance)
+  features = List.filled_by(2 + rng.below(8), at => Feature {
+    name: name_at(at),
+    team: name_at(rng.below(teams.size)),
+    priority: rng.below(6),
+    needs: if rng.below(6) == 0 { [name_at(at)] } else { ["engine", name_at(at)] },
+    required: rng.below(12) == 0,
+  })
+
+  var components = features.map(feature => Component { name: feature.name, size: rng.below(12) })
+  components.push(Component { name: "engine", size: limit / 3 + rng.below(limit / 2 + 1) })
+  Manifest { limit, teams, components, features }
+}
+
 // Some of the names that a random manifest may have, in any order.
 fn random_previous(seed: u64) -> PreviousPlan {
   var rng = random.new(seed +% 1), names = List.filled_by(10, at => name_at(at))
@@ -424,4 +444,65 @@ test "renaming one feature changes nothing in the plan but that name" {
   }
 
   expect found >= 5_000
+}
+
+test "teams that can afford their only features together all ship them, whoever would borrow" {
+  var found = 0
+  for seed in 0..20_000 {
+    var app = random_engine_app(u64(seed))
+    for edit feature in app.features { feature.required = false }
+    app.features =
+      app.teams.filter_map(team => app.features.first_where(feature => feature.team == team.name))
+
+    // A share can differ by one odd byte with the order.
+    if app.teams.any(team => model.charge(app, app.features, team.name) >= team.allowance) {
+      continue
+    }
+
+    // It outranks them all, needs nothing of theirs, and could borrow the whole limit.
+    var manifest = copy app
+    manifest.teams.push(Team { name: "borrower", allowance: 0 })
+    manifest.components.push(Component { name: "all", size: app.limit })
+    manifest.features.push(Feature {
+      name: "all",
+      team: "borrower",
+      priority: 9_999,
+      needs: ["all"],
+    })
+
+    result = plan(manifest)
+    expect app.features.all(feature => result.included.has(feature.name))
+    if app.features.all(feature => not model.fits(app, [], feature)) { found += 1 }
+  }
+
+  expect found >= 100
+}
+
+test "when most features need one engine, the plan or the refusal is the same as the model's" {
+  var joined = 0, too_large = 0
+  for seed in 0..3_000 {
+    manifest = random_engine_app(u64(seed))
+    previous = PreviousPlan { included: random_previous(u64(seed)).included.first_items(seed % 3) }
+    result = plan(manifest, previous) catch e {
+      expect model.choose(manifest, previous.included) is none and e == model.why_no_start(manifest)
+      continue
+    }
+
+    expect_same_as_model(manifest, result, previous.included)
+    expect_fair(manifest, result)
+    changes = Changes { added: [], dropped: [], removed: [] }
+    expect plan(manifest, PreviousPlan { included: result.included }) == Plan { ..result, changes }
+
+    if previous.included.is_empty() {
+      settled = model.with_all_that_fit(manifest, model.required(manifest))
+      group = model.group(manifest, settled)
+      if not model.stands(manifest, settled + group) {
+        too_large += 1
+      } else if not group.is_empty() {
+        joined += 1
+      }
+    }
+  }
+
+  expect joined >= 50 and too_large >= 5
 }

@@ -54,7 +54,7 @@ fn queue(manifest: Manifest, included: [Feature]) -> List<Feature> {
   })
 }
 
-fn with_all_that_fit(manifest: Manifest, take included: List<Feature>) -> List<Feature> {
+pub fn with_all_that_fit(manifest: Manifest, take included: List<Feature>) -> List<Feature> {
   loop {
     waiting = queue(manifest, included)
     next = waiting.first_where(feature => fits(manifest, included, feature)) else return included
@@ -105,6 +105,23 @@ pub fn stands(manifest: Manifest, start: [Feature]) -> Bool {
   size(manifest, with_all_that_fit(manifest, start)) <= manifest.limit
 }
 
+// Each team's best waiting feature, without those whose teams can't afford to go in with the rest.
+pub fn group(manifest: Manifest, included: [Feature]) -> List<Feature> {
+  var members = List<Feature>()
+  for feature in queue(manifest, included) {
+    is_first = members.all(member => member.team != feature.team)
+    if is_first and size(manifest, [feature]) <= manifest.limit { members.push(feature) }
+  }
+
+  loop {
+    over = manifest.teams
+      .filter(team => charge(manifest, included + members, team.name) > team.allowance)
+      .map(team => team.name)
+    if members.all(member => not over.has(member.team)) { return members }
+    members.retain(member => not over.has(member.team))
+  }
+}
+
 // Returns none if no start stands.
 pub fn choose(manifest: Manifest, previous: [Text] = []) -> List<Feature>? {
   var start = whole_start(manifest, previous)
@@ -114,6 +131,11 @@ pub fn choose(manifest: Manifest, previous: [Text] = []) -> List<Feature>? {
   }
 
   var included = with_all_that_fit(manifest, start)
+  if start.all(feature => feature.required) {
+    joined = with_all_that_fit(manifest, included + group(manifest, included))
+    if size(manifest, joined) <= manifest.limit { included = joined }
+  }
+
   loop {
     trials = queue(manifest, included).map(next => with_all_that_fit(manifest, included + [next]))
     included =

@@ -286,10 +286,70 @@ pub spec fn standing_count(manifest: Manifest, start: [Int]) -> Int? {
   standing_count(manifest, start[..start.size - 1])
 }
 
-// Whether the first start to stand was admitted first, and the rest in order after it.
+// The one of these features that none of the others outranks.
+pub spec fn best_among(manifest: Manifest, chosen: [Int], features: [Int]) -> Int? {
+  claim if result is some(best) { features.has(best) }
+
+  at = try features.find_where(feature => is_unbeaten(manifest, chosen, features, feature))
+  features[at]
+}
+
+pub spec fn is_unbeaten(manifest: Manifest, chosen: [Int], rivals: [Int], feature: Int) -> Bool {
+  rivals.all(rival => not outranks(manifest, chosen, rival, feature))
+}
+
+// Each team's best of these features, in order of rank.
+pub spec fn best_by_team(manifest: Manifest, chosen: [Int], features: [Int]) -> [Int] {
+  decreases features.size
+  claim result.all(feature => features.has(feature))
+  claim result.all_distinct(feature => team_of(manifest, feature))
+
+  best = best_among(manifest, chosen, features) else return []
+  [best] + best_by_team(manifest, chosen, of_other_teams(manifest, features, best))
+}
+
+pub spec fn of_other_teams(manifest: Manifest, features: [Int], feature: Int) -> [Int] {
+  features.filter(other => team_of(manifest, other) != team_of(manifest, feature))
+}
+
+// Whether a feature's team is within its own allowance.
+pub spec fn is_affordable(manifest: Manifest, chosen: [Int], feature: Int) -> Bool {
+  team = team_of(manifest, feature)
+  listed = manifest.teams.get(team) else return false
+  charge(manifest, chosen, team) <= listed.allowance
+}
+
+// What's left of a group, if the members whose teams can't afford it are left out all at once, for
+// as long as there are any.
+pub spec fn pruned(manifest: Manifest, chosen: [Int], members: [Int]) -> [Int] {
+  decreases members.size
+  claim result.all(member => is_affordable(manifest, chosen + result, member))
+
+  rest = members.filter(member => is_affordable(manifest, chosen + members, member))
+  if rest.size == members.size { members } else { pruned(manifest, chosen, rest) }
+}
+
+// The waiting features that try to go in together.
+pub spec fn group(manifest: Manifest, chosen: [Int]) -> [Int] {
+  shippable = waiting(manifest, chosen).filter(feature => can_ship(manifest, feature))
+  pruned(manifest, chosen, best_by_team(manifest, chosen, shippable))
+}
+
+// How a plan begins, given the start that stands. The features that then fit go in. If the start
+// has only required features, the group follows, unless the package would then overflow.
+pub spec fn opening(manifest: Manifest, start: [Int]) -> [Int] {
+  claim start.is_prefix_of(result)
+
+  settled = with_all_that_fit(manifest, start)
+  joined = settled + group(manifest, settled)
+  if start.size == required(manifest).size and stands(manifest, joined) { joined } else { settled }
+}
+
+// Whether the opening of the first start to stand was admitted first, and the rest in order after
+// it.
 pub spec fn follows_start(manifest: Manifest, start: [Int], chosen: [Int]) -> Bool {
   count = standing_count(manifest, start) else return false
-  is_in_order(manifest, start[..count], chosen)
+  is_in_order(manifest, opening(manifest, start[..count]), chosen)
 }
 
 // Whether each waiting feature has a reason to wait.
