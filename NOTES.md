@@ -13,7 +13,7 @@ None.
    use or have lent already.
 7. The first start that stands is admitted first, in its order. After it, of the features that may go
    in, the one with the most value per added byte goes first. Those that fit in their own teams'
-   allowances come before any that borrow.
+   allowances come before any that borrow, and so does a group of teams that join together.
 8. Every plan includes every required feature. There's always a plan if each team's allowance covers
    its charge for the required features alone.
 9. Nothing in the start is dropped if the whole start stands. An unchanged manifest, given its own plan,
@@ -42,6 +42,11 @@ Rules 1 to 6 hold whatever is required or shipped before.
   features alone is left out, and is `dropped`. The start stands if the package is within the limit once
   the features that then fit have gone in. Until it does, its last feature is taken off, but never a
   required one. If none stands there's no plan, and no other order is tried.
+- The group is tried once, after the features that fit and before any loan, if the start that stands has
+  only required features, or none. That's so too if the previous plan's were all removed, left out or
+  taken off. It has no part in whether a start stands, or in which features are in the way.
+- A group's members are ranked once, before any goes in. One that's left out isn't replaced by its
+  team's next best feature, and doesn't come back when others are left out.
 - A former name in the previous plan is read as its feature's name today, in the start and in `changes`.
   If several names lead to one feature, it counts once, at the earliest.
 - A longer start can stand where a shorter one doesn't, so a manifest may have a plan only with

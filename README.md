@@ -42,7 +42,7 @@ example's plan, on fewer lines:
 ```
 
 A feature is deferred as `over_limit` if the package has no room for it, or as `lender_first` if its
-loan was refused (step 2 below). A lender of `null` is the part of the limit that's in no allowance.
+loan was refused (step 3 below). A lender of `null` is the part of the limit that's in no allowance.
 
 `--previous` names an earlier plan, whose features are kept if they can be. Only its `included` is
 read. The new plan then ends with `changes`, which has three lists of features: `added` are included
@@ -100,10 +100,15 @@ out, and is `dropped`. The start is admitted first, whatever its value per byte,
 taken off to compete like any other, and it's tried again. A required feature is never taken off.
 
 1. Features that fit in their own teams' allowances are admitted, best first.
-2. The best of the rest that the package has room for borrows unused allowance. Sharing its
+2. If the start that stands has only required features, or none, teams **join together**, once. The group
+   is each team's best waiting feature, among those no larger than the limit, in order of rank. Each
+   member whose team would be over its allowance with the whole group included is left out, all at once,
+   and that repeats until there's none to leave out. The rest go in, in order, and then the features that
+   fit, best first. If the package would pass the limit, none of these goes in. No other group is tried.
+3. The best of the rest that the package has room for borrows unused allowance. Sharing its
    components may make other features fit in their own allowances, and those go in next. If there's
    no room for them, the loan is refused, and the next best feature asks.
-3. Step 2 repeats, for refused features too, until nothing more can go in.
+4. Step 3 repeats, for refused features too, until nothing more can go in.
 
 This is greedy, so another set may have a higher total priority. [NOTES.md](NOTES.md) has the finer
 rules.
@@ -172,18 +177,20 @@ planner's code.
 - **Lenders.** No waiting feature would fit in its own team's allowance, even counting what that team
   has lent as its own. A feature that's larger than the whole limit never counts as fitting, so it
   holds up no loan.
-- **Waiting.** A feature is deferred only if the package has no room for it, or step 2 would refuse
+- **Waiting.** A feature is deferred only if the package has no room for it, or step 3 would refuse
   its loan. Its `team`, `added_bytes` and `reason` are right. If the whole app is within the limit,
   nothing is deferred.
-- **Order.** The first start that stands goes in first, in its order. After it, the best feature that
-  fits in its own team's allowance goes in next. If none fits, it's the best that there's room for and
-  whose loan isn't refused at that point. Ties go as NOTES.md says.
+- **Order.** The first start that stands goes in first, in its order, and then the features that fit,
+  best first. Teams then join together just as step 2 says. After that, the best feature that fits in
+  its own team's allowance goes in next. If none fits, it's the best that there's room for and whose loan
+  isn't refused at that point. Ties go as NOTES.md says.
 
 Those rules leave two gaps. [REVIEWS.md](REVIEWS.md) has an example of each.
 
-- **Teams that only fit together.** Features are tested for fit one at a time, so teams that could
-  afford a large component only by joining in together aren't protected. Their loans can all be refused
-  while another team borrows their allowances, and much of the limit can go unused.
+- **Teams that only fit together.** Just one group is tried, and none after a start that has a feature
+  that isn't required. Otherwise features are tested for fit one at a time, so teams that could afford a
+  large component together can still have all their loans refused while another borrows their allowances.
+  A previous plan in which that happened stays as it is, until you plan once without `--previous`.
 - **Time and memory.** The proofs don't limit them. An ordinary app of 1,000 features that share one
   large component has taken over two minutes.
 

@@ -289,6 +289,11 @@ pub proof fn own_plan_is_kept(manifest: Manifest, previous: PreviousPlan?, own: 
     rules.names_today(manifest, included_before(previous)),
     own.included,
   )
+  rules.own_start_is_opening(
+    manifest,
+    rules.names_today(manifest, included_before(previous)),
+    chosen,
+  )
   rules.todays_names_stay(manifest, own.included)
   spec again = plan(manifest, own).included
   rules.nothing_follows(manifest, chosen, rules.chosen_from(manifest, again))

@@ -83,10 +83,12 @@ proof fn same_start_same_plan(ours: Manifest, theirs: Manifest, previous: Previo
     and rules.chosen_from(theirs, second.included) == rules.chosen_from(ours, first.included)
 
   rules.standing_ignores_names(ours, theirs, start)
+  spec standing = start[..rules.standing_count(ours, start) else 0]
+  rules.opening_ignores_names(ours, theirs, standing)
   rules.choice_ignores_names(
     ours,
     theirs,
-    start[..rules.standing_count(ours, start) else 0],
+    rules.opening(ours, standing),
     rules.chosen_from(ours, plan(ours, previous).included),
     rules.chosen_from(theirs, plan(theirs, previous).included),
   )

@@ -2,11 +2,13 @@
 
 import ./bundle { Bundle, still_waits }
 import ./catalog { Catalog }
+import ./group { include_group }
 import ./ranking { best_of }
 import ./rules
 
-// After the first start that stands, teams spend their own allowances, and then what's left is lent
-// out. `start` begins with the `required` features. It returns none if no start stands.
+// After the first start that stands, teams spend their own allowances, one at a time and then
+// together, and what's left is lent out. `start` begins with the `required` features. It returns
+// none if no start stands.
 pub fn choose(required: Bundle, start: [Size]) -> Bundle? {
   spec catalog = required.catalog
   spec manifest = catalog.manifest
@@ -24,14 +26,15 @@ pub fn choose(required: Bundle, start: [Size]) -> Bundle? {
   }
 
   proof rules.required_are_tried(manifest, start)
-  var bundle = try first_to_stand(required, start)
-  spec standing = start[..rules.standing_count(manifest, start) else 0]
+  var (count, bundle) = try first_to_stand(required, start)
+  if count == required.included.size { join_together(edit bundle) }
+  spec opening = rules.opening(manifest, start[..count])
 
   // A loan that was refused may be possible after another, so every feature asks again each time.
   loop {
     // The rules hold between loans, and not just at the end.
     invariant bundle.catalog == catalog and is_within_limit(bundle) and is_settled(bundle)
-    invariant rules.is_in_order(manifest, standing, bundle.included)
+    invariant rules.is_in_order(manifest, opening, bundle.included)
     decreases bundle.waiting.size
 
     waiting_before = bundle.waiting.size
@@ -76,19 +79,21 @@ proof fn within_limit(bundle: Bundle) {
   claim if has_no_borrower(bundle) { is_within_limit(bundle) }
 }
 
-// Takes features off the end of the start until it stands, and returns it with the features that
-// then fit. A start can stand though a shorter one doesn't, so every length has to be tried.
-fn first_to_stand(required: Bundle, start: [Size]) -> Bundle? {
+// Takes features off the end of the start until it stands. It returns how many are left, and a
+// bundle with those and the features that then fit. A start can stand though a shorter one doesn't,
+// so every length has to be tried.
+fn first_to_stand(required: Bundle, start: [Size]) -> (Size, Bundle)? {
   spec catalog = required.catalog
   spec manifest = catalog.manifest
   proved require is_start(required, start)
   claim (result is none) == (rules.standing_count(manifest, start) is none)
   claim if has_no_borrower(required) { result is not none }
-  claim if result is some(bundle) {
+  claim if result is some((count, bundle)) {
     bundle.catalog == catalog
       and is_within_limit(bundle)
       and is_settled(bundle)
-      and rules.follows_start(manifest, start, bundle.included)
+      and rules.standing_count(manifest, start) == count
+      and bundle.included == rules.with_all_that_fit(manifest, start[..count])
   }
 
   // A bundle can't give a feature back, so each try resumes from a copy that was saved on the way.
@@ -121,7 +126,7 @@ fn first_to_stand(required: Bundle, start: [Size]) -> Bundle? {
     if least < count < start.size and makes_no_difference(trial, start[count]) { continue }
     admit_all_that_fit(edit trial)
     proof within_limit(trial)
-    if trial.room() >= 0 { return trial }
+    if trial.room() >= 0 { return (count, trial) }
   }
 
   none
@@ -248,6 +253,24 @@ fn admit_best_fit(edit bundle: Bundle) -> Size? {
   bundle.include(best)  // allow(slow-guard): ranking has just read the same list
   proof rules.best_fit_keeps_outcome(manifest, before, best)
   best
+}
+
+// Admits the group and the features that then fit, or none of them if they'd pass the limit.
+fn join_together(edit bundle: Bundle) {
+  spec manifest = old bundle.catalog.manifest
+  spec joined = old bundle.included + rules.group(manifest, old bundle.included)
+  proved require is_within_limit(bundle), is_settled(bundle)
+  claim bundle.catalog == old bundle.catalog and is_within_limit(bundle) and is_settled(bundle)
+  claim if rules.stands(manifest, joined) {
+    rules.is_in_order(manifest, joined, bundle.included)
+  } else {
+    bundle.included == old bundle.included
+  }
+
+  var trial = copy bundle
+  include_group(edit trial)
+  admit_all_that_fit(edit trial)
+  if trial.room() >= 0 { bundle = trial }
 }
 
 // Admits the best waiting feature that the package has room for and whose loan isn't refused, if

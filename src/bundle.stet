@@ -15,7 +15,7 @@ pub type Bundle {
   pub readonly included: List<Size>,  // in the order that they were admitted
   pub readonly waiting: List<Size>,   // in the catalog's order
   pub readonly quotes: List<Quote>,   // by feature
-  can_ship: List<Bool>,               // by feature, whether it's within the limit by itself
+  pub readonly can_ship: List<Bool>,  // by feature, whether it's within the limit by itself
 }
   claim quotes.are_current(@quotes, @catalog.features, @ledger.accounts)
   claim is_ledger_of(@ledger, @catalog, @included)

@@ -44,24 +44,28 @@ fn random_release(seed: u64) -> Manifest {
   manifest
 }
 
-// A random app whose features mostly need one engine, which takes about half of the limit. About
-// one feature in twelve is required.
+// A random app whose features mostly need one engine, which few teams can afford unless most share
+// it. The first team has little allowance, and its first feature is often required.
 fn random_engine_app(seed: u64) -> Manifest {
   var rng = random.new(seed)
-  teams =
-    List.filled_by(2 + rng.below(4), at => Team { name: name_at(at), allowance: rng.below(30) })
-  limit = teams.sum(team => team.allowance)
+  engine = 40 + rng.below(20)
+  team_count = 2 + rng.below(4)
+  teams = List.filled_by(team_count, at => Team {
+    name: name_at(at),
+    allowance: if at == 0 { rng.below(15) } else { engine / team_count + rng.below(20) },
+  })
+
   features = List.filled_by(2 + rng.below(8), at => Feature {
     name: name_at(at),
-    team: name_at(rng.below(teams.size)),
+    team: name_at(if at < team_count { at } else { rng.below(team_count) }),
     priority: rng.below(6),
-    needs: if rng.below(6) == 0 { [name_at(at)] } else { ["engine", name_at(at)] },
-    required: rng.below(12) == 0,
+    needs: if rng.below(8) == 0 { [name_at(at)] } else { ["engine", name_at(at)] },
+    required: at == 0 and rng.below(2) == 0,
   })
 
   var components = features.map(feature => Component { name: feature.name, size: rng.below(12) })
-  components.push(Component { name: "engine", size: limit / 3 + rng.below(limit / 2 + 1) })
-  Manifest { limit, teams, components, features }
+  components.push(Component { name: "engine", size: engine })
+  Manifest { limit: teams.sum(team => team.allowance), teams, components, features }
 }
 
 // Some of the names that a random manifest may have, in any order.
@@ -448,31 +452,20 @@ test "renaming one feature changes nothing in the plan but that name" {
 
 test "teams that can afford their only features together all ship them, whoever would borrow" {
   var found = 0
-  for seed in 0..20_000 {
-    var app = random_engine_app(u64(seed))
-    for edit feature in app.features { feature.required = false }
-    app.features =
-      app.teams.filter_map(team => app.features.first_where(feature => feature.team == team.name))
+  for seed in 0..5_000 {
+    app = random_engine_app(u64(seed))
+    lenders = app.teams[1..]
+    theirs = lenders.filter_map(team => app.features.first_where(each => each.team == team.name))
 
     // A share can differ by one odd byte with the order.
-    if app.teams.any(team => model.charge(app, app.features, team.name) >= team.allowance) {
-      continue
-    }
+    if lenders.any(team => model.charge(app, theirs, team.name) >= team.allowance) { continue }
 
-    // It outranks them all, needs nothing of theirs, and could borrow the whole limit.
-    var manifest = copy app
-    manifest.teams.push(Team { name: "borrower", allowance: 0 })
-    manifest.components.push(Component { name: "all", size: app.limit })
-    manifest.features.push(Feature {
-      name: "all",
-      team: "borrower",
-      priority: 9_999,
-      needs: ["all"],
-    })
-
-    result = plan(manifest)
-    expect app.features.all(feature => result.included.has(feature.name))
-    if app.features.all(feature => not model.fits(app, [], feature)) { found += 1 }
+    // The first team's feature outranks them all, and would borrow the whole limit.
+    greedy = Feature { name: "all", team: app.teams[0].name, priority: 9_999, needs: ["all"] }
+    components = app.components + [Component { name: "all", size: app.limit }]
+    result = plan(Manifest { ..app, components, features: theirs + [greedy] })
+    expect theirs.all(feature => result.included.has(feature.name))
+    if theirs.all(feature => not model.fits(app, [], feature)) { found += 1 }
   }
 
   expect found >= 100

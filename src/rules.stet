@@ -319,20 +319,27 @@ pub spec fn is_affordable(manifest: Manifest, chosen: [Int], feature: Int) -> Bo
   charge(manifest, chosen, team) <= listed.allowance
 }
 
+pub spec fn affordable(manifest: Manifest, chosen: [Int], members: [Int]) -> [Int] {
+  members.filter(member => is_affordable(manifest, chosen, member))
+}
+
 // What's left of a group, if the members whose teams can't afford it are left out all at once, for
 // as long as there are any.
 pub spec fn pruned(manifest: Manifest, chosen: [Int], members: [Int]) -> [Int] {
   decreases members.size
   claim result.all(member => is_affordable(manifest, chosen + result, member))
 
-  rest = members.filter(member => is_affordable(manifest, chosen + members, member))
+  rest = affordable(manifest, chosen + members, members)
   if rest.size == members.size { members } else { pruned(manifest, chosen, rest) }
+}
+
+pub spec fn shippable(manifest: Manifest, chosen: [Int]) -> [Int] {
+  waiting(manifest, chosen).filter(feature => can_ship(manifest, feature))
 }
 
 // The waiting features that try to go in together.
 pub spec fn group(manifest: Manifest, chosen: [Int]) -> [Int] {
-  shippable = waiting(manifest, chosen).filter(feature => can_ship(manifest, feature))
-  pruned(manifest, chosen, best_by_team(manifest, chosen, shippable))
+  pruned(manifest, chosen, best_by_team(manifest, chosen, shippable(manifest, chosen)))
 }
 
 // How a plan begins, given the start that stands. The features that then fit go in. If the start

@@ -101,6 +101,90 @@ pub proof fn standing_ignores_names(ours: Manifest, theirs: Manifest, start: [In
   }
 }
 
+proof fn fitting_ignores_names(ours: Manifest, theirs: Manifest, chosen: [Int]) {
+  require differ_in_names(ours, theirs)
+  decreases max(ours.features.size - chosen.size, 0)
+  claim with_all_that_fit(ours, chosen) == with_all_that_fit(theirs, chosen)
+
+  costs_ignore_names(ours, theirs, chosen, 0)
+  ranks_ignore_names(ours, theirs, chosen)
+  prove best_fit(ours, chosen) == best_fit(theirs, chosen)
+  if chosen.size < ours.features.size and best_fit(ours, chosen) is some(best) {
+    fitting_ignores_names(ours, theirs, chosen + [best])
+  }
+}
+
+proof fn members_ignore_names(ours: Manifest, theirs: Manifest, chosen: [Int], features: [Int]) {
+  require differ_in_names(ours, theirs)
+  decreases features.size
+  claim best_by_team(ours, chosen, features) == best_by_team(theirs, chosen, features)
+
+  ranks_ignore_names(ours, theirs, chosen)
+  prove every feature in features {
+    is_unbeaten(ours, chosen, features, feature) == is_unbeaten(theirs, chosen, features, feature)
+  }
+
+  prove best_among(ours, chosen, features) == best_among(theirs, chosen, features)
+  if best_among(ours, chosen, features) is some(best) {
+    prove every feature in features { team_of(ours, feature) == team_of(theirs, feature) }
+    filter_same(
+      features,
+      other => team_of(ours, other) != team_of(ours, best),
+      other => team_of(theirs, other) != team_of(theirs, best),
+    )
+    prove of_other_teams(ours, features, best) == of_other_teams(theirs, features, best)
+    members_ignore_names(ours, theirs, chosen, of_other_teams(ours, features, best))
+  }
+}
+
+proof fn pruning_ignores_names(ours: Manifest, theirs: Manifest, chosen: [Int], members: [Int]) {
+  spec joined = chosen + members
+
+  require differ_in_names(ours, theirs)
+  decreases members.size
+
+  claim pruned(ours, chosen, members) == pruned(theirs, chosen, members)
+
+  prove every member in members {
+    is_affordable(ours, joined, member) == is_affordable(theirs, joined, member)
+  } by {
+    costs_ignore_names(ours, theirs, joined, team_of(ours, member))
+  }
+
+  spec rest = affordable(ours, joined, members)
+  prove rest == affordable(theirs, joined, members)
+  if rest.size < members.size { pruning_ignores_names(ours, theirs, chosen, rest) }
+}
+
+proof fn group_ignores_names(ours: Manifest, theirs: Manifest, chosen: [Int]) {
+  require differ_in_names(ours, theirs)
+  claim group(ours, chosen) == group(theirs, chosen)
+
+  prove every feature in waiting(ours, chosen) {
+    can_ship(ours, feature) == can_ship(theirs, feature)
+  } by {
+    costs_ignore_names(ours, theirs, [feature], 0)
+  }
+
+  ranks_ignore_names(ours, theirs, chosen)
+  filter_same(waiting(ours, chosen), each => can_ship(ours, each), each => can_ship(theirs, each))
+  spec features = shippable(ours, chosen)
+  prove features == shippable(theirs, chosen)
+  members_ignore_names(ours, theirs, chosen, features)
+  pruning_ignores_names(ours, theirs, chosen, best_by_team(ours, chosen, features))
+}
+
+pub proof fn opening_ignores_names(ours: Manifest, theirs: Manifest, start: [Int]) {
+  require differ_in_names(ours, theirs)
+  claim opening(ours, start) == opening(theirs, start)
+
+  spec settled = with_all_that_fit(ours, start)
+  standing_ignores_names(ours, theirs, start)
+  fitting_ignores_names(ours, theirs, start)
+  group_ignores_names(ours, theirs, settled)
+  overflow_ignores_names(ours, theirs, settled + group(ours, settled))
+}
+
 proof fn next_ignores_names(ours: Manifest, theirs: Manifest, chosen: [Int], feature: Int) {
   require differ_in_names(ours, theirs)
   claim is_next(ours, chosen, feature) == is_next(theirs, chosen, feature)

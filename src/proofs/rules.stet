@@ -74,6 +74,12 @@ pub proof fn best_fit_keeps_outcome(manifest: Manifest, chosen: [Int], feature: 
   prove best_fit(manifest, chosen) == feature
 }
 
+pub proof fn only_one_is_best(manifest: Manifest, chosen: [Int], features: [Int], best: Int) {
+  require features.all(feature => 0 <= feature < manifest.features.size)
+  require features.has(best), is_unbeaten(manifest, chosen, features, best)
+  claim best_among(manifest, chosen, features) == best
+}
+
 // Whether two lists have the same features, and each component has the same payers in the same
 // order.
 pub spec fn are_alike(manifest: Manifest, ours: [Int], theirs: [Int]) -> Bool {
@@ -186,10 +192,24 @@ pub proof fn own_start_is_whole(manifest: Manifest, previous: [Text], own: [Text
   filter_all(rest, feature => is_carried(manifest, feature))
 }
 
+// As a start, a plan gains no group. If it has only required features, that group was tried before.
+pub proof fn own_start_is_opening(manifest: Manifest, previous: [Text], chosen: [Int]) {
+  spec start = whole_start(manifest, previous)
+
+  require follows_start(manifest, start, chosen), is_settled(manifest, chosen)
+
+  claim opening(manifest, chosen) == chosen
+
+  prove with_all_that_fit(manifest, chosen) == chosen
+  if chosen.size == required(manifest).size {
+    prove start[..standing_count(manifest, start) else 0] == chosen
+  }
+}
+
 // Nothing is admitted after a start in which every waiting feature has a reason to wait.
 pub proof fn nothing_follows(manifest: Manifest, start: [Int], chosen: [Int]) {
   require stands(manifest, start), is_settled(manifest, start), is_finished(manifest, start)
-  require follows_start(manifest, start, chosen)
+  require opening(manifest, start) == start, follows_start(manifest, start, chosen)
   claim chosen == start
 
   if chosen.size > start.size { prove is_next(manifest, start, chosen[start.size]) }

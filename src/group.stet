@@ -1,0 +1,97 @@
+// Finds the teams that can afford to go in together, since they'd split what they share.
+
+import ./bundle { Bundle, still_waits }
+import ./ranking { best_of }
+import ./rules
+
+// Includes the group, even if that passes the limit. It's each team's best waiting feature. Members
+// whose teams would be over their allowances are left out, all at once, until there are none.
+pub fn include_group(edit bundle: Bundle) {
+  spec manifest = old bundle.catalog.manifest
+  claim bundle.catalog == old bundle.catalog
+  claim bundle.included == old bundle.included + rules.group(manifest, old bundle.included)
+
+  var members = best_by_team(bundle, shippable(bundle))
+  loop {
+    invariant are_waiting(bundle, members)
+    invariant rules.pruned(manifest, bundle.included, members)
+      == rules.group(manifest, bundle.included)
+    decreases members.size
+
+    var trial = copy bundle
+    include_all(edit trial, members)
+    rest = affordable(trial, members)
+    if rest.size == members.size {
+      bundle = trial
+      return
+    }
+
+    members = rest
+  }
+}
+
+spec fn are_waiting(bundle: Bundle, features: [Size]) -> Bool {
+  features.all_distinct(feature => feature) and features.all(feature => bundle.waiting.has(feature))
+}
+
+// The waiting features that are no larger than the limit.
+fn shippable(bundle: Bundle) -> List<Size> {
+  claim result == rules.shippable(bundle.catalog.manifest, bundle.included)
+  claim result.all(feature => bundle.waiting.has(feature))
+
+  bundle.waiting.filter(feature => bundle.can_ship[feature])
+}
+
+// Each team's best of these features, in order of rank.
+fn best_by_team(bundle: Bundle, features: [Size]) -> List<Size> {
+  spec manifest = bundle.catalog.manifest
+  proved require features.all(feature => feature < bundle.catalog.features.size)
+  claim result == rules.best_by_team(manifest, bundle.included, features)
+
+  var members = List<Size>(), rest = copy features
+  while best_of(bundle, rest) is some(best) {
+    invariant rest.all(feature => feature < bundle.catalog.features.size)
+    invariant members + rules.best_by_team(manifest, bundle.included, rest)
+      == rules.best_by_team(manifest, bundle.included, features)
+    decreases rest.size
+
+    proof rules.only_one_is_best(manifest, bundle.included, rest, best)
+    members.push(best)
+    rest = of_other_teams(bundle, rest, best)
+  }
+
+  members
+}
+
+fn of_other_teams(bundle: Bundle, features: [Size], feature: Size) -> List<Size> {
+  proved require features.all(each => each < bundle.catalog.features.size), features.has(feature)
+  claim result == rules.of_other_teams(bundle.catalog.manifest, features, feature)
+  claim result.size < features.size and result.all(each => features.has(each))
+
+  team = bundle.catalog.features[feature].team
+  features.filter(other => bundle.catalog.features[other].team != team)
+}
+
+fn include_all(edit bundle: Bundle, members: [Size]) {
+  proved require are_waiting(bundle, members)
+  claim bundle.catalog == old bundle.catalog and bundle.included == old bundle.included + members
+
+  for at, member in members {
+    invariant bundle.catalog == old bundle.catalog
+    invariant bundle.included == old bundle.included + members[..at]
+
+    proof still_waits(bundle, member)
+    bundle.include(member)  // allow(slow-guard): it then passes over the same list anyway
+  }
+}
+
+// The members whose teams are within their own allowances.
+fn affordable(trial: Bundle, members: [Size]) -> List<Size> {
+  proved require members.all(member => member < trial.catalog.features.size)
+  claim result == rules.affordable(trial.catalog.manifest, trial.included, members)
+
+  members.filter(member => {
+    team = trial.catalog.features[member].team
+    trial.ledger.charges[team] <= trial.catalog.allowances[team]
+  })
+}
