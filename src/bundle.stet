@@ -3,7 +3,7 @@
 part proofs/bundle
 
 import ./catalog { Catalog }
-import ./ledger { Ledger, share_of }
+import ./ledger { Account, Ledger, charges_for, has_known_payers, share_of, total_bytes }
 import ./manifest { Manifest }
 import ./proofs/sums { sum_by_position, sum_grows_at }
 import ./quotes { Quote }
@@ -28,14 +28,17 @@ pub type Bundle {
   claim @included.all_distinct(feature => feature)
   claim @waiting == rules.waiting(@catalog.manifest, @included)
 
-// Whether each team pays for all that its included features need, and for nothing else.
 pub spec fn is_ledger_of(ledger: Ledger, catalog: Catalog, included: [Int]) -> Bool {
   ledger.charges.size == catalog.allowances.size
-    and ledger.accounts.size == catalog.sizes.size
-    and every component, account in ledger.accounts {
-      account.size == catalog.sizes[component]
-        and account.payers == rules.payers(catalog.manifest, included, component)
-    }
+    and are_accounts_of(ledger.accounts, catalog, included)
+}
+
+// Whether each team pays for all that its included features need, and for nothing else.
+pub spec fn are_accounts_of(accounts: [Account], catalog: Catalog, included: [Int]) -> Bool {
+  accounts.size == catalog.sizes.size and every component, account in accounts {
+    account.size == catalog.sizes[component]
+      and account.payers == rules.payers(catalog.manifest, included, component)
+  }
 }
 
 pub spec fn has_totals_of(ledger: Ledger, manifest: Manifest, included: [Int]) -> Bool {
@@ -99,6 +102,41 @@ pub fn Bundle.fits_allowance(self, feature: Size) -> Bool {
     and @quotes[feature].added_charge <= @catalog.allowances[team] - @ledger.charges[team]
 }
 
+// What each team would be charged with these features included, in order. That's far quicker than
+// including them, since no quote has to be adjusted.
+pub fn Bundle.charges_with(self, features: [Size]) -> List<Int> {
+  proved require features.all(feature => feature < @catalog.features.size)
+  claim result.size == @catalog.allowances.size and every team, charge in result {
+    charge == rules.charge(@catalog.manifest, @included + features, team)
+  }
+
+  var accounts = copy @ledger.accounts
+  for at, feature in features {
+    invariant are_accounts_of(accounts, @catalog, @included + features[..at])
+    invariant accounts.all(account => has_known_payers(account, @catalog.allowances.size))
+
+    prove @included + features[..at + 1] == @included + features[..at] + [feature]
+    spec before = accounts
+    wanted = @catalog.features[feature]
+    add_payer(edit accounts, wanted.needs, wanted.team)
+    proof next_accounts(before, accounts, @catalog, @included + features[..at], feature)
+  }
+
+  proof charges_follow_rules(accounts, @catalog, @included + features)
+  charges_for(accounts, @catalog.allowances.size)
+}
+
+fn add_payer(edit accounts: List<Account>, components: [Size], team: Size) {
+  proved require components.all(component => component < accounts.size)
+  claim has_new_payer(old accounts, accounts, components, team)
+
+  for at, component in components {
+    invariant has_new_payer(old accounts, accounts, components[..at], team)
+
+    accounts[component].payers.push_unique(team)
+  }
+}
+
 pub fn Bundle.include(edit self, feature: Size) {
   // With a `proved require`, projects that add the library would be told that its loops may not
   // end.
@@ -117,7 +155,7 @@ pub fn Bundle.include(edit self, feature: Size) {
   }
 
   add_needs(edit @ledger, edit @quotes, @catalog, feature)
-  proof next_ledger(old @ledger, @ledger, @catalog, @included, feature)
+  proof next_accounts(old @ledger.accounts, @ledger.accounts, @catalog, @included, feature)
   proof totals_follow_rules(@ledger, @catalog, @included + [feature])
   proof one_less_waits(@catalog.manifest, @included, feature)
   @included.push(feature)
@@ -155,16 +193,20 @@ fn add_needs(edit ledger: Ledger, edit costs: List<Quote>, catalog: Catalog, fea
 
 // Whether `after` is `before` with a team added as a user of these components.
 spec fn has_added(before: Ledger, after: Ledger, components: [Size], team: Size) -> Bool {
-  after.accounts.size == before.accounts.size
-    and after.charges.size == before.charges.size
+  after.charges.size == before.charges.size
     and team < before.charges.size
-    and components.all(component => component < before.accounts.size)
     and (every other in 0..after.charges.size {
       other == team or after.charges[other] <= before.charges[other]
     })
-    and every component, account in before.accounts {
-      after.accounts[component].size == account.size
-        and after.accounts[component].payers
+    and has_new_payer(before.accounts, after.accounts, components, team)
+}
+
+spec fn has_new_payer(before: [Account], after: [Account], components: [Size], team: Size) -> Bool {
+  after.size == before.size
+    and components.all(component => component < before.size)
+    and every component, account in before {
+      after[component].size == account.size
+        and after[component].payers
           == if components.has(component) and not account.payers.has(team) {
             account.payers + [team]
           } else {

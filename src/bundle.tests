@@ -26,3 +26,11 @@ test "a feature comes to fit when another team shares its cost" {
   bundle.include(0)
   expect bundle.fits_allowance(1)  // It fits exactly: half of the 60, and 10.
 }
+
+test "the charges with more features are those that including them gives" {
+  catalog = two_teams()
+  var bundle = Bundle(catalog)
+  expect bundle.charges_with([1, 0]) == [60, 40] and bundle.charges_with([]) == [0, 0]
+  bundle.include(0)
+  expect bundle.charges_with([1]) == [60, 40] and bundle.charges_with([]) == [90, 0]
+}

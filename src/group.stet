@@ -18,16 +18,12 @@ pub fn include_group(edit bundle: Bundle) {
       == rules.group(manifest, bundle.included)
     decreases members.size
 
-    var trial = copy bundle
-    include_all(edit trial, members)
-    rest = affordable(trial, members)
-    if rest.size == members.size {
-      bundle = trial
-      return
-    }
-
+    rest = affordable(bundle, members)
+    if rest.size == members.size { break }
     members = rest
   }
+
+  include_all(edit bundle, members)
 }
 
 spec fn are_waiting(bundle: Bundle, features: [Size]) -> Bool {
@@ -85,13 +81,14 @@ fn include_all(edit bundle: Bundle, members: [Size]) {
   }
 }
 
-// The members whose teams are within their own allowances.
-fn affordable(trial: Bundle, members: [Size]) -> List<Size> {
-  proved require members.all(member => member < trial.catalog.features.size)
-  claim result == rules.affordable(trial.catalog.manifest, trial.included, members)
+// The members whose teams would be within their own allowances, with all of them included.
+fn affordable(bundle: Bundle, members: [Size]) -> List<Size> {
+  proved require members.all(member => member < bundle.catalog.features.size)
+  claim result == rules.affordable(bundle.catalog.manifest, bundle.included + members, members)
 
+  charges = bundle.charges_with(members)
   members.filter(member => {
-    team = trial.catalog.features[member].team
-    trial.ledger.charges[team] <= trial.catalog.allowances[team]
+    team = bundle.catalog.features[member].team
+    charges[team] <= bundle.catalog.allowances[team]
   })
 }

@@ -25,10 +25,11 @@ pub type Ledger {
     @charges[team] == @accounts.sum(account => share_of(account, team))
   }
 
-  claim every account in @accounts {
-    account.payers.all_distinct(payer => payer)
-      and account.payers.all(payer => payer < @charges.size)
-  }
+  claim every account in @accounts { has_known_payers(account, @charges.size) }
+
+pub spec fn has_known_payers(account: Account, team_count: Int) -> Bool {
+  account.payers.all_distinct(payer => payer) and account.payers.all(payer => payer < team_count)
+}
 
 pub spec fn total_bytes(accounts: [Account]) -> Int { accounts.sum(account => account.size) }
 
@@ -112,6 +113,46 @@ pub fn Ledger.add_user(edit self, component: Size, team: Size) {
   @charges[team] += account.added_charge(team)
   refund_payers(edit @charges, account)
   @accounts[component].payers.push(team)
+}
+
+// What each team is charged for these accounts, worked out afresh.
+pub fn charges_for(accounts: [Account], team_count: Size) -> List<Int> {
+  proved require total_bytes(accounts) <= Int.max_value()
+  proved require accounts.all(account => has_known_payers(account, team_count))
+  claim result.size == team_count
+    and every team, charge in result { charge == accounts.sum(account => share_of(account, team)) }
+
+  var charges = List.filled(team_count, 0)
+  for at, account in accounts {
+    invariant charges.size == team_count and every team, charge in charges {
+      charge == accounts[..at].sum(each => share_of(each, team))
+        and 0 <= charge <= total_bytes(accounts[..at])
+    }
+
+    prove total_bytes(accounts[..at]) + account.size <= total_bytes(accounts)
+    charge_payers(edit charges, account)
+  }
+
+  charges
+}
+
+fn charge_payers(edit charges: List<Int>, account: Account) {
+  proved require has_known_payers(account, charges.size)
+  proved require charges.all(charge => 0 <= charge <= Int.max_value() - account.size)
+  claim charges.size == old charges.size and every team, charge in charges {
+    charge == old charges[team] + share_of(account, team)
+      and 0 <= share_of(account, team) <= account.size
+  }
+
+  for rank, payer in account.payers {
+    invariant every team, charge in charges {
+      charge
+        == old charges[team]
+          + if account.payers[..rank].has(team) { share_of(account, team) } else { 0 }
+    }
+
+    charges[payer] += share(account.size, account.payers.size, rank)
+  }
 }
 
 // Gives back to an account's payers the bytes that one more payer takes over from them.

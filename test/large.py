@@ -89,6 +89,21 @@ def engine_app(feature_count, seed):
     return {"limit": 2 * engine, "teams": teams, "components": components, "features": features}
 
 
+def shrinking_group(team_count):
+    """Each team has one feature, which needs the engine. However many are left in the group, the
+    poorest can't quite afford its share, so they're left out one at a time."""
+    engine = 10**12
+    teams = [{"name": f"t{at}", "allowance": engine // (at + 1) - 1} for at in range(team_count)]
+    return {
+        "limit": sum(team["allowance"] for team in teams),
+        "teams": teams,
+        "components": [{"name": "engine", "size": engine}],
+        "features": [
+            {"name": team["name"], "team": team["name"], "priority": 1, "needs": ["engine"]} for team in teams
+        ],
+    }
+
+
 def long_chain(length):
     """One feature needs a cycle of components that's too long to follow by recursion."""
     return {
@@ -222,3 +237,8 @@ for seed in range(1, 41):
 assert (len(plans[14]["included"]), plans[14]["size"]) == (609, 97_943_347)
 assert [team["name"] for team in plans[14]["teams"] if team["charge"] == 0] == ["t9"]
 assert (len(plans[19]["included"]), plans[19]["size"]) == (565, 100_004_839)
+
+app = shrinking_group(3_000)
+plan = run(app, timeout=10)
+check(app, plan)
+assert not plan["deferred"]

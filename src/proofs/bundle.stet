@@ -2,16 +2,21 @@
 
 part of bundle
 
-proof fn next_ledger(
-  before: Ledger,
-  after: Ledger,
+proof fn next_accounts(
+  before: [Account],
+  after: [Account],
   catalog: Catalog,
   included: [Int],
   feature: Int,
 ) {
-  require 0 <= feature < catalog.features.size, is_ledger_of(before, catalog, included)
-  require has_added(before, after, catalog.features[feature].needs, catalog.features[feature].team)
-  claim is_ledger_of(after, catalog, included + [feature])
+  require 0 <= feature < catalog.features.size, are_accounts_of(before, catalog, included)
+  require has_new_payer(
+    before,
+    after,
+    catalog.features[feature].needs,
+    catalog.features[feature].team,
+  )
+  claim are_accounts_of(after, catalog, included + [feature])
 }
 
 proof fn one_less_waits(manifest: Manifest, included: [Int], feature: Int) {
@@ -41,12 +46,21 @@ proof fn totals_follow_rules(ledger: Ledger, catalog: Catalog, included: [Int]) 
     )
   }
 
-  prove every team, charge in ledger.charges {
-    charge == rules.charge(manifest, included, team)
+  charges_follow_rules(ledger.accounts, catalog, included)
+}
+
+proof fn charges_follow_rules(accounts: [Account], catalog: Catalog, included: [Int]) {
+  spec manifest = catalog.manifest
+
+  require are_accounts_of(accounts, catalog, included)
+
+  claim total_bytes(accounts) <= Int.max_value()
+  claim every team in 0..catalog.allowances.size {
+    accounts.sum(account => share_of(account, team)) == rules.charge(manifest, included, team)
   } by {
     unfold rules.charge(manifest, included, team)
     sum_by_position(
-      ledger.accounts,
+      accounts,
       account => share_of(account, team),
       at => rules.share(manifest, included, team, at),
     )
