@@ -19,7 +19,7 @@ pub fn include_group(edit bundle: Bundle) {
     decreases members.size
 
     rest = affordable(bundle, members)
-    if rest.size == members.size { break }
+    if rest.size >= members.size { break }
     members = rest
   }
 
@@ -45,12 +45,13 @@ fn best_by_team(bundle: Bundle, features: [Size]) -> List<Size> {
   claim result == rules.best_by_team(manifest, bundle.included, features)
 
   var members = List<Size>(), rest = copy features
-  while best_of(bundle, rest) is some(best) {
+  for done in 0..features.size {
     invariant rest.all(feature => feature < bundle.catalog.features.size)
+    invariant rest.size <= features.size - done
     invariant members + rules.best_by_team(manifest, bundle.included, rest)
       == rules.best_by_team(manifest, bundle.included, features)
-    decreases rest.size
 
+    best = best_of(bundle, rest) else break
     proof rules.only_one_is_best(manifest, bundle.included, rest, best)
     members.push(best)
     rest = of_other_teams(bundle, rest, best)
