@@ -282,6 +282,24 @@ proof fn names_follow_renaming(ours: Manifest, theirs: Manifest, renamed: Int, n
   }
 }
 
+proof fn places_correspond(
+  ours: Manifest,
+  theirs: Manifest,
+  renamed: Int,
+  first: [Text],
+  second: [Text],
+) {
+  require is_renaming(ours, theirs, renamed), correspond(ours, theirs, renamed, first, second)
+  require ours.features.all_distinct(feature => feature.name)
+  claim chosen_from(ours, first) == chosen_from(theirs, second)
+
+  // Without this step, the proof needs a long search.
+  prove every at, name in first {
+    ours.features.find_where(feature => feature.name == name)
+      == theirs.features.find_where(feature => feature.name == second[at])
+  }
+}
+
 pub proof fn renaming_keeps_start(ours: Manifest, theirs: Manifest, renamed: Int, names: [Text]) {
   require is_renaming(ours, theirs, renamed), is_valid(ours), is_valid(theirs)
   require not names.has(theirs.features[renamed].name)
@@ -289,8 +307,7 @@ pub proof fn renaming_keeps_start(ours: Manifest, theirs: Manifest, renamed: Int
     == whole_start(theirs, names_today(theirs, names))
 
   names_follow_renaming(ours, theirs, renamed, names)
-  prove chosen_from(ours, names_today(ours, names))
-    == chosen_from(theirs, names_today(theirs, names))
+  places_correspond(ours, theirs, renamed, names_today(ours, names), names_today(theirs, names))
   standing_ignores_names(ours, theirs, [])
 
   spec shipped = chosen_from(ours, names_today(ours, names))
