@@ -106,8 +106,6 @@ fn first_to_stand(required: Bundle, start: [Size]) -> (Size, Bundle)? {
     invariant rules.standing_count(manifest, start)
       == if count > least { rules.standing_count(manifest, start[..count - 1]) } else { none }
 
-    prove count == 0 or start[..count][..count - 1] == start[..count - 1]
-
     // There's no need to build a start if a part of it is over the limit already.
     nearest = saved[saved.size - 1]
     if nearest.included.size < count and nearest.room() < 0 {

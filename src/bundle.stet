@@ -113,13 +113,9 @@ pub fn Bundle.charges_with(self, features: [Size]) -> List<Int> {
   var accounts = copy @ledger.accounts
   for at, feature in features {
     invariant are_accounts_of(accounts, @catalog, @included + features[..at])
-    invariant accounts.all(account => has_known_payers(account, @catalog.allowances.size))
 
-    prove @included + features[..at + 1] == @included + features[..at] + [feature]
-    spec before = accounts
     wanted = @catalog.features[feature]
     add_payer(edit accounts, wanted.needs, wanted.team)
-    proof next_accounts(before, accounts, @catalog, @included + features[..at], feature)
   }
 
   proof charges_follow_rules(accounts, @catalog, @included + features)
@@ -130,11 +126,7 @@ fn add_payer(edit accounts: List<Account>, components: [Size], team: Size) {
   proved require components.all(component => component < accounts.size)
   claim has_new_payer(old accounts, accounts, components, team)
 
-  for at, component in components {
-    invariant has_new_payer(old accounts, accounts, components[..at], team)
-
-    accounts[component].payers.push_unique(team)
-  }
+  for component in components { accounts[component].payers.push_unique(team) }
 }
 
 pub fn Bundle.include(edit self, feature: Size) {
@@ -181,7 +173,6 @@ fn add_needs(edit ledger: Ledger, edit costs: List<Quote>, catalog: Catalog, fea
     invariant has_added(old ledger, ledger, wanted.needs[..at], wanted.team)
     invariant quotes.are_current(costs, catalog.features, ledger.accounts)
 
-    prove not wanted.needs[..at].has(component)
     if ledger.accounts[component].payers.has(wanted.team) { continue }
     before = copy ledger.accounts[component]
     spec earlier = ledger.accounts

@@ -46,7 +46,6 @@ fn best_by_team(bundle: Bundle, features: [Size]) -> List<Size> {
 
   var members = List<Size>(), rest = copy features
   for done in 0..features.size {
-    invariant rest.all(feature => feature < bundle.catalog.features.size)
     invariant rest.size <= features.size - done
     invariant members + rules.best_by_team(manifest, bundle.included, rest)
       == rules.best_by_team(manifest, bundle.included, features)

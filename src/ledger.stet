@@ -129,7 +129,6 @@ pub fn charges_for(accounts: [Account], team_count: Size) -> List<Int> {
         and 0 <= charge <= total_bytes(accounts[..at])
     }
 
-    prove total_bytes(accounts[..at]) + account.size <= total_bytes(accounts)
     charge_payers(edit charges, account)
   }
 

@@ -38,7 +38,6 @@ proof fn totals_follow_rules(ledger: Ledger, catalog: Catalog, included: [Int]) 
   claim has_totals_of(ledger, manifest, included)
 
   prove ledger.size == rules.size(manifest, included) by {
-    unfold rules.size(manifest, included)
     sum_by_position(
       ledger.accounts,
       account => if account.payers.is_empty() { 0 } else { account.size },
@@ -58,7 +57,6 @@ proof fn charges_follow_rules(accounts: [Account], catalog: Catalog, included: [
   claim every team in 0..catalog.allowances.size {
     accounts.sum(account => share_of(account, team)) == rules.charge(manifest, included, team)
   } by {
-    unfold rules.charge(manifest, included, team)
     sum_by_position(
       accounts,
       account => share_of(account, team),

@@ -126,13 +126,11 @@ proof fn members_ignore_names(ours: Manifest, theirs: Manifest, chosen: [Int], f
 
   prove best_among(ours, chosen, features) == best_among(theirs, chosen, features)
   if best_among(ours, chosen, features) is some(best) {
-    prove every feature in features { team_of(ours, feature) == team_of(theirs, feature) }
     filter_same(
       features,
       other => team_of(ours, other) != team_of(ours, best),
       other => team_of(theirs, other) != team_of(theirs, best),
     )
-    prove of_other_teams(ours, features, best) == of_other_teams(theirs, features, best)
     members_ignore_names(ours, theirs, chosen, of_other_teams(ours, features, best))
   }
 }
@@ -166,10 +164,8 @@ proof fn group_ignores_names(ours: Manifest, theirs: Manifest, chosen: [Int]) {
     costs_ignore_names(ours, theirs, [feature], 0)
   }
 
-  ranks_ignore_names(ours, theirs, chosen)
   filter_same(waiting(ours, chosen), each => can_ship(ours, each), each => can_ship(theirs, each))
   spec features = shippable(ours, chosen)
-  prove features == shippable(theirs, chosen)
   members_ignore_names(ours, theirs, chosen, features)
   pruning_ignores_names(ours, theirs, chosen, best_by_team(ours, chosen, features))
 }

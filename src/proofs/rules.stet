@@ -161,10 +161,6 @@ pub proof fn start_is_kept(manifest: Manifest, previous: [Text], chosen: [Int]) 
       if previous.has(feature.name) and can_stay(manifest, at) { chosen.has(at) }
     }
   }
-
-  prove every at, feature in manifest.features {
-    if previous.has(feature.name) and can_stay(manifest, at) { start.has(at) }
-  }
 }
 
 // A plan has its required features first, so as a previous plan it's the whole start, and stands.
@@ -201,9 +197,6 @@ pub proof fn own_start_is_opening(manifest: Manifest, previous: [Text], chosen: 
   claim opening(manifest, chosen) == chosen
 
   prove with_all_that_fit(manifest, chosen) == chosen
-  if chosen.size == required(manifest).size {
-    prove start[..standing_count(manifest, start) else 0] == chosen
-  }
 }
 
 // Nothing is admitted after a start in which every waiting feature has a reason to wait.
