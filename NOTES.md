@@ -12,8 +12,8 @@ None.
 6. Every byte that a team is charged over its allowance is a loan, and nobody lends a byte that they
    use or have lent already.
 7. The first start that stands is admitted first, in its order. After it, of the features that may go
-   in, the one with the most value per added byte goes first. Those that fit in their own teams'
-   allowances come before any that borrow, and so does a group of teams that join together.
+   in, the one with the most value per added byte goes first, except that a group goes in together.
+   Features that fit in their own teams' allowances, and the group, come before any that borrow.
 8. Every plan includes every required feature. There's always a plan if each team's allowance covers
    its charge for the required features alone.
 9. Nothing in the start is dropped if the whole start stands. An unchanged manifest, given its own plan,
@@ -34,7 +34,7 @@ Rules 1 to 6 hold whatever is required or shipped before.
   the whole limit, with all that it needs, never fits.
 - Every team's fitting feature is protected, even if it fits only thanks to the borrower, or another
   team could lend. So a feature that adds no bytes can wait as `lender_first`, and very rarely
-  features refuse each other's loans and the package is empty.
+  features refuse each other's loans, no group goes in, and the package is empty.
 - A manifest whose allowances add up to more than the limit is refused. The part of the limit that's in
   no allowance is lent before any team's allowance is.
 - The start is the required features in the manifest's order, and then the previous plan's others that

@@ -133,8 +133,13 @@ much more:
 - **Needs that most features share.** Each feature keeps a list of all that it needs. At that size, with
   15,000 of the components needed by every feature, it took 14 s and 1.6 GB.
 - **Many refused loans that outrank many granted ones.** Each is tried again after every loan, so at
-  worst the time grows as the fourth power of the number of features. A manifest built for that took
-  0.5 s with 300 features, and 4 s with 500.
+  worst the time grows as the fourth power of the number of features. That can happen in an ordinary app
+  whose features all need one large component, such as the engine app in [REVIEWS.md](REVIEWS.md).
+  - With 1,000 features, each of its seeds 1 to 40 took under 0.1 s.
+  - With 5,000, 19 of those seeds took under a second, 7 took up to 10 s, 13 took from 10 s to a minute,
+    and seed 18 took 5 minutes.
+  - A start that has a feature of the previous plan gets no group, which can be slower. Seed 14, with
+    1,000 features, took over 2 minutes given a previous plan of just one feature.
 - **A long start that's far from standing.** Each feature that's taken off can cost most of a plan. At
   the first size, a previous plan that listed all 5,000 features took nearly 4 minutes. With a
   required feature far over its team's allowance, it hadn't finished after 12 minutes. Without
@@ -185,20 +190,20 @@ planner's code.
   its own team's allowance goes in next. If none fits, it's the best that there's room for and whose loan
   isn't refused at that point. Ties go as NOTES.md says.
 
-Those rules leave two gaps. [REVIEWS.md](REVIEWS.md) has an example of each.
+Those rules leave two gaps.
 
 - **Teams that only fit together.** Just one group is tried, and none after a start that has a feature
   that isn't required. Otherwise features are tested for fit one at a time, so teams that could afford a
   large component together can still have all their loans refused while another borrows their allowances.
   A previous plan in which that happened stays as it is, until you plan once without `--previous`.
-- **Time and memory.** The proofs don't limit them. An ordinary app of 1,000 features that share one
-  large component has taken over two minutes.
+- **Time and memory.** The proofs don't limit them, and an ordinary app can take minutes, as above.
 
 The proofs assume the claims of Stet's standard library. These are only tested, by examples, against a
 plain model on random manifests, or by running the built command:
 
 - That removing the features that are larger than the limit changes nothing else in the plan, if
   nothing is required and there's no previous plan.
+- That a shipped feature that's left out of the start changes nothing else in the plan.
 - Who lends first, which lender is paired with which borrower, and the order of `loans` and
   `components`. So it's also only tested that these stay the same when a manifest is given its own plan.
 - That the rest of the answer, or a refusal, stays the same after a renaming, or when former names are

@@ -3,7 +3,7 @@
 part proofs/bundle
 
 import ./catalog { Catalog }
-import ./ledger { Account, Ledger, charges_for, has_known_payers, share_of, total_bytes }
+import ./ledger { Account, Ledger, charges_for, share_of, total_bytes }
 import ./manifest { Manifest }
 import ./proofs/sums { sum_by_position, sum_grows_at }
 import ./quotes { Quote }
