@@ -1,4 +1,6 @@
-import ./src/samples { component, feature, messenger, names, renamed_messenger, shipped, team }
+import ./src/samples {
+  component, engine_app, feature, messenger, names, renamed_messenger, shared_ui, shipped, team,
+}
 
 // Plans for one team, "app", that has the whole limit.
 fn plan_alone(limit: ByteCount, components: [Component], features: [Feature]) -> Plan {
@@ -477,27 +479,6 @@ test "a feature is left out of the start just if the required ones leave no room
   expect result.changes == Changes { added: ["sign-in"], dropped: [dropped], removed: [] }
 }
 
-// Every feature needs an engine that no team can afford alone.
-fn engine_app(shop: ByteCount = 10) -> Manifest {
-  Manifest {
-    limit: 100,
-    teams: [team("a", 10), team("b", 30), team("c", 30), team("d", 30)],
-    components: [
-      component("engine", 60),
-      component("map", 11),
-      component("mail", 10),
-      component("chat", 10),
-      component("shop", shop),
-    ],
-    features: [
-      feature("map", "a", 2, "engine map"),
-      feature("mail", "b", 1, "engine mail"),
-      feature("chat", "c", 1, "engine chat"),
-      feature("shop", "d", 1, "engine shop"),
-    ],
-  }
-}
-
 test "teams join together before another borrows their allowances" {
   result = plan(engine_app())
   expect result.included == ["mail", "chat", "shop"] and result.size == 90
@@ -526,4 +507,68 @@ test "none of a group goes in if the package would pass the limit" {
 
 test "leaving one member out of a group can put the others over their allowances" {
   expect_only_map(plan(engine_app(shop: 11)))
+}
+
+// The engine app, in which d's best feature is "cart".
+fn with_cart(cart: ByteCount) -> Manifest {
+  var manifest = engine_app()
+  manifest.components.push(component("cart", cart))
+  manifest.features.push(feature("cart", "d", 9, "engine cart"))
+  manifest
+}
+
+test "a member that's left out of a group isn't replaced by its team's next best" {
+  result = plan(with_cart(11))
+  expect result.included == ["cart", "mail", "chat"] and result.size == 91
+  expect result.teams.map(each => each.charge) == [0, 30, 30, 31]
+  expect result.loans == [Loan { lender: "a", borrower: "d", bytes: 1 }]
+}
+
+test "a group is tried if the previous plan's only feature is left out of the start" {
+  result = plan(with_cart(41), shipped("cart"))
+  expect result.included == ["mail", "chat", "shop"] and result.size == 90
+  expect result.loans.is_empty()
+  expect result.changes == Changes { added: result.included, dropped: ["cart"], removed: [] }
+}
+
+test "a lender's feature that never ships can still push out a shipped one" {
+  // "tour" fits in b's allowance only while "map" pays for half of the engine.
+  manifest = Manifest {
+    limit: 100,
+    teams: [team("a", 20), team("b", 80)],
+    components: [
+      component("engine", 50),
+      component("mail", 30),
+      component("map", 10),
+      component("tour", 25),
+    ],
+    features: [
+      feature("mail", "b", 5, "mail"),
+      feature("map", "a", 9, "engine map"),
+      feature("tour", "b", each(1, 0), "engine tour"),
+    ],
+  }
+
+  result = plan(manifest, shipped("mail map"))
+  expect result.included == ["mail"] and result.size == 30
+  expect result.changes == Changes { added: [], dropped: ["map"], removed: [] }
+  expect result.deferred == [
+    Deferred { name: "map", team: "a", added_bytes: 60, reason: :lender_first },
+    Deferred { name: "tour", team: "b", added_bytes: 75, reason: :over_limit },
+  ]
+}
+
+test "one odd byte can make two features refuse each other's loans, and leave the package empty" {
+  expect plan(shared_ui(50)).included == ["map", "mail"]
+
+  empty = plan(shared_ui(51))
+  expect empty.included.is_empty()
+    and empty.deferred == [
+      Deferred { name: "map", team: "a", added_bytes: 76, reason: :lender_first },
+      Deferred { name: "mail", team: "b", added_bytes: 76, reason: :lender_first },
+    ]
+
+  result = plan(shared_ui(52))
+  expect result.included == ["map"]
+  expect result.loans == [Loan { lender: "b", borrower: "a", bytes: 27 }]
 }

@@ -1,7 +1,7 @@
 // These tests run the real main on a simulated machine.
 import server/scenarios { CommandResult, run_command, start_command }
 import ./manifest { Feature }
-import ./samples { component, feature, messenger, renamed_messenger, team }
+import ./samples { component, engine_app, feature, messenger, renamed_messenger, shared_ui, team }
 
 const small = `
   {
@@ -371,5 +371,75 @@ test "a name that one feature has and another had exits with 1, and is named" wi
 test "a feature may list its own name as a former one" with scenarios {
   with_tool(() => {
     expect run_command("", input: json.encode(two_searches("classic"))).exit_code == 0
+  })
+}
+
+test "making a shipped feature required can exit with 4, even given the plan that has it"
+    with scenarios {
+  // Once "map" goes in first, a pays the odd byte of "ui", and so "video" fits in b's allowance.
+  var manifest = Manifest {
+    limit: 100,
+    teams: [team("a", 20), team("b", 80)],
+    components: [
+      component("ui", 41),
+      component("mail", 20),
+      component("map", 11),
+      component("video", 40),
+    ],
+    features: [
+      feature("mail", "b", 1, "ui mail"),
+      feature("map", "a", 1, "ui map"),
+      feature("video", "b", 1, "ui video"),
+    ],
+  }
+
+  last = size_budget.plan(manifest)
+  expect last.included == ["mail", "map"] and last.size == 72
+  expect last.teams.map(each => each.charge) == [31, 41]
+
+  manifest.features[1].required = true
+  message = `the required features can't borrow enough: team "a" is 32 bytes over its allowance`
+    + `; in the way: "mail", "video"`
+  expect_with_previous(json.encode(last), manifest, CommandResult {
+    exit_code: 4,
+    stderr: "size-budget: {message}\n",
+  })
+}
+
+test "a plan that includes nothing exits with 0" with scenarios {
+  plan = `
+    {"limit":100,"size":0,"included":[],"components":[],
+    "deferred":[{"name":"map","team":"a","added_bytes":76,"reason":"lender_first"},
+    {"name":"mail","team":"b","added_bytes":76,"reason":"lender_first"}],
+    "teams":[{"name":"a","allowance":50,"charge":0},{"name":"b","allowance":50,"charge":0}],
+    "loans":[]}
+    `
+
+  with_tool(() => expect_plan(json.encode(shared_ui(51)), plan))
+}
+
+test "an unknown team is reported before a reused name" with scenarios {
+  var manifest = engine_app()
+  manifest.features[0].formerly = ["mail"]
+  manifest.features[3].team = "e"
+  message = `feature "shop" belongs to the unknown team "e"`
+  with_tool(() => expect_refusal(json.encode(manifest), message))
+}
+
+test "a whole number is refused if it has a point or an exponent" with scenarios {
+  with_tool(() => {
+    expect_refusal(
+      small.replace("100", "100.0"),
+      `"limit": must be a whole number, without a point`,
+    )
+    expect_refusal(small.replace("100", "1e2"), `"limit": can't have an exponent`)
+  })
+}
+
+test "the previous plan can't be standard input, which exits with 2" with scenarios {
+  with_tool(() => {
+    result = run_command("app.json --previous -", input: `{"included": []}`)
+    expect result.exit_code == 2 and result.stdout.is_empty()
+    expect result.stderr.starts_with("size-budget: --previous: ")
   })
 }

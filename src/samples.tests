@@ -47,3 +47,34 @@ pub fn renamed_messenger(formerly: Str = "launcher shell") -> Manifest {
   manifest.features[0].formerly = names(formerly)
   manifest
 }
+
+// Every feature needs an engine that no team can afford alone.
+pub fn engine_app(shop: ByteCount = 10) -> Manifest {
+  Manifest {
+    limit: 100,
+    teams: [team("a", 10), team("b", 30), team("c", 30), team("d", 30)],
+    components: [
+      component("engine", 60),
+      component("map", 11),
+      component("mail", 10),
+      component("chat", 10),
+      component("shop", shop),
+    ],
+    features: [
+      feature("map", "a", 2, "engine map"),
+      feature("mail", "b", 1, "engine mail"),
+      feature("chat", "c", 1, "engine chat"),
+      feature("shop", "d", 1, "engine shop"),
+    ],
+  }
+}
+
+// Two teams have one feature each, and both need a "ui" of this size.
+pub fn shared_ui(ui: ByteCount) -> Manifest {
+  Manifest {
+    limit: 100,
+    teams: [team("a", 50), team("b", 50)],
+    components: [component("ui", ui), component("map", 25), component("mail", 25)],
+    features: [feature("map", "a", 1, "ui map"), feature("mail", "b", 1, "ui mail")],
+  }
+}
