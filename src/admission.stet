@@ -50,11 +50,11 @@ pub spec fn is_settled(bundle: Bundle) -> Bool {
 }
 
 pub spec fn is_start(required: Bundle, start: [Size]) -> Bool {
-  required.included == rules.required(required.catalog.manifest) and leads_to(required, start)
+  required.included == rules.required(required.catalog.manifest) and has_begun(required, start)
 }
 
 // Whether a bundle has the first few features of `start`, and could take the rest.
-spec fn leads_to(bundle: Bundle, start: [Size]) -> Bool {
+spec fn has_begun(bundle: Bundle, start: [Size]) -> Bool {
   bundle.included.is_prefix_of(start)
     and start.all_distinct(feature => feature)
     and start.all(feature => feature < bundle.catalog.features.size)
@@ -136,7 +136,7 @@ fn resume(edit saved: List<Bundle>, start: [Size], count: Size) -> Bundle {
   proved require not saved.is_empty(), count <= start.size
   spec catalog = old saved[0].catalog
   spec least = old saved[0].included.size
-  proved require leads_to(saved[0], start), are_saved(saved, catalog, start, least, count)
+  proved require has_begun(saved[0], start), are_saved(saved, catalog, start, least, count)
   claim result.catalog == catalog and result.included == start[..count]
   claim are_saved(saved, catalog, start, least, count - 1)
 

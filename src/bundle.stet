@@ -3,7 +3,9 @@
 part proofs/bundle
 
 import ./catalog { Catalog }
-import ./ledger { Account, Ledger, charges_for, share_of, total_bytes }
+import ./ledger {
+  Account, Ledger, add_payer_to_each, charges_for, has_new_payer, share_of, total_bytes,
+}
 import ./manifest { Manifest }
 import ./proofs/sums { sum_by_position, sum_grows_at }
 import ./quotes { Quote }
@@ -115,18 +117,11 @@ pub fn Bundle.charges_with(self, features: [Size]) -> List<Int> {
     invariant are_accounts_of(accounts, @catalog, @included + features[..at])
 
     wanted = @catalog.features[feature]
-    add_payer(edit accounts, wanted.needs, wanted.team)
+    add_payer_to_each(edit accounts, wanted.needs, wanted.team)
   }
 
   proof charges_follow_rules(accounts, @catalog, @included + features)
   charges_for(accounts, @catalog.allowances.size)
-}
-
-fn add_payer(edit accounts: List<Account>, components: [Size], team: Size) {
-  proved require components.all(component => component < accounts.size)
-  claim has_new_payer(old accounts, accounts, components, team)
-
-  for component in components { accounts[component].payers.push_unique(team) }
 }
 
 pub fn Bundle.include(edit self, feature: Size) {
@@ -154,7 +149,7 @@ pub fn Bundle.include(edit self, feature: Size) {
   @waiting.retain(other => other != feature)
 }
 
-// Makes a feature's team a user of each component that the feature needs.
+// Makes a feature's team a payer for each component that the feature needs.
 fn add_needs(edit ledger: Ledger, edit costs: List<Quote>, catalog: Catalog, feature: Size) {
   proved require feature < catalog.features.size
   proved require ledger.charges.size == catalog.allowances.size
@@ -176,13 +171,13 @@ fn add_needs(edit ledger: Ledger, edit costs: List<Quote>, catalog: Catalog, fea
     if ledger.accounts[component].payers.has(wanted.team) { continue }
     before = copy ledger.accounts[component]
     spec earlier = ledger.accounts
-    ledger.add_user(component, wanted.team)
+    ledger.add_payer(component, wanted.team)
     prove ledger.accounts.with_item_at(component, before) == earlier
     quotes.adjust(edit costs, catalog, ledger.accounts, component, before)
   }
 }
 
-// Whether `after` is `before` with a team added as a user of these components.
+// Whether `after` is `before` with a team added as a payer for these components.
 spec fn has_added(before: Ledger, after: Ledger, components: [Size], team: Size) -> Bool {
   after.charges.size == before.charges.size
     and team < before.charges.size
@@ -190,18 +185,4 @@ spec fn has_added(before: Ledger, after: Ledger, components: [Size], team: Size)
       other == team or after.charges[other] <= before.charges[other]
     })
     and has_new_payer(before.accounts, after.accounts, components, team)
-}
-
-spec fn has_new_payer(before: [Account], after: [Account], components: [Size], team: Size) -> Bool {
-  after.size == before.size
-    and components.all(component => component < before.size)
-    and every component, account in before {
-      after[component].size == account.size
-        and after[component].payers
-          == if components.has(component) and not account.payers.has(team) {
-            account.payers + [team]
-          } else {
-            account.payers
-          }
-    }
 }

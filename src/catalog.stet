@@ -14,9 +14,9 @@ pub type Catalog {
   pub readonly allowances: List<ByteCount>,  // by team
   pub readonly sizes: List<ByteCount>,       // by component
   pub readonly features: List<Feature>,
-  pub readonly users: List<List<Size>>,  // by component, the features that need it
+  pub readonly dependents: List<List<Size>>,  // by component, the features that need it
 }
-  claim @users.size == @sizes.size and lists_users(@users, @features, @features.size)
+  claim @dependents.size == @sizes.size and lists_dependents(@dependents, @features, @features.size)
   claim @allowances.sum() <= @limit
   claim every feature in @features { is_well_formed(feature, @allowances.size, @sizes.size) }
 
@@ -35,11 +35,13 @@ pub spec fn is_well_formed(feature: Feature, team_count: Int, component_count: I
 
 // Whether each component's list has just those of the first `count` features that need it, once
 // each.
-pub spec fn lists_users(users: [List<Size>], features: [Feature], count: Int) -> Bool {
-  count <= features.size and every component, listed in users {
-    listed.all_distinct(user => user)
-      and listed.all(user => user < count)
-      and every user in 0..count { listed.has(user) == features[user].needs.has(component) }
+pub spec fn lists_dependents(dependents: [List<Size>], features: [Feature], count: Int) -> Bool {
+  count <= features.size and every component, listed in dependents {
+    listed.all_distinct(dependent => dependent)
+      and listed.all(dependent => dependent < count)
+      and every dependent in 0..count {
+        listed.has(dependent) == features[dependent].needs.has(component)
+      }
   }
 }
 
@@ -107,14 +109,14 @@ pub fn Catalog.new(manifest: Manifest) -> Catalog fails Problem {
   }
 
   check_reused_names(manifest)
-  users = users_by_component(features, sizes.size)
+  dependents = dependents_by_component(features, sizes.size)
   Catalog {
     manifest: proof_only(manifest),
     limit: manifest.limit,
     allowances,
     sizes,
     features,
-    users,
+    dependents,
   }
 }
 
@@ -128,25 +130,25 @@ pub fn Catalog.unassigned(self) -> Int {
   left
 }
 
-fn users_by_component(features: [Feature], component_count: Size) -> List<List<Size>> {
+fn dependents_by_component(features: [Feature], component_count: Size) -> List<List<Size>> {
   proved require features.all(feature => feature.needs.all_distinct(need => need))
   proved require features.all(feature => feature.needs.all(need => need < component_count))
-  claim result.size == component_count and lists_users(result, features, features.size)
+  claim result.size == component_count and lists_dependents(result, features, features.size)
 
-  var users = List.filled(component_count, List<Size>())
-  for user, feature in features {
-    spec before = users
+  var dependents = List.filled(component_count, List<Size>())
+  for dependent, feature in features {
+    spec before = dependents
     for at, need in feature.needs {
-      invariant users.size == component_count and every component, listed in before {
-        users[component]
-          == if feature.needs[..at].has(component) { listed + [user] } else { listed }
+      invariant dependents.size == component_count and every component, listed in before {
+        dependents[component]
+          == if feature.needs[..at].has(component) { listed + [dependent] } else { listed }
       }
 
-      users[need].push(user)
+      dependents[need].push(dependent)
     }
   }
 
-  users
+  dependents
 }
 
 // Returns the components in `direct` and all that they lead to, nearest first. `graph.reachable`

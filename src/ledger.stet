@@ -86,7 +86,7 @@ pub fn Account.added_charges(self, team_count: Size) -> List<Int> {
 }
 
 // Records that a team uses a component. Those who use it already pay less from now on.
-pub fn Ledger.add_user(edit self, component: Size, team: Size) {
+pub fn Ledger.add_payer(edit self, component: Size, team: Size) {
   require component < @accounts.size, team < @charges.size
   spec before = old @accounts[component]
 
@@ -113,6 +113,34 @@ pub fn Ledger.add_user(edit self, component: Size, team: Size) {
   @charges[team] += account.added_charge(team)
   refund_payers(edit @charges, account)
   @accounts[component].payers.push(team)
+}
+
+// Records that a team uses these components, in accounts that are outside any ledger. It works out
+// no charges, so use `charges_for` afterward.
+pub fn add_payer_to_each(edit accounts: List<Account>, components: [Size], team: Size) {
+  proved require components.all(component => component < accounts.size)
+  claim has_new_payer(old accounts, accounts, components, team)
+
+  for component in components { accounts[component].payers.push_unique(team) }
+}
+
+pub spec fn has_new_payer(
+  before: [Account],
+  after: [Account],
+  components: [Size],
+  team: Size,
+) -> Bool {
+  after.size == before.size
+    and components.all(component => component < before.size)
+    and every component, account in before {
+      after[component].size == account.size
+        and after[component].payers
+          == if components.has(component) and not account.payers.has(team) {
+            account.payers + [team]
+          } else {
+            account.payers
+          }
+    }
 }
 
 // What each team is charged for these accounts, worked out afresh.

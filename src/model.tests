@@ -25,14 +25,14 @@ pub fn charge(manifest: Manifest, features: [Feature], team: Str) -> Int {
   needs = features.map(feature => needed_by(manifest, [feature]))
   var total = 0
   for component in manifest.components {
-    var users = List<Text>()
+    var payers = List<Text>()
     for at, feature in features {
-      if needs[at].has(component.name) { users.push_unique(feature.team) }
+      if needs[at].has(component.name) { payers.push_unique(feature.team) }
     }
 
-    if users.is_empty() { continue }
+    if payers.is_empty() { continue }
     for byte in 0..component.size {
-      if users[byte % users.size] == team { total += 1 }
+      if payers[byte % payers.size] == team { total += 1 }
     }
   }
 

@@ -92,18 +92,22 @@ pub fn adjust(
   bytes_change = after.added_bytes() - before.added_bytes()
   charges_before = before.added_charges(catalog.allowances.size)
   charges_after = after.added_charges(catalog.allowances.size)
-  users = catalog.users[component]
-  for at, user in users {
+  dependents = catalog.dependents[component]
+  for at, dependent in dependents {
     invariant quotes.size == old quotes.size and every feature, wanted in catalog.features {
-      is_current(quotes[feature], wanted, if users[..at].has(feature) { accounts } else { earlier })
+      is_current(
+        quotes[feature],
+        wanted,
+        if dependents[..at].has(feature) { accounts } else { earlier },
+      )
     }
 
-    prove not users[..at].has(user)
-    proof one_account_differs(catalog.features[user], earlier, accounts, component)
-    team = catalog.features[user].team
-    proof quote_is_bounded(catalog.features[user].needs, team, accounts)
-    quotes[user].added_bytes += bytes_change
-    quotes[user].added_charge += charges_after[team] - charges_before[team]
+    prove not dependents[..at].has(dependent)
+    proof one_account_differs(catalog.features[dependent], earlier, accounts, component)
+    team = catalog.features[dependent].team
+    proof quote_is_bounded(catalog.features[dependent].needs, team, accounts)
+    quotes[dependent].added_bytes += bytes_change
+    quotes[dependent].added_charge += charges_after[team] - charges_before[team]
   }
 
   prove every at, feature in catalog.features { is_current(quotes[at], feature, accounts) } by {

@@ -145,9 +145,9 @@ pub spec fn charge(manifest: Manifest, chosen: [Int], team: Int) -> Int {
 // A component is split evenly among the teams that use it, and the odd bytes go to the earliest.
 pub spec fn share(manifest: Manifest, chosen: [Int], team: Int, component: Int) -> Int {
   listed = manifest.components.get(component) else return 0
-  users = payers(manifest, chosen, component)
-  rank = users.find_where(user => user == team) else return 0
-  listed.size / users.size + if rank < listed.size % users.size { 1 } else { 0 }
+  teams = payers(manifest, chosen, component)
+  rank = teams.find_where(payer => payer == team) else return 0
+  listed.size / teams.size + if rank < listed.size % teams.size { 1 } else { 0 }
 }
 
 pub spec fn added_bytes(manifest: Manifest, chosen: [Int], feature: Int) -> Int {

@@ -162,22 +162,22 @@ def check(manifest, plan):
                 queue += components[name].get("needs", [])
         return found
 
-    users = {}
+    payers = {}
     for name in plan["included"]:
         for need in all_needed(features[name]):
-            users.setdefault(need, set()).add(features[name]["team"])
+            payers.setdefault(need, set()).add(features[name]["team"])
 
-    assert sorted(plan["components"]) == sorted(users)
-    assert plan["size"] == sum(components[name]["size"] for name in users) <= manifest["limit"]
+    assert sorted(plan["components"]) == sorted(payers)
+    assert plan["size"] == sum(components[name]["size"] for name in payers) <= manifest["limit"]
     assert plan["size"] == sum(team["charge"] for team in plan["teams"])
 
     spare = {team["name"]: team["allowance"] - team["charge"] for team in plan["teams"]}
     for deferred in plan["deferred"]:
         team = deferred["team"]
         added_charge = sum(
-            components[need]["size"] // (len(users.get(need, ())) + 1)
+            components[need]["size"] // (len(payers.get(need, ())) + 1)
             for need in all_needed(features[deferred["name"]])
-            if team not in users.get(need, ())
+            if team not in payers.get(need, ())
         )
         assert added_charge > spare[team], deferred
 
