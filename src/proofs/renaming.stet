@@ -28,14 +28,23 @@ proof fn payers_ignore_names(ours: Manifest, theirs: Manifest, chosen: [Int], co
   }
 }
 
-pub proof fn costs_ignore_names(ours: Manifest, theirs: Manifest, chosen: [Int], team: Int) {
+proof fn size_ignores_names(ours: Manifest, theirs: Manifest, chosen: [Int]) {
   require differ_in_names(ours, theirs)
   claim size(ours, chosen) == size(theirs, chosen)
-  claim charge(ours, chosen, team) == charge(theirs, chosen, team)
 
   prove every at in 0..ours.components.size {
     shipped_bytes(ours, chosen, at) == shipped_bytes(theirs, chosen, at)
-      and share(ours, chosen, team, at) == share(theirs, chosen, team, at)
+  } by {
+    payers_ignore_names(ours, theirs, chosen, at)
+  }
+}
+
+proof fn charge_ignores_names(ours: Manifest, theirs: Manifest, chosen: [Int], team: Int) {
+  require differ_in_names(ours, theirs)
+  claim charge(ours, chosen, team) == charge(theirs, chosen, team)
+
+  prove every at in 0..ours.components.size {
+    share(ours, chosen, team, at) == share(theirs, chosen, team, at)
   } by {
     payers_ignore_names(ours, theirs, chosen, at)
   }
@@ -59,13 +68,14 @@ proof fn ranks_ignore_names(ours: Manifest, theirs: Manifest, chosen: [Int]) {
     }
   }
 
-  costs_ignore_names(ours, theirs, chosen, 0)
+  size_ignores_names(ours, theirs, chosen)
   prove every feature in 0..count {
     fits(ours, chosen, feature) == fits(theirs, chosen, feature)
       and added_bytes(ours, chosen, feature) == added_bytes(theirs, chosen, feature)
   } by {
-    costs_ignore_names(ours, theirs, [feature], 0)
-    costs_ignore_names(ours, theirs, chosen + [feature], team_of(ours, feature))
+    size_ignores_names(ours, theirs, [feature])
+    size_ignores_names(ours, theirs, chosen + [feature])
+    charge_ignores_names(ours, theirs, chosen + [feature], team_of(ours, feature))
   }
 }
 
@@ -77,7 +87,7 @@ proof fn overflow_ignores_names(ours: Manifest, theirs: Manifest, chosen: [Int])
 
   claim overflows(ours, chosen) == overflows(theirs, chosen)
 
-  costs_ignore_names(ours, theirs, chosen, 0)
+  size_ignores_names(ours, theirs, chosen)
   if chosen.size < count {
     prove every feature in 0..count {
       overflows(ours, chosen + [feature]) == overflows(theirs, chosen + [feature])
@@ -106,7 +116,7 @@ proof fn fitting_ignores_names(ours: Manifest, theirs: Manifest, chosen: [Int]) 
   decreases max(ours.features.size - chosen.size, 0)
   claim with_all_that_fit(ours, chosen) == with_all_that_fit(theirs, chosen)
 
-  costs_ignore_names(ours, theirs, chosen, 0)
+  size_ignores_names(ours, theirs, chosen)
   ranks_ignore_names(ours, theirs, chosen)
   prove best_fit(ours, chosen) == best_fit(theirs, chosen)
   if chosen.size < ours.features.size and best_fit(ours, chosen) is some(best) {
@@ -146,7 +156,7 @@ proof fn pruning_ignores_names(ours: Manifest, theirs: Manifest, chosen: [Int], 
   prove every member in members {
     is_affordable(ours, joined, member) == is_affordable(theirs, joined, member)
   } by {
-    costs_ignore_names(ours, theirs, joined, team_of(ours, member))
+    charge_ignores_names(ours, theirs, joined, team_of(ours, member))
   }
 
   spec rest = affordable(ours, joined, members)
@@ -161,7 +171,7 @@ proof fn group_ignores_names(ours: Manifest, theirs: Manifest, chosen: [Int]) {
   prove every feature in waiting(ours, chosen) {
     can_ship(ours, feature) == can_ship(theirs, feature)
   } by {
-    costs_ignore_names(ours, theirs, [feature], 0)
+    size_ignores_names(ours, theirs, [feature])
   }
 
   filter_same(waiting(ours, chosen), each => can_ship(ours, each), each => can_ship(theirs, each))
@@ -308,7 +318,7 @@ pub proof fn renaming_keeps_start(ours: Manifest, theirs: Manifest, renamed: Int
 
   spec shipped = chosen_from(ours, names_today(ours, names))
   prove every feature in shipped { is_carried(ours, feature) == is_carried(theirs, feature) } by {
-    costs_ignore_names(ours, theirs, required(ours) + [feature], 0)
+    size_ignores_names(ours, theirs, required(ours) + [feature])
   }
 
   filter_same(shipped, feature => is_carried(ours, feature), feature => is_carried(theirs, feature))

@@ -98,7 +98,7 @@ pub proof fn alike_overflow_alike(manifest: Manifest, ours: [Int], theirs: [Int]
 
   claim overflows(manifest, ours) == overflows(manifest, theirs)
 
-  alike_cost_alike(manifest, ours, theirs, 0)
+  sizes_are_alike(manifest, ours, theirs)
   if ours.size < count {
     prove every feature in 0..count {
       overflows(manifest, ours + [feature]) == overflows(manifest, theirs + [feature])
@@ -119,25 +119,30 @@ proof fn alike_rank_alike(manifest: Manifest, ours: [Int], theirs: [Int]) {
     is_best_fit(manifest, ours, feature) == is_best_fit(manifest, theirs, feature)
   }
 
-  alike_cost_alike(manifest, ours, theirs, 0)
+  sizes_are_alike(manifest, ours, theirs)
   prove every feature in 0..count {
     fits(manifest, ours, feature) == fits(manifest, theirs, feature)
       and added_bytes(manifest, ours, feature) == added_bytes(manifest, theirs, feature)
   } by {
-    alike_cost_alike(manifest, ours + [feature], theirs + [feature], team_of(manifest, feature))
+    sizes_are_alike(manifest, ours + [feature], theirs + [feature])
+    charges_are_alike(manifest, ours + [feature], theirs + [feature], team_of(manifest, feature))
   }
 
   prove waiting(manifest, ours) == waiting(manifest, theirs)
 }
 
-proof fn alike_cost_alike(manifest: Manifest, ours: [Int], theirs: [Int], team: Int) {
+proof fn sizes_are_alike(manifest: Manifest, ours: [Int], theirs: [Int]) {
   require are_alike(manifest, ours, theirs)
   claim size(manifest, ours) == size(manifest, theirs)
-  claim charge(manifest, ours, team) == charge(manifest, theirs, team)
 
   prove every at in 0..manifest.components.size {
     is_shipped(manifest, ours, at) == is_shipped(manifest, theirs, at)
   }
+}
+
+proof fn charges_are_alike(manifest: Manifest, ours: [Int], theirs: [Int], team: Int) {
+  require are_alike(manifest, ours, theirs)
+  claim charge(manifest, ours, team) == charge(manifest, theirs, team)
 }
 
 pub proof fn required_are_tried(manifest: Manifest, start: [Int]) {
