@@ -330,7 +330,7 @@ pub proof fn fresh_plan_ignores_names(ours: Manifest, theirs: Manifest) {
     and plan(theirs) returns second
     and rules.chosen_from(theirs, second.included) == rules.chosen_from(ours, first.included)
 
-  rules.standing_ignores_names(ours, theirs, [])
+  rules.standing_count_ignores_names(ours, theirs, [])
   same_start_same_plan(ours, theirs, none)
 }
 

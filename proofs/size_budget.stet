@@ -82,7 +82,7 @@ proof fn same_start_same_plan(ours: Manifest, theirs: Manifest, previous: Previo
     and plan(theirs, previous) returns second
     and rules.chosen_from(theirs, second.included) == rules.chosen_from(ours, first.included)
 
-  rules.standing_ignores_names(ours, theirs, start)
+  rules.standing_count_ignores_names(ours, theirs, start)
   spec standing = start[..rules.standing_count(ours, start) else 0]
   rules.opening_ignores_names(ours, theirs, standing)
   rules.choice_ignores_names(

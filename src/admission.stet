@@ -124,6 +124,7 @@ fn first_to_stand(required: Bundle, start: [Size]) -> (Size, Bundle)? {
     if least < count < start.size and makes_no_difference(trial, start[count]) { continue }
     admit_all_that_fit(edit trial)
     proof within_limit(trial)
+    prove is_within_limit(trial) == rules.stands(manifest, start[..count])
     if trial.room() >= 0 { return (count, trial) }
   }
 
@@ -192,7 +193,7 @@ fn makes_no_difference(start: Bundle, last: Size) -> Bool {
           and rules.payers(manifest, longer.included, at) == longer.ledger.accounts[at].payers
       }
 
-      proof rules.alike_overflow_alike(manifest, shorter.included, longer.included)
+      proof rules.alike_stand_alike(manifest, shorter.included, longer.included)
       return true
     }
 
@@ -212,14 +213,12 @@ pub fn admit_all_that_fit(edit bundle: Bundle) {
   claim rules.is_in_order(manifest, old bundle.included, bundle.included)
   claim is_settled(bundle) or not is_within_limit(bundle)
   claim if has_no_borrower(old bundle) { has_no_borrower(bundle) }
-  claim is_within_limit(bundle) == rules.stands(manifest, old bundle.included)
 
   while bundle.room() >= 0 {
     invariant bundle.catalog == old bundle.catalog
     invariant rules.with_all_that_fit(manifest, bundle.included)
       == rules.with_all_that_fit(manifest, old bundle.included)
     invariant rules.is_in_order(manifest, old bundle.included, bundle.included)
-    invariant rules.stands(manifest, bundle.included) == rules.stands(manifest, old bundle.included)
     decreases bundle.waiting.size
 
     spec before = bundle.included
@@ -234,9 +233,10 @@ fn admit_best_fit(edit bundle: Bundle) -> Size? {
   spec before = old bundle.included
   claim bundle.catalog == old bundle.catalog and bundle.waiting.size <= old bundle.waiting.size
   claim result is none or bundle.waiting.size < old bundle.waiting.size
-  claim rules.stands(manifest, bundle.included) == rules.stands(manifest, before)
   claim if is_within_limit(old bundle) {
     rules.with_all_that_fit(manifest, bundle.included) == rules.with_all_that_fit(manifest, before)
+  } else {
+    not is_within_limit(bundle)
   }
 
   claim if has_no_borrower(old bundle) { has_no_borrower(bundle) }
@@ -247,9 +247,8 @@ fn admit_best_fit(edit bundle: Bundle) -> Size? {
   }
 
   best = try best_of(bundle, fitting(bundle))
-  prove rules.is_best_fit(manifest, before, best)
+  proof rules.only_one_fits_best(manifest, before, best)
   bundle.include(best)  // allow(slow-guard): ranking has just read the same list
-  proof rules.best_fit_keeps_outcome(manifest, before, best)
   best
 }
 

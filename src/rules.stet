@@ -200,23 +200,9 @@ pub spec fn is_best_fit(manifest: Manifest, chosen: [Int], feature: Int) -> Bool
     }
 }
 
-// Whether a feature's loan is refused: there's room for it, but not for it and the features that
-// would then fit in their own teams' allowances.
-pub spec fn is_refused(manifest: Manifest, chosen: [Int], feature: Int) -> Bool {
-  is_settled(manifest, chosen)
-    and has_room(manifest, chosen, feature)
-    and overflows(manifest, chosen + [feature])
-}
-
-// Whether the package passes the limit, if the best feature that fits goes in for as long as any
-// does.
-pub spec fn overflows(manifest: Manifest, chosen: [Int]) -> Bool {
-  decreases max(manifest.features.size - chosen.size, 0)
-
-  if size(manifest, chosen) > manifest.limit { return true }
-  chosen.size < manifest.features.size and any feature in 0..manifest.features.size {
-    is_best_fit(manifest, chosen, feature) and overflows(manifest, chosen + [feature])
-  }
+pub spec fn best_fit(manifest: Manifest, chosen: [Int]) -> Int? {
+  range_list(0, manifest.features.size)
+    .find_where(feature => is_best_fit(manifest, chosen, feature))
 }
 
 // `chosen`, and then the best feature that fits, for as long as any does and the package hasn't
@@ -233,9 +219,17 @@ pub spec fn with_all_that_fit(manifest: Manifest, chosen: [Int]) -> [Int] {
   with_all_that_fit(manifest, chosen + [best])
 }
 
-pub spec fn best_fit(manifest: Manifest, chosen: [Int]) -> Int? {
-  range_list(0, manifest.features.size)
-    .find_where(feature => is_best_fit(manifest, chosen, feature))
+// Whether the package is within the limit once the features that fit have gone in after `chosen`.
+pub spec fn stands(manifest: Manifest, chosen: [Int]) -> Bool {
+  size(manifest, with_all_that_fit(manifest, chosen)) <= manifest.limit
+}
+
+// Whether a feature's loan is refused: there's room for it, but not for it and the features that
+// would then fit in their own teams' allowances.
+pub spec fn is_refused(manifest: Manifest, chosen: [Int], feature: Int) -> Bool {
+  is_settled(manifest, chosen)
+    and has_room(manifest, chosen, feature)
+    and not stands(manifest, chosen + [feature])
 }
 
 pub spec fn is_required(manifest: Manifest, feature: Int) -> Bool {
@@ -270,8 +264,6 @@ pub spec fn carried_over(manifest: Manifest, previous: [Text]) -> [Int] {
 pub spec fn whole_start(manifest: Manifest, previous: [Text]) -> [Int] {
   required(manifest) + carried_over(manifest, previous)
 }
-
-pub spec fn stands(manifest: Manifest, start: [Int]) -> Bool { not overflows(manifest, start) }
 
 // How many features a start has left when it first stands, if the last is taken off each time that
 // it doesn't. It's none if that would take off a required one.
@@ -343,7 +335,7 @@ pub spec fn group(manifest: Manifest, chosen: [Int]) -> [Int] {
 }
 
 // How a plan begins, given the start that stands. The features that then fit go in. If the start
-// has only required features, the group follows, unless the package would then overflow.
+// has only required features, the group follows, unless the package would then pass the limit.
 pub spec fn opening(manifest: Manifest, start: [Int]) -> [Int] {
   claim start.is_prefix_of(result)
 

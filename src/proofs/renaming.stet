@@ -79,38 +79,6 @@ proof fn ranks_ignore_names(ours: Manifest, theirs: Manifest, chosen: [Int]) {
   }
 }
 
-proof fn overflow_ignores_names(ours: Manifest, theirs: Manifest, chosen: [Int]) {
-  spec count = ours.features.size
-
-  require differ_in_names(ours, theirs)
-  decreases max(count - chosen.size, 0)
-
-  claim overflows(ours, chosen) == overflows(theirs, chosen)
-
-  size_ignores_names(ours, theirs, chosen)
-  if chosen.size < count {
-    prove every feature in 0..count {
-      overflows(ours, chosen + [feature]) == overflows(theirs, chosen + [feature])
-    } by {
-      overflow_ignores_names(ours, theirs, chosen + [feature])
-    }
-
-    ranks_ignore_names(ours, theirs, chosen)
-  }
-}
-
-pub proof fn standing_ignores_names(ours: Manifest, theirs: Manifest, start: [Int]) {
-  require differ_in_names(ours, theirs)
-  decreases start.size
-  claim required(ours) == required(theirs)
-  claim standing_count(ours, start) == standing_count(theirs, start)
-
-  overflow_ignores_names(ours, theirs, start)
-  if start.size > 0 {
-    standing_ignores_names(ours, theirs, start[..start.size - 1])
-  }
-}
-
 proof fn fitting_ignores_names(ours: Manifest, theirs: Manifest, chosen: [Int]) {
   require differ_in_names(ours, theirs)
   decreases max(ours.features.size - chosen.size, 0)
@@ -121,6 +89,26 @@ proof fn fitting_ignores_names(ours: Manifest, theirs: Manifest, chosen: [Int]) 
   prove best_fit(ours, chosen) == best_fit(theirs, chosen)
   if chosen.size < ours.features.size and best_fit(ours, chosen) is some(best) {
     fitting_ignores_names(ours, theirs, chosen + [best])
+  }
+}
+
+proof fn stands_ignores_names(ours: Manifest, theirs: Manifest, chosen: [Int]) {
+  require differ_in_names(ours, theirs)
+  claim stands(ours, chosen) == stands(theirs, chosen)
+
+  fitting_ignores_names(ours, theirs, chosen)
+  size_ignores_names(ours, theirs, with_all_that_fit(ours, chosen))
+}
+
+pub proof fn standing_count_ignores_names(ours: Manifest, theirs: Manifest, start: [Int]) {
+  require differ_in_names(ours, theirs)
+  decreases start.size
+  claim required(ours) == required(theirs)
+  claim standing_count(ours, start) == standing_count(theirs, start)
+
+  stands_ignores_names(ours, theirs, start)
+  if start.size > 0 {
+    standing_count_ignores_names(ours, theirs, start[..start.size - 1])
   }
 }
 
@@ -185,10 +173,10 @@ pub proof fn opening_ignores_names(ours: Manifest, theirs: Manifest, start: [Int
   claim opening(ours, start) == opening(theirs, start)
 
   spec settled = with_all_that_fit(ours, start)
-  standing_ignores_names(ours, theirs, start)
+  standing_count_ignores_names(ours, theirs, start)
   fitting_ignores_names(ours, theirs, start)
   group_ignores_names(ours, theirs, settled)
-  overflow_ignores_names(ours, theirs, settled + group(ours, settled))
+  stands_ignores_names(ours, theirs, settled + group(ours, settled))
 }
 
 proof fn next_ignores_names(ours: Manifest, theirs: Manifest, chosen: [Int], feature: Int) {
@@ -199,7 +187,7 @@ proof fn next_ignores_names(ours: Manifest, theirs: Manifest, chosen: [Int], fea
   prove every rival in 0..ours.features.size {
     is_refused(ours, chosen, rival) == is_refused(theirs, chosen, rival)
   } by {
-    overflow_ignores_names(ours, theirs, chosen + [rival])
+    stands_ignores_names(ours, theirs, chosen + [rival])
   }
 }
 
@@ -314,7 +302,7 @@ pub proof fn renaming_keeps_start(ours: Manifest, theirs: Manifest, renamed: Int
 
   names_follow_renaming(ours, theirs, renamed, names)
   places_correspond(ours, theirs, renamed, names_today(ours, names), names_today(theirs, names))
-  standing_ignores_names(ours, theirs, [])
+  standing_count_ignores_names(ours, theirs, [])
 
   spec shipped = chosen_from(ours, names_today(ours, names))
   prove every feature in shipped { is_carried(ours, feature) == is_carried(theirs, feature) } by {

@@ -16,24 +16,22 @@ pub proof fn all_that_fits_goes_in(manifest: Manifest, chosen: [Int]) {
   claim if size(manifest, all) <= manifest.limit { waiting(manifest, chosen).is_empty() }
 
   if size(manifest, all) <= manifest.limit and waiting(manifest, chosen).first() is some(feature) {
-    never_overflows(manifest, chosen + [feature])
+    always_stands(manifest, chosen + [feature])
   }
 }
 
-proof fn never_overflows(manifest: Manifest, chosen: [Int]) {
+proof fn always_stands(manifest: Manifest, chosen: [Int]) {
   spec count = manifest.features.size
 
   require size(manifest, range_list(0, count)) <= manifest.limit
   require chosen.all(feature => 0 <= feature < count)
   decreases max(count - chosen.size, 0)
 
-  claim not overflows(manifest, chosen)
+  claim stands(manifest, chosen)
 
   whole_app_is_largest(manifest, chosen)
-  if chosen.size < count {
-    prove every feature in 0..count { not overflows(manifest, chosen + [feature]) } by {
-      never_overflows(manifest, chosen + [feature])
-    }
+  if chosen.size < count and best_fit(manifest, chosen) is some(best) {
+    always_stands(manifest, chosen + [best])
   }
 }
 
@@ -54,7 +52,7 @@ pub proof fn refusals_have_causes(manifest: Manifest, chosen: [Int]) {
     not has_room(manifest, chosen, feature)
       or any other in waiting(manifest, chosen) { other != feature and can_ship(manifest, other) }
   } by {
-    unfold overflows(manifest, chosen + [feature])
+    unfold with_all_that_fit(manifest, chosen + [feature])
   }
 }
 
@@ -63,15 +61,9 @@ pub proof fn stays_in_order(manifest: Manifest, start: [Int], chosen: [Int], fea
   claim is_in_order(manifest, start, chosen + [feature])
 }
 
-// There's only one best fit, so admitting it doesn't change whether the package overflows.
-pub proof fn best_fit_keeps_outcome(manifest: Manifest, chosen: [Int], feature: Int) {
-  require is_best_fit(manifest, chosen, feature), chosen.size < manifest.features.size
-  claim overflows(manifest, chosen + [feature]) == overflows(manifest, chosen)
-  claim if size(manifest, chosen) <= manifest.limit {
-    with_all_that_fit(manifest, chosen + [feature]) == with_all_that_fit(manifest, chosen)
-  }
-
-  prove best_fit(manifest, chosen) == feature
+pub proof fn only_one_fits_best(manifest: Manifest, chosen: [Int], feature: Int) {
+  require is_best_fit(manifest, chosen, feature)
+  claim best_fit(manifest, chosen) == feature
 }
 
 pub proof fn only_one_is_best(manifest: Manifest, chosen: [Int], features: [Int], best: Int) {
@@ -90,23 +82,16 @@ pub spec fn are_alike(manifest: Manifest, ours: [Int], theirs: [Int]) -> Bool {
     }
 }
 
-pub proof fn alike_overflow_alike(manifest: Manifest, ours: [Int], theirs: [Int]) {
-  spec count = manifest.features.size
-
+pub proof fn alike_stand_alike(manifest: Manifest, ours: [Int], theirs: [Int]) {
   require are_alike(manifest, ours, theirs)
-  decreases max(count - ours.size, 0)
-
-  claim overflows(manifest, ours) == overflows(manifest, theirs)
+  decreases max(manifest.features.size - ours.size, 0)
+  claim stands(manifest, ours) == stands(manifest, theirs)
 
   sizes_are_alike(manifest, ours, theirs)
-  if ours.size < count {
-    prove every feature in 0..count {
-      overflows(manifest, ours + [feature]) == overflows(manifest, theirs + [feature])
-    } by {
-      alike_overflow_alike(manifest, ours + [feature], theirs + [feature])
-    }
-
-    alike_rank_alike(manifest, ours, theirs)
+  alike_rank_alike(manifest, ours, theirs)
+  prove best_fit(manifest, ours) == best_fit(manifest, theirs)
+  if ours.size < manifest.features.size and best_fit(manifest, ours) is some(best) {
+    alike_stand_alike(manifest, ours + [best], theirs + [best])
   }
 }
 
