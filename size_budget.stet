@@ -12,6 +12,7 @@ import json { Json }
 import ./src/admission
 import ./src/bundle { Bundle, still_waits }
 import ./src/catalog { Catalog, has_named }
+import ./src/fitting
 import ./src/lending
 import ./src/manifest
 import ./src/previous {
@@ -476,7 +477,7 @@ fn features_in_the_way(manifest: Manifest, required: Bundle) -> List<Text> {
   claim are_in_the_way(result, manifest)
 
   var trial = copy required
-  admission.admit_all_that_fit(edit trial)
+  fitting.admit_all_that_fit(edit trial)
   included_features(manifest, trial)[required.included.size..]
 }
 
@@ -570,7 +571,7 @@ fn team_charges(manifest: Manifest, bundle: Bundle) -> List<TeamCharge> {
 }
 
 fn named_loans(manifest: Manifest, bundle: Bundle) -> List<Loan> {
-  proved require bundle.catalog.manifest == manifest, admission.is_within_limit(bundle)
+  proved require bundle.catalog.manifest == manifest, fitting.is_within_limit(bundle)
   claim has_loans(result, manifest, bundle.included)
 
   numbered = lending.loans_for(bundle)

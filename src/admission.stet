@@ -2,6 +2,9 @@
 
 import ./bundle { Bundle, still_waits }
 import ./catalog { Catalog }
+import ./fitting {
+  admit_all_that_fit, admit_best_fit, has_no_borrower, is_settled, is_within_limit, within_limit,
+}
 import ./group { include_group }
 import ./ranking { best_of }
 import ./rules
@@ -43,12 +46,6 @@ pub fn choose(required: Bundle, start: [Size]) -> Bundle? {
   }
 }
 
-pub spec fn is_within_limit(bundle: Bundle) -> Bool { bundle.ledger.size <= bundle.catalog.limit }
-
-pub spec fn is_settled(bundle: Bundle) -> Bool {
-  rules.is_settled(bundle.catalog.manifest, bundle.included)
-}
-
 pub spec fn is_start(required: Bundle, start: [Size]) -> Bool {
   required.included == rules.required(required.catalog.manifest) and has_begun(required, start)
 }
@@ -69,14 +66,6 @@ spec fn are_saved(saved: [Bundle], catalog: Catalog, start: [Size], least: Int, 
         and least <= bundle.included.size <= most
         and every earlier in 0..at { saved[earlier].included.size < bundle.included.size }
     }
-}
-
-pub spec fn has_no_borrower(bundle: Bundle) -> Bool {
-  every team, charge in bundle.ledger.charges { charge <= bundle.catalog.allowances[team] }
-}
-
-proof fn within_limit(bundle: Bundle) {
-  claim if has_no_borrower(bundle) { is_within_limit(bundle) }
 }
 
 // Takes features off the end of the start until it stands. It returns how many are left, and a
@@ -171,7 +160,7 @@ fn makes_no_difference(start: Bundle, last: Size) -> Bool {
 
   var shorter = copy start, longer = copy start
   longer.include(last)  // allow(slow-guard): copying has just read the same list
-  while admit_best_fit(edit shorter) is some(best) {
+  loop {
     invariant shorter.catalog == start.catalog and longer.catalog == start.catalog
     invariant rules.stands(manifest, shorter.included) == rules.stands(manifest, start.included)
     invariant rules.stands(manifest, longer.included)
@@ -183,73 +172,41 @@ fn makes_no_difference(start: Bundle, last: Size) -> Bool {
 
     decreases shorter.waiting.size
 
+    spec shorter_before = shorter.included
+    spec longer_before = longer.included
+    best = admit_best_fit(edit shorter) else return false
+    proof rules.best_fit_keeps_standing(manifest, shorter_before, best)
     if best == last and shorter.ledger.accounts == longer.ledger.accounts {
-      prove every at, account in shorter.ledger.accounts {
-        account.payers == longer.ledger.accounts[at].payers
-      }
-
-      prove every at in 0..manifest.components.size {
-        rules.payers(manifest, shorter.included, at) == shorter.ledger.accounts[at].payers
-          and rules.payers(manifest, longer.included, at) == longer.ledger.accounts[at].payers
-      }
-
-      proof rules.alike_stand_alike(manifest, shorter.included, longer.included)
+      proof same_accounts_stand_alike(shorter, longer)
       return true
     }
 
-    if best == last or admit_best_fit(edit longer) != best { break }
-  }
-
-  false
-}
-
-// Admits the features that fit in their own teams' allowances, best first. Each may make another
-// cheaper, so it looks at them all again every time. It gives up if the package passes the limit,
-// which can only happen if a team has borrowed.
-pub fn admit_all_that_fit(edit bundle: Bundle) {
-  spec manifest = old bundle.catalog.manifest
-  claim bundle.catalog == old bundle.catalog and bundle.waiting.size <= old bundle.waiting.size
-  claim bundle.included == rules.with_all_that_fit(manifest, old bundle.included)
-  claim rules.is_in_order(manifest, old bundle.included, bundle.included)
-  claim is_settled(bundle) or not is_within_limit(bundle)
-  claim if has_no_borrower(old bundle) { has_no_borrower(bundle) }
-
-  while bundle.room() >= 0 {
-    invariant bundle.catalog == old bundle.catalog
-    invariant rules.with_all_that_fit(manifest, bundle.included)
-      == rules.with_all_that_fit(manifest, old bundle.included)
-    invariant rules.is_in_order(manifest, old bundle.included, bundle.included)
-    decreases bundle.waiting.size
-
-    spec before = bundle.included
-    best = admit_best_fit(edit bundle) else return
-    proof rules.stays_in_order(manifest, old bundle.included, before, best)
+    if best == last or admit_best_fit(edit longer) != best { return false }
+    proof rules.best_fit_keeps_standing(manifest, longer_before, best)
   }
 }
 
-// Admits the best feature that fits in its own team's allowance, if there is one, and returns it.
-fn admit_best_fit(edit bundle: Bundle) -> Size? {
-  spec manifest = old bundle.catalog.manifest
-  spec before = old bundle.included
-  claim bundle.catalog == old bundle.catalog and bundle.waiting.size <= old bundle.waiting.size
-  claim result is none or bundle.waiting.size < old bundle.waiting.size
-  claim if is_within_limit(old bundle) {
-    rules.with_all_that_fit(manifest, bundle.included) == rules.with_all_that_fit(manifest, before)
-  } else {
-    not is_within_limit(bundle)
+proof fn same_accounts_stand_alike(ours: Bundle, theirs: Bundle) {
+  spec manifest = ours.catalog.manifest
+
+  require theirs.catalog.manifest == manifest, ours.ledger.accounts == theirs.ledger.accounts
+  require ours.included.size == theirs.included.size
+  require every feature in 0..manifest.features.size {
+    ours.included.has(feature) == theirs.included.has(feature)
   }
 
-  claim if has_no_borrower(old bundle) { has_no_borrower(bundle) }
-  claim if result is some(best) {
-    rules.is_best_fit(manifest, before, best) and bundle.included == before + [best]
-  } else {
-    bundle.included == before and is_settled(bundle)
+  claim rules.stands(manifest, ours.included) == rules.stands(manifest, theirs.included)
+
+  prove every at, account in ours.ledger.accounts {
+    account.payers == theirs.ledger.accounts[at].payers
   }
 
-  best = try best_of(bundle, fitting(bundle))
-  proof rules.only_one_fits_best(manifest, before, best)
-  bundle.include(best)  // allow(slow-guard): ranking has just read the same list
-  best
+  prove every at in 0..manifest.components.size {
+    rules.payers(manifest, ours.included, at) == ours.ledger.accounts[at].payers
+      and rules.payers(manifest, theirs.included, at) == theirs.ledger.accounts[at].payers
+  }
+
+  rules.alike_stand_alike(manifest, ours.included, theirs.included)
 }
 
 // Admits the group and the features that then fit, or none of them if they'd pass the limit.
@@ -304,15 +261,6 @@ fn grant_best_loan(edit bundle: Bundle) {
 
     is_refused[best] = true
   }
-}
-
-// The waiting features that would fit in their own teams' allowances.
-fn fitting(bundle: Bundle) -> List<Size> {
-  claim result == bundle.waiting.filter(
-    feature => rules.fits(bundle.catalog.manifest, bundle.included, feature)
-  )
-
-  bundle.waiting.filter(feature => bundle.fits_allowance(feature))
 }
 
 // The waiting features that the package has room for, and that may still ask for a loan.

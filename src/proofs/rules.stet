@@ -66,6 +66,15 @@ pub proof fn only_one_fits_best(manifest: Manifest, chosen: [Int], feature: Int)
   claim best_fit(manifest, chosen) == feature
 }
 
+// A package that has passed the limit stays past it, so this holds even then.
+pub proof fn best_fit_keeps_standing(manifest: Manifest, chosen: [Int], feature: Int) {
+  require is_best_fit(manifest, chosen, feature), chosen.size < manifest.features.size
+  claim stands(manifest, chosen + [feature]) == stands(manifest, chosen)
+
+  only_one_fits_best(manifest, chosen, feature)
+  size_grows(manifest, chosen, chosen + [feature])
+}
+
 pub proof fn only_one_is_best(manifest: Manifest, chosen: [Int], features: [Int], best: Int) {
   require features.all(feature => 0 <= feature < manifest.features.size)
   require features.has(best), is_unbeaten(manifest, chosen, features, best)
