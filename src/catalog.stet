@@ -14,6 +14,7 @@ pub type Catalog {
   pub readonly allowances: List<ByteCount>,  // by team
   pub readonly sizes: List<ByteCount>,       // by component
   pub readonly features: List<Feature>,
+  feature_positions: Map<Text, Size>,         // by name
   pub readonly dependents: List<List<Size>>,  // by component, the features that need it
 }
   claim @dependents.size == @sizes.size and lists_dependents(@dependents, @features, @features.size)
@@ -26,6 +27,11 @@ pub type Catalog {
   claim @sizes == @manifest.components.map(component => component.size)
   claim @features.size == @manifest.features.size
   claim every at, feature in @features { describes_feature(feature, @manifest, at) }
+  claim every name, at in @feature_positions {
+    at < @features.size and @manifest.features[at].name == name
+  }
+
+  claim @manifest.features.all(feature => @feature_positions.has(feature.name))
 
 pub spec fn is_well_formed(feature: Feature, team_count: Int, component_count: Int) -> Bool {
   feature.team < team_count
@@ -79,7 +85,7 @@ pub fn Catalog.new(manifest: Manifest) -> Catalog fails Problem {
 
   teams = positions(:team, manifest.teams.map(team => team.name))
   components = positions(:component, manifest.components.map(component => component.name))
-  _ = positions(:feature, manifest.features.map(feature => feature.name))
+  feature_positions = positions(:feature, manifest.features.map(feature => feature.name))
   check_former_names(manifest)
 
   allowances = manifest.teams.map(team => team.allowance)
@@ -116,8 +122,16 @@ pub fn Catalog.new(manifest: Manifest) -> Catalog fails Problem {
     allowances,
     sizes,
     features,
+    feature_positions,
     dependents,
   }
+}
+
+// The feature that has this name today.
+pub fn Catalog.find_feature(self, name: Text) -> Size? {
+  claim result == @manifest.features.find_where(feature => feature.name == name)
+
+  @feature_positions.get(name)
 }
 
 // The part of the limit that's in no team's allowance.

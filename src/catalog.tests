@@ -24,6 +24,15 @@ test "a component is needed once, even if it's repeated or in a cycle" {
   expect Catalog(manifest).features[0].needs == [2, 1]
 }
 
+test "a feature is found by today's name, and by no other" {
+  var manifest = valid()
+  manifest.features.push(feature("map", "maps", 1, ""))
+  manifest.features[1].formerly = ["atlas"]
+  catalog = Catalog(manifest)
+  expect catalog.find_feature("inbox") == 0 and catalog.find_feature("map") == 1
+  expect catalog.find_feature(each("atlas", "ui", "maps")) is none
+}
+
 test "a repeated name is refused" {
   var teams = valid(), components = valid(), features = valid()
   teams.teams.push(team("maps", 0))

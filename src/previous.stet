@@ -67,22 +67,11 @@ pub fn carried_over(manifest: Manifest, previous: PreviousPlan, required: Bundle
   claim result == rules.carried_over(manifest, previous.included)
   claim result.all_distinct(at => at)
 
-  var positions = Map<Text, Size>()
-  for at, feature in manifest.features {
-    invariant every name, found in positions {
-      found < at and manifest.features[found].name == name
-    }
-
-    invariant manifest.features[..at].all(each => positions.has(each.name))
-
-    positions[feature.name] = at
-  }
-
   var carried = List<Size>()
   for done, name in previous.included {
     invariant carried == rules.carried_over(manifest, previous.included[..done])
 
-    at = positions.get(name) else continue
+    at = required.catalog.find_feature(name) else continue
     if not manifest.features[at].required and required.has_room_for(at) { carried.push(at) }
   }
 
