@@ -10,14 +10,12 @@ part proofs/size_budget
 
 import json { Json }
 import ./src/admission
-import ./src/bundle { Bundle, still_waits }
+import ./src/bundle { Bundle }
 import ./src/catalog { Catalog, has_named }
 import ./src/fitting
 import ./src/lending
 import ./src/manifest
-import ./src/previous {
-  are_changes, carried_over, changes_since, nothing_changes, with_todays_names,
-}
+import ./src/previous { are_changes, changes_since, nothing_changes, with_todays_names }
 import ./src/rules
 
 // What goes in, and why it may be refused. src/manifest.stet describes these.
@@ -78,12 +76,12 @@ pub fn plan(manifest: Manifest, previous: PreviousPlan? = none) -> Plan fails Pr
   claim succeeds == (is_valid and rules.standing_count(manifest, start) is not none)
 
   // That's so whenever each team's allowance covers its charge for the required features alone.
-  claim if is_valid and overruns_of(manifest).is_empty() { succeeds }
+  claim if is_valid and rules.overruns_of(manifest).is_empty() { succeeds }
 
   // Bad input is reported first. Otherwise a failure says what's wrong with the required features.
   claim (fails :required_over_limit(_, _) or fails :required_over_allowances(_, _))
     == (is_valid and fails)
-  claim if is_valid and fails Problem(problem) { explains_no_start(problem, manifest) }
+  claim if is_valid and fails Problem(problem) { rules.explains_no_start(problem, manifest) }
 
   // Every plan includes every required feature.
   claim if succeeds {
@@ -251,11 +249,9 @@ pub fn plan(manifest: Manifest, previous: PreviousPlan? = none) -> Plan fails Pr
   }
 
   catalog = Catalog(manifest)
-  required = required_alone(manifest, catalog)
   updated = previous.map(earlier => with_todays_names(manifest, earlier))
-  carried = if updated is some(earlier) { carried_over(manifest, earlier, required) } else { [] }
-  bundle = admission.choose(required, required.included + carried)
-    else fail why_no_start(manifest, required)
+  shipped: [Text] = if updated is some(earlier) { earlier.included } else { [] }
+  bundle = admission.choose(manifest, catalog, shipped)
   proof rules.all_that_fits_goes_in(manifest, bundle.included)
   proof rules.refusals_have_causes(manifest, bundle.included)
   proof rules.mentions_are_found(manifest, as_given)
@@ -339,43 +335,6 @@ spec fn included_before(previous: PreviousPlan?) -> [Text] {
   if previous is some(earlier) { earlier.included } else { [] }
 }
 
-// How far a team's charge for the required features alone is over its allowance.
-spec fn overrun(manifest: Manifest, team: Int) -> Int {
-  listed = manifest.teams.get(team) else return 0
-  rules.charge(manifest, rules.required(manifest), team) - listed.allowance
-}
-
-spec fn overruns_of(manifest: Manifest) -> [Int] {
-  range_list(0, manifest.teams.size).filter(team => overrun(manifest, team) > 0)
-}
-
-spec fn are_overruns(overruns: [Overrun], manifest: Manifest, teams: [Int]) -> Bool {
-  overruns.size == teams.size and every at, team in teams {
-    0 <= team < manifest.teams.size
-      and overruns[at].team == manifest.teams[team].name
-      and overruns[at].bytes == overrun(manifest, team)
-  }
-}
-
-spec fn explains_no_start(problem: Problem, manifest: Manifest) -> Bool {
-  bytes = rules.size(manifest, rules.required(manifest))
-  if bytes > manifest.limit {
-    problem is :required_over_limit(size, limit) and size == bytes and limit == manifest.limit
-  } else {
-    problem is :required_over_allowances(teams, in_the_way)
-      and are_overruns(teams, manifest, overruns_of(manifest))
-      and are_in_the_way(in_the_way, manifest)
-  }
-}
-
-// Whether these are the features that fit and go in after the required ones alone, and they take
-// the package past the limit.
-spec fn are_in_the_way(names: [Text], manifest: Manifest) -> Bool {
-  tried = rules.required(manifest) + rules.chosen_from(manifest, names)
-  tried == rules.with_all_that_fit(manifest, rules.required(manifest))
-    and rules.size(manifest, tried) > manifest.limit
-}
-
 // Whether `names` has only `known` names, and none of them twice.
 spec fn lists_some(names: [Text], known: [Text]) -> Bool {
   names.all_distinct(name => name) and names.all(name => known.has(name))
@@ -428,57 +387,6 @@ spec fn lent(loans: [Loan], team: Text) -> Int {
 
 spec fn lent_unassigned(loans: [Loan]) -> Int {
   loans.sum(loan => if loan.lender is none { loan.bytes } else { 0 })
-}
-
-fn required_alone(manifest: Manifest, catalog: Catalog) -> Bundle {
-  proved require catalog.manifest == manifest
-  claim result.catalog == catalog and result.included == rules.required(manifest)
-
-  var bundle = Bundle(catalog)
-  for at, feature in manifest.features {
-    proof still_waits(bundle, at)
-
-    // allow(slow-guard): it then passes over the same list anyway
-    if feature.required { bundle.include(at) }
-  }
-
-  bundle
-}
-
-fn why_no_start(manifest: Manifest, required: Bundle) -> Problem {
-  proved require required.catalog.manifest == manifest
-  proved require required.included == rules.required(manifest)
-  proved require not rules.stands(manifest, required.included)
-  claim explains_no_start(result, manifest)
-
-  if required.room() < 0 {
-    return :required_over_limit(required.ledger.size, manifest.limit)
-  }
-
-  var overruns = List<Overrun>()
-  for at, team in manifest.teams {
-    invariant are_overruns(
-      overruns,
-      manifest,
-      range_list(0, at).filter(each => overrun(manifest, each) > 0),
-    )
-
-    bytes = required.ledger.charges[at] - team.allowance
-    if bytes > 0 { overruns.push(Overrun { team: team.name, bytes }) }
-  }
-
-  :required_over_allowances(overruns, features_in_the_way(manifest, required))
-}
-
-fn features_in_the_way(manifest: Manifest, required: Bundle) -> List<Text> {
-  proved require required.catalog.manifest == manifest
-  proved require required.included == rules.required(manifest)
-  proved require not rules.stands(manifest, required.included)
-  claim are_in_the_way(result, manifest)
-
-  var trial = copy required
-  fitting.admit_all_that_fit(edit trial)
-  included_features(manifest, trial)[required.included.size..]
 }
 
 fn included_features(manifest: Manifest, bundle: Bundle) -> List<Text> {

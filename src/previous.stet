@@ -1,6 +1,5 @@
 // Relates the previous plan's features, which are only names, to today's manifest.
 
-import ./bundle { Bundle }
 import ./manifest { Manifest, PreviousPlan, Problem }
 import ./rules
 
@@ -55,27 +54,6 @@ fn former_names(manifest: Manifest) -> Map<Text, Size> {
   }
 
   former
-}
-
-// The features that shipped last time and aren't required now, in the previous plan's order. It
-// skips names that are no longer in the manifest, and features that the `required` ones leave no
-// room for.
-pub fn carried_over(manifest: Manifest, previous: PreviousPlan, required: Bundle) -> List<Size> {
-  proved require required.catalog.manifest == manifest
-  proved require required.included == rules.required(manifest)
-  proved require previous.included.all_distinct(name => name)
-  claim result == rules.carried_over(manifest, previous.included)
-  claim result.all_distinct(at => at)
-
-  var carried = List<Size>()
-  for done, name in previous.included {
-    invariant carried == rules.carried_over(manifest, previous.included[..done])
-
-    at = required.catalog.find_feature(name) else continue
-    if not manifest.features[at].required and required.has_room_for(at) { carried.push(at) }
-  }
-
-  carried
 }
 
 // `included` has the new plan's features.

@@ -3,7 +3,7 @@
 
 part proofs/rules, proofs/renaming
 
-import ./manifest { Component, Feature, Manifest }
+import ./manifest { Component, Feature, Manifest, Overrun, Problem }
 
 // Whether a manifest has to be accepted.
 pub spec fn is_valid(manifest: Manifest) -> Bool {
@@ -276,6 +276,44 @@ pub spec fn standing_count(manifest: Manifest, start: [Int]) -> Int? {
   if stands(manifest, start) { return start.size }
   if start.size <= required(manifest).size { return none }
   standing_count(manifest, start[..start.size - 1])
+}
+
+// How far a team's charge for the required features alone is over its allowance.
+pub spec fn overrun(manifest: Manifest, team: Int) -> Int {
+  listed = manifest.teams.get(team) else return 0
+  charge(manifest, required(manifest), team) - listed.allowance
+}
+
+pub spec fn overruns_of(manifest: Manifest) -> [Int] {
+  range_list(0, manifest.teams.size).filter(team => overrun(manifest, team) > 0)
+}
+
+pub spec fn are_overruns(overruns: [Overrun], manifest: Manifest, teams: [Int]) -> Bool {
+  overruns.size == teams.size and every at, team in teams {
+    0 <= team < manifest.teams.size
+      and overruns[at].team == manifest.teams[team].name
+      and overruns[at].bytes == overrun(manifest, team)
+  }
+}
+
+// Whether this is what's wrong with the required features, given that no start stands.
+pub spec fn explains_no_start(problem: Problem, manifest: Manifest) -> Bool {
+  bytes = size(manifest, required(manifest))
+  if bytes > manifest.limit {
+    problem is :required_over_limit(size, limit) and size == bytes and limit == manifest.limit
+  } else {
+    problem is :required_over_allowances(teams, in_the_way)
+      and are_overruns(teams, manifest, overruns_of(manifest))
+      and are_in_the_way(in_the_way, manifest)
+  }
+}
+
+// Whether these are the features that fit and go in after the required ones alone, and they take
+// the package past the limit.
+pub spec fn are_in_the_way(names: [Text], manifest: Manifest) -> Bool {
+  tried = required(manifest) + chosen_from(manifest, names)
+  tried == with_all_that_fit(manifest, required(manifest))
+    and size(manifest, tried) > manifest.limit
 }
 
 // The one of these features that none of the others outranks.
