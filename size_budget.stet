@@ -6,7 +6,7 @@ pub module
 must not panic
 must be proved
 
-part proofs/size_budget
+part promises, proofs/size_budget
 
 import json { Json }
 import ./src/admission
@@ -69,183 +69,66 @@ pub fn plan(manifest: Manifest, previous: PreviousPlan? = none) -> Plan fails Pr
   spec start = rules.whole_start(manifest, before)
   spec is_valid = rules.is_valid(manifest) and as_given.all_distinct(name => name)
 
-  claim terminates
-  claim never panics
+  // The rules of SPEC.md come first. promises.stet and src/rules.stet define the claims' terms.
 
-  // Valid input gets a plan if any start stands, and no other does.
-  claim succeeds == (is_valid and rules.standing_count(manifest, start) is not none)
-
-  // That's so whenever each team's allowance covers its charge for the required features alone.
-  claim if is_valid and rules.overruns_of(manifest).is_empty() { succeeds }
-
-  // Bad input is reported first. Otherwise a failure says what's wrong with the required features.
-  claim (fails :required_over_limit(_, _) or fails :required_over_allowances(_, _))
-    == (is_valid and fails)
-  claim if is_valid and fails Problem(problem) { rules.explains_no_start(problem, manifest) }
-
-  // Every plan includes every required feature.
+  // The package is within the limit.
   claim if succeeds {
-    manifest.features.all(feature => not feature.required or result.included.has(feature.name))
+    result.limit == manifest.limit and result.size <= manifest.limit
   }
 
-  // If the whole start stands, a feature that shipped last time is kept, even if it's been renamed,
-  // unless it's over the limit together with the required features alone.
-  claim if succeeds and rules.stands(manifest, start) {
-    every at, feature in manifest.features {
-      if rules.mentions(as_given, feature) and rules.can_stay(manifest, at) {
-        result.included.has(feature.name)
-      }
-    }
-  }
-
-  // There are changes just if there's a previous plan, and they list what's different.
-  claim if succeeds { (result.changes is none) == (previous is none) }
-  claim if succeeds and result.changes is some(changes) {
-    are_changes(changes, before, manifest, result.included)
-  }
-
-  // A feature that shipped is never lost unnoticed, or taken for a new one, whatever it was called.
-  claim if succeeds and result.changes is some(changes) {
-    every feature in manifest.features {
-      if rules.mentions(as_given, feature) {
-        result.included.has(feature.name) != changes.dropped.has(feature.name)
-          and not changes.added.has(feature.name)
-      }
-    }
-  }
-
-  // No name that a feature has or had is reported as removed.
-  claim if succeeds and result.changes is some(changes) {
-    every name in changes.removed {
-      manifest.features.all(feature => feature.name != name and not feature.formerly.has(name))
-    }
-  }
-
-  claim if succeeds {
-    result.size <= manifest.limit and result.size == rules.size(manifest, chosen)
-  }
-
-  // A shipped component is counted once, and the charges add up to the same size.
-  claim if succeeds {
-    result.size == manifest.components.sum(component => if result.components.has(component.name) {
-      component.size
-    } else {
-      0
-    })
-  }
-
+  // A shared component is counted once, and the teams' charges add up to the package's size.
+  claim if succeeds { counts_each_once(result, manifest, chosen) }
   claim if succeeds { result.teams.sum(team => team.charge) == result.size }
 
-  // An included feature has all that it needs, and so does each shipped component.
-  claim if succeeds {
-    every feature in manifest.features {
-      if result.included.has(feature.name) {
-        feature.needs.all(need => result.components.has(need))
-      }
-    }
-  }
+  // An included feature has all that it needs, and nothing else is shipped.
+  claim if succeeds { ships_what_is_needed(result, manifest, chosen) }
 
-  claim if succeeds {
-    every component in manifest.components {
-      if result.components.has(component.name) {
-        component.needs.all(need => result.components.has(need))
-      }
-    }
-  }
-
-  // Every feature is either included or deferred.
-  claim if succeeds {
-    every feature in manifest.features {
-      result.included.has(feature.name) != result.deferred.any(each => each.name == feature.name)
-    }
-  }
-
-  // No list has a name twice, or one that isn't in the manifest.
-  claim if succeeds {
-    lists_some(result.included, manifest.features.map(feature => feature.name))
-  }
-
-  claim if succeeds {
-    lists_some(
-      result.deferred.map(each => each.name),
-      manifest.features.map(feature => feature.name),
-    )
-  }
-
-  claim if succeeds {
-    lists_some(result.components, manifest.components.map(component => component.name))
-  }
-
-  // Nothing is shipped that no included feature needs.
-  claim if succeeds {
-    every at, component in manifest.components {
-      result.components.has(component.name) == rules.is_shipped(manifest, chosen, at)
-    }
-  }
-
-  // Each team is listed with its own allowance, and is charged its share of what it uses.
-  claim if succeeds {
-    result.limit == manifest.limit and has_charges(result.teams, manifest, chosen)
-  }
-
-  // A team with nothing in the package pays nothing.
-  claim if succeeds {
-    every team in result.teams {
-      team.charge == 0 or any feature in manifest.features {
-        feature.team == team.name and result.included.has(feature.name)
-      }
-    }
-  }
-
-  // The other features are listed in the manifest's order, each with what it lacks and why.
-  claim if succeeds { has_deferrals(result.deferred, manifest, chosen) }
-
-  // None of them would fit in its own team's allowance.
+  // No team borrows allowance while its lender has a waiting feature that would fit in it, since no
+  // feature that would fit in its own team's allowance is left waiting.
   claim if succeeds {
     every at, feature in manifest.features {
       result.included.has(feature.name) or not rules.fits(manifest, chosen, at)
     }
   }
 
-  claim if succeeds { rules.is_settled(manifest, chosen) }
-
   // The first start that stands goes in first, then the features that fit, and then any teams that
   // join together. After that, of the features that may go in, the one with the most value per
   // added byte does.
   claim if succeeds { rules.follows_start(manifest, start, chosen) }
 
-  // A feature waits only if the package has no room for it, or its loan is refused.
-  claim if succeeds { rules.is_finished(manifest, chosen) }
-
-  // One that there's room for never waits just for features that no package could hold.
-  claim if succeeds {
-    every feature in rules.waiting(manifest, chosen) {
-      not rules.has_room(manifest, chosen, feature)
-        or any other in rules.waiting(manifest, chosen) {
-          other != feature and rules.size(manifest, [other]) <= manifest.limit
-        }
-    }
-  }
-
-  // Allowances alone never keep a feature out of an app that fits whole.
-  claim if succeeds {
-    result.deferred.is_empty()
-      or rules.size(manifest, range_list(0, manifest.features.size)) > manifest.limit
-  }
-
-  // A team borrows just what it's over its allowance by, and nobody lends more than they have
-  // spare.
+  // Each team is charged its share of what it uses, and borrows what it's over its allowance by.
+  claim if succeeds { has_charges(result.teams, manifest, chosen) }
+  claim if succeeds { charges_no_idle_team(result, manifest) }
   claim if succeeds { has_loans(result.loans, manifest, chosen) }
 
-  // No team borrows allowance while its lender has a waiting feature that would fit in it.
-  claim if succeeds {
-    every loan in result.loans {
-      every at, feature in manifest.features {
-        if loan.lender == feature.team and not result.included.has(feature.name) {
-          not rules.fits(manifest, chosen, at)
-        }
-      }
-    }
+  // Every feature is either included or deferred, and none waits without a reason.
+  claim if succeeds { lists_each_once(result, manifest) }
+  claim if succeeds { has_deferrals(result.deferred, manifest, chosen) }
+  claim if succeeds { defers_only_with_cause(result, manifest, chosen) }
+
+  // Valid input gets a plan if any start stands, and no other does. That's so whenever each team's
+  // allowance covers its charge for the required features alone.
+  claim succeeds == (is_valid and rules.standing_count(manifest, start) is not none)
+  claim if is_valid and rules.overruns_of(manifest).is_empty() { succeeds }
+  claim terminates
+  claim never panics
+
+  // Bad input is reported first. Otherwise a failure says what's wrong with the required features.
+  claim (fails :required_over_limit(_, _) or fails :required_over_allowances(_, _))
+    == (is_valid and fails)
+  claim if is_valid and fails Problem(problem) { rules.explains_no_start(problem, manifest) }
+
+  // Every plan includes every required feature. If the whole start stands, it keeps those that
+  // shipped too.
+  claim if succeeds { includes_required(result, manifest) }
+  claim if succeeds and rules.stands(manifest, start) { keeps_shipped(result, manifest, as_given) }
+
+  // There are changes just if there's a previous plan. They list what's different, and a renaming
+  // doesn't mislead them.
+  claim if succeeds { (result.changes is none) == (previous is none) }
+  claim if succeeds and result.changes is some(changes) {
+    are_changes(changes, before, manifest, result.included)
+      and follow_renames(changes, as_given, manifest, result.included)
   }
 
   catalog = Catalog(manifest)
@@ -329,64 +212,6 @@ pub proof fn fresh_plan_ignores_names(ours: Manifest, theirs: Manifest) {
 
   rules.standing_count_ignores_names(ours, theirs, [])
   same_start_same_plan(ours, theirs, none)
-}
-
-spec fn included_before(previous: PreviousPlan?) -> [Text] {
-  if previous is some(earlier) { earlier.included } else { [] }
-}
-
-// Whether `names` has only `known` names, and none of them twice.
-spec fn lists_some(names: [Text], known: [Text]) -> Bool {
-  names.all_distinct(name => name) and names.all(name => known.has(name))
-}
-
-spec fn has_charges(teams: [TeamCharge], manifest: Manifest, chosen: [Int]) -> Bool {
-  teams.size == manifest.teams.size and every at, team in teams {
-    team.name == manifest.teams[at].name
-      and team.allowance == manifest.teams[at].allowance
-      and team.charge == rules.charge(manifest, chosen, at)
-  }
-}
-
-spec fn has_deferrals(deferred: [Deferred], manifest: Manifest, chosen: [Int]) -> Bool {
-  waiting = rules.waiting(manifest, chosen)
-  deferred.size == waiting.size
-    and every at, feature in waiting { is_deferral(deferred[at], manifest, chosen, feature) }
-}
-
-spec fn is_deferral(deferred: Deferred, manifest: Manifest, chosen: [Int], feature: Int) -> Bool {
-  listed = manifest.features.get(feature) else return false
-  deferred.name == listed.name
-    and deferred.team == listed.team
-    and deferred.added_bytes == rules.added_bytes(manifest, chosen, feature)
-    and (deferred.reason == :over_limit) == not rules.has_room(manifest, chosen, feature)
-}
-
-spec fn has_loans(loans: [Loan], manifest: Manifest, chosen: [Int]) -> Bool {
-  names = manifest.teams.map(team => team.name)
-  unassigned = manifest.limit - manifest.teams.sum(team => team.allowance)
-  (every loan in loans {
-    loan.bytes > 0
-      and names.has(loan.borrower)
-      and (loan.lender is not some(lender) or names.has(lender))
-  })
-    and lent_unassigned(loans) <= unassigned
-    and every at, team in manifest.teams {
-      spare = team.allowance - rules.charge(manifest, chosen, at)
-      borrowed(loans, team.name) == max(-spare, 0) and lent(loans, team.name) <= max(spare, 0)
-    }
-}
-
-spec fn borrowed(loans: [Loan], team: Text) -> Int {
-  loans.sum(loan => if loan.borrower == team { loan.bytes } else { 0 })
-}
-
-spec fn lent(loans: [Loan], team: Text) -> Int {
-  loans.sum(loan => if loan.lender == team { loan.bytes } else { 0 })
-}
-
-spec fn lent_unassigned(loans: [Loan]) -> Int {
-  loans.sum(loan => if loan.lender is none { loan.bytes } else { 0 })
 }
 
 fn included_features(manifest: Manifest, bundle: Bundle) -> List<Text> {
