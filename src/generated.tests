@@ -77,7 +77,7 @@ fn random_previous(seed: u64) -> PreviousPlan {
 
 // A random release in which about half of the ten names are former ones. Some of those are in use
 // too, which makes the manifest bad if it's by another feature.
-fn random_former_names(seed: u64) -> Manifest {
+fn random_history_maybe_bad(seed: u64) -> Manifest {
   var rng = random.new(seed +% 2), manifest = random_release(seed)
   for position in 0..10 {
     at = rng.below(2 * manifest.features.size + 1)
@@ -88,15 +88,31 @@ fn random_former_names(seed: u64) -> Manifest {
 }
 
 // The same, without the former names that make it bad.
-fn random_history(seed: u64) -> Manifest {
-  var manifest = random_former_names(seed)
+fn random_valid_history(seed: u64) -> Manifest {
+  var manifest = random_history_maybe_bad(seed)
   reused = model.reused_names(manifest)
   for edit feature in manifest.features { feature.formerly.retain(name => not reused.has(name)) }
   manifest
 }
 
-fn expect_same_as_model(manifest: Manifest, result: Plan, previous: [Text] = []) {
-  included = model.choose(manifest, previous) else panic("the model has no plan")
+// Returns the plan or fails with the refusal, once it has checked that against the model.
+fn checked_plan(manifest: Manifest, previous: PreviousPlan? = none) -> Plan fails Problem {
+  shipped: [Text] = if previous is some(earlier) { earlier.included } else { [] }
+  expected = model.choose(manifest, shipped)
+  result = plan(manifest, previous) catch e {
+    expect expected is none and e == model.why_no_start(manifest)
+    expect e is not :required_over_allowances([], _)
+    fail e
+  }
+
+  expect_same_as_model(manifest, result, expected else panic("the model has no plan"))
+  expect result.changes == previous.map(_ => model.changes(manifest, shipped, result.included))
+  expect_fair(manifest, result)
+  result
+}
+
+// `included` has the features that the model chose.
+fn expect_same_as_model(manifest: Manifest, result: Plan, included: [Feature]) {
   expect result.included == included.map(feature => feature.name)
   expect result.components == model.needed_by(manifest, included)
   expect result.size == model.size(manifest, included) and result.limit == manifest.limit
@@ -142,10 +158,12 @@ fn expect_fair(manifest: Manifest, result: Plan) {
   if model.size(manifest, manifest.features) <= manifest.limit { expect result.deferred.is_empty() }
 }
 
-test "a plan is the same as the model's" (seed: u64) {
-  manifest = random_manifest(seed)
-  expect_same_as_model(manifest, plan(manifest))
+fn expect_own_plan_is_kept(manifest: Manifest, own: Plan) {
+  changes = Changes { added: [], dropped: [], removed: [] }
+  expect plan(manifest, PreviousPlan { included: own.included }) == Plan { ..own, changes }
 }
+
+test "a plan is the same as the model's" (seed: u64) { _ = checked_plan(random_manifest(seed)) }
 
 test "loans are the same as the model's when several teams borrow" {
   var found = 0
@@ -154,7 +172,7 @@ test "loans are the same as the model's when several teams borrow" {
     result = plan(manifest)
     if result.loans.all(loan => loan.borrower == result.loans[0].borrower) { continue }
     found += 1
-    expect_same_as_model(manifest, result)
+    _ = checked_plan(manifest)
   }
 
   expect found >= 50
@@ -174,8 +192,7 @@ test "plans with a refused loan are right too" {
     result = plan(manifest)
     if not result.deferred.any(deferred => deferred.reason == :lender_first) { continue }
     found += 1
-    expect_same_as_model(manifest, result)
-    expect_fair(manifest, result)
+    _ = checked_plan(manifest)
   }
 
   expect found >= 50
@@ -205,16 +222,12 @@ test "with required features, the plan or the refusal is the same as the model's
   var plans = 0, over_limit = 0, over_allowances = 0
   for seed in 0..5_000 {
     manifest = random_release(u64(seed))
-    result = plan(manifest) catch e {
-      expect model.choose(manifest) is none and e == model.why_no_start(manifest)
-      expect e is not :required_over_allowances([], _)
+    _ = checked_plan(manifest) catch e {
       if e is :required_over_limit(_, _) { over_limit += 1 } else { over_allowances += 1 }
       continue
     }
 
     if not model.required(manifest).is_empty() { plans += 1 }
-    expect_same_as_model(manifest, result)
-    expect_fair(manifest, result)
   }
 
   expect plans >= 500 and over_limit >= 500 and over_allowances >= 100
@@ -226,15 +239,14 @@ test "the features that a refusal names, in order, are enough to stop the releas
     manifest = random_release(u64(seed))
     _ = plan(manifest) catch e {
       if e is :required_over_limit(_, _) { continue }
-      message = "{e}"
-      (_, names) = message.cut_text("; in the way: ")
+      :required_over_allowances(_, in_the_way) = e else panic("a random release is valid")
+      expect "{e}".ends_with("; in the way: " + in_the_way.map(name => "\"{name}\"").join(", "))
       var included = model.required(manifest)
-      for name in (names else "").split_text(", ") {
-        for feature in manifest.features.filter(each => name == "\"{each.name}\"") {
-          expect model.size(manifest, included) <= manifest.limit
-          expect not included.has(feature) and model.fits(manifest, included, feature)
-          included.push(feature)
-        }
+      for name in in_the_way {
+        feature = model.feature_for(manifest, name) else panic("no such feature")
+        expect model.size(manifest, included) <= manifest.limit
+        expect not included.has(feature) and model.fits(manifest, included, feature)
+        included.push(feature)
       }
 
       expect model.size(manifest, included) > manifest.limit
@@ -251,18 +263,9 @@ test "with a previous plan too, the plan or the refusal is the same as the model
   for seed in 0..3_000 {
     manifest = random_release(u64(seed))
     previous = random_previous(u64(seed))
-    result = plan(manifest, previous) catch e {
-      expect model.choose(manifest, previous.included) is none and e == model.why_no_start(manifest)
+    result = checked_plan(manifest, previous) catch _ {
       refused += 1
       continue
-    }
-
-    expect_same_as_model(manifest, result, previous.included)
-    expect_fair(manifest, result)
-    expect result.changes == Changes {
-      added: result.included.filter(name => not previous.included.has(name)),
-      dropped: previous.included.filter(name => result.deferred.any(each => each.name == name)),
-      removed: previous.included.filter(name => manifest.features.all(each => each.name != name)),
     }
 
     start = model.whole_start(manifest, previous.included)
@@ -307,8 +310,7 @@ test "an unchanged manifest, given its own plan, gets that plan again" {
   for seed in 0..20_000 {
     manifest = if seed % 2 == 0 { random_manifest(u64(seed)) } else { random_release(u64(seed)) }
     first = plan(manifest, random_previous(u64(seed))) catch _ { continue }
-    changes = Changes { added: [], dropped: [], removed: [] }
-    expect plan(manifest, PreviousPlan { included: first.included }) == Plan { ..first, changes }
+    expect_own_plan_is_kept(manifest, first)
     found += 1
   }
 
@@ -318,23 +320,11 @@ test "an unchanged manifest, given its own plan, gets that plan again" {
 test "with former names, the plan or the refusal is the same as the model's" {
   var renamed = 0, merged = 0
   for seed in 0..3_000 {
-    manifest = random_history(u64(seed))
+    manifest = random_valid_history(u64(seed))
     previous = random_previous(u64(seed))
-    result = plan(manifest, previous) catch e {
-      expect model.choose(manifest, previous.included) is none and e == model.why_no_start(manifest)
-      continue
-    }
-
-    expect_same_as_model(manifest, result, previous.included)
-    expect_fair(manifest, result)
+    _ = checked_plan(manifest, previous) catch _ { continue }
     before = model.shipped_before(manifest, previous.included).map(feature => feature.name)
     removed = previous.included.filter(name => model.feature_for(manifest, name) is none)
-    expect result.changes == Changes {
-      added: result.included.filter(name => not before.has(name)),
-      dropped: before.filter(name => not result.included.has(name)),
-      removed,
-    }
-
     if before.any(name => not previous.included.has(name)) { renamed += 1 }
     if before.size + removed.size < previous.included.size { merged += 1 }
   }
@@ -345,7 +335,7 @@ test "with former names, the plan or the refusal is the same as the model's" {
 test "a manifest is refused if one feature has a name that another lists" {
   var found = 0
   for seed in 0..3_000 {
-    manifest = random_former_names(u64(seed))
+    manifest = random_history_maybe_bad(u64(seed))
     reused = model.reused_names(manifest).first() else continue
     expect plan(manifest) fails :reused_name(reused)
     expect plan(manifest, random_previous(u64(seed))) fails :reused_name(reused)
@@ -359,9 +349,9 @@ test "a feature that shipped, under any of its names, is either included or drop
   var found = 0
   for seed in 0..10_000 {
     manifest = if seed % 2 == 0 {
-      random_former_names(u64(seed))
+      random_history_maybe_bad(u64(seed))
     } else {
-      random_history(u64(seed))
+      random_valid_history(u64(seed))
     }
 
     previous = random_previous(u64(seed))
@@ -381,10 +371,9 @@ test "a feature that shipped, under any of its names, is either included or drop
 test "a manifest with former names, given its own plan, gets that plan again" {
   var found = 0
   for seed in 0..10_000 {
-    manifest = random_history(u64(seed))
+    manifest = random_valid_history(u64(seed))
     first = plan(manifest, random_previous(u64(seed))) catch _ { continue }
-    changes = Changes { added: [], dropped: [], removed: [] }
-    expect plan(manifest, PreviousPlan { included: first.included }) == Plan { ..first, changes }
+    expect_own_plan_is_kept(manifest, first)
     found += 1
   }
 
@@ -393,11 +382,11 @@ test "a manifest with former names, given its own plan, gets that plan again" {
 
 test "without a previous plan, former names change nothing" (seed: u64) {
   expected = plan(random_release(seed)) catch e {
-    expect plan(random_history(seed)) fails e
+    expect plan(random_valid_history(seed)) fails e
     return
   }
 
-  expect plan(random_history(seed)) == expected
+  expect plan(random_valid_history(seed)) == expected
 }
 
 fn with_new_name(names: [Text], from: Str) -> List<Text> {
@@ -425,7 +414,7 @@ fn renamed_in(result: Plan, from: Str) -> Plan {
 test "renaming one feature changes nothing in the plan but that name" {
   var found = 0
   for seed in 0..5_000 {
-    manifest = random_history(u64(seed))
+    manifest = random_valid_history(u64(seed))
     previous = if seed % 5 == 0 { none } else { some(random_previous(u64(seed))) }
     for at, feature in manifest.features {
       var renamed = copy manifest
@@ -476,15 +465,8 @@ test "when most features need one engine, the plan or the refusal is the same as
   for seed in 0..3_000 {
     manifest = random_engine_app(u64(seed))
     previous = PreviousPlan { included: random_previous(u64(seed)).included.first_items(seed % 3) }
-    result = plan(manifest, previous) catch e {
-      expect model.choose(manifest, previous.included) is none and e == model.why_no_start(manifest)
-      continue
-    }
-
-    expect_same_as_model(manifest, result, previous.included)
-    expect_fair(manifest, result)
-    changes = Changes { added: [], dropped: [], removed: [] }
-    expect plan(manifest, PreviousPlan { included: result.included }) == Plan { ..result, changes }
+    result = checked_plan(manifest, previous) catch _ { continue }
+    expect_own_plan_is_kept(manifest, result)
 
     if previous.included.is_empty() {
       settled = model.with_all_that_fit(manifest, model.required(manifest))

@@ -2,6 +2,7 @@
 // works out everything else from the manifest each time, and calls none of the library's code.
 
 import ./manifest { Feature, Manifest, Overrun, Problem }
+import ./previous { Changes }
 
 // The components that these features need, directly or not, in the manifest's order.
 pub fn needed_by(manifest: Manifest, features: [Feature]) -> List<Text> {
@@ -88,6 +89,16 @@ pub fn shipped_before(manifest: Manifest, previous: [Text]) -> List<Feature> {
   }
 
   features
+}
+
+// How a plan that includes the features named `now` differs from the previous one.
+pub fn changes(manifest: Manifest, previous: [Text], now: [Text]) -> Changes {
+  before = shipped_before(manifest, previous).map(feature => feature.name)
+  Changes {
+    added: now.filter(name => not before.has(name)),
+    dropped: before.filter(name => not now.has(name)),
+    removed: previous.filter(name => feature_for(manifest, name) is none),
+  }
 }
 
 pub fn whole_start(manifest: Manifest, previous: [Text]) -> List<Feature> {
