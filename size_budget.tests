@@ -1,10 +1,10 @@
 import ./src/samples {
-  component, engine_app, feature, messenger, names, renamed_messenger, shared_ui, shipped, team,
+  component, engine_app, feature, messenger, names, one_team, renamed_messenger, shared_ui, shipped,
+  team,
 }
 
-// Plans for one team, "app", that has the whole limit.
 fn plan_alone(limit: ByteCount, components: [Component], features: [Feature]) -> Plan {
-  plan(Manifest { limit, teams: [team("app", limit)], components, features })
+  plan(one_team(limit, components, features))
 }
 
 test "an empty manifest gives an empty plan" {
@@ -451,16 +451,15 @@ test "a name can be reused once the rename has shipped, and the name is out of `
 
 // One team has the whole limit, which has room for only one of "mail" and "news".
 fn media(video: ByteCount) -> Manifest {
-  Manifest {
-    limit: 100,
-    teams: [team("app", 100)],
-    components: [component("video", video), component("mail", 60), component("news", 60)],
-    features: [
+  one_team(
+    100,
+    [component("video", video), component("mail", 60), component("news", 60)],
+    [
       feature("video", "app", 1, "video"),
       feature("mail", "app", 1, "mail"),
       feature("news", "app", 2, "news"),
     ],
-  }
+  )
 }
 
 test "a feature that has outgrown the limit costs no other its place" {

@@ -1,7 +1,9 @@
 // These tests run the real main on a simulated machine.
 import server/scenarios { CommandResult, run_command, start_command }
 import ./manifest { Feature }
-import ./samples { component, engine_app, feature, messenger, renamed_messenger, shared_ui, team }
+import ./samples {
+  component, engine_app, feature, messenger, one_team, renamed_messenger, shared_ui, team,
+}
 
 const small = `
   {
@@ -26,19 +28,28 @@ fn with_tool(scene: fn()) {
   scenarios.run(main, autostart: false, files: [("app.json", small)], scene)
 }
 
-fn expect_plan(input: Str, plan: Str) {
-  expect run_command("", input: input)
-    == CommandResult { stdout: json.pretty(plan.replace("\n", "")) + "\n" }
+// Runs the command with a manifest on standard input, and any `previous` plan in a file.
+fn run_on(manifest: Str, previous: Str? = none) -> CommandResult {
+  options = if previous is none { "" } else { "--previous last.json" }
+  var result = CommandResult {}
+  scenarios.run(main, autostart: false, files: [("last.json", previous else "")], () => {
+    result = run_command(options, input: manifest)
+  })
+
+  result
 }
 
-fn expect_refusal(input: Str, message: Str) {
-  expect run_command("", input: input)
-    == CommandResult { exit_code: 1, stderr: "size-budget: {message}\n" }
+fn printed(plan: Str) -> CommandResult {
+  CommandResult { stdout: json.pretty(plan.replace("\n", "")) + "\n" }
+}
+
+fn refusal(exit_code: u8, message: Str) -> CommandResult {
+  CommandResult { exit_code, stderr: "size-budget: {message}\n" }
 }
 
 test "it prints the plan for a file or for standard input" with scenarios {
   with_tool(() => {
-    expected = CommandResult { stdout: json.pretty(small_plan.replace("\n", "")) + "\n" }
+    expected = printed(small_plan)
     expect run_command("app.json") == expected
     expect run_command(each("", "-"), input: small) == expected
   })
@@ -58,7 +69,7 @@ test "it prints a loan with no lender, and the largest numbers exactly" with sce
     "loans":[{"lender":null,"borrower":"t","bytes":MOST}]}
     `.replace("MOST", most)
 
-  with_tool(() => expect_plan(input, plan))
+  expect run_on(input) == printed(plan)
 }
 
 test "it says when a feature waits for a lender" with scenarios {
@@ -78,55 +89,44 @@ test "it says when a feature waits for a lender" with scenarios {
     "loans":[]}
     `
 
-  with_tool(() => expect_plan(input, plan))
+  expect run_on(input) == printed(plan)
 }
 
 test "a number that's negative, fractional or too large is refused" with scenarios {
-  with_tool(() => {
-    expect_refusal(small.replace("100", "-1"), `"limit": must be at least 0`)
-    expect_refusal(small.replace("40", "-40"), `"teams[1].allowance": must be at least 0`)
-    expect_refusal(small.replace(": 5", ": -5"), `"features[0].priority": must be at least 0`)
-    expect_refusal(small.replace("70", "70.5"), `"components[0].size": must be a whole number`)
-    expect_refusal(small.replace("100", "9223372036854775808"), `"limit": is out of range`)
-    expect_refusal(
-      small.replace("70", "9223372036854775807"),
-      "the components' sizes add up to more than 9223372036854775807 bytes",
-    )
-  })
+  expect run_on(small.replace("100", "-1")) == refusal(1, `"limit": must be at least 0`)
+  expect run_on(small.replace("40", "-40"))
+    == refusal(1, `"teams[1].allowance": must be at least 0`)
+  expect run_on(small.replace(": 5", ": -5"))
+    == refusal(1, `"features[0].priority": must be at least 0`)
+  expect run_on(small.replace("70", "70.5"))
+    == refusal(1, `"components[0].size": must be a whole number`)
+  expect run_on(small.replace("100", "9223372036854775808"))
+    == refusal(1, `"limit": is out of range`)
+  expect run_on(small.replace("70", "9223372036854775807"))
+    == refusal(1, "the components' sizes add up to more than 9223372036854775807 bytes")
 }
 
 test "a bad manifest exits with 1, and says what's wrong" with scenarios {
-  with_tool(() => {
-    expect_refusal(small.replace("70", "-70"), `"components[0].size": must be at least 0`)
-    expect_refusal(
-      small.replace(`90, "needs"`, `90, "need"`),
-      `"components[1]": line 4: need isn't allowed here. Did you mean needs?`,
-    )
-    expect_refusal(small.replace(`, "needs": ["video"]`, ""), `"features[1].needs": is needed`)
-    expect_refusal(
-      small.replace(`["video"]`, `["video"], "needs": []`),
-      `"features[1].needs": appears twice`,
-    )
-    expect_refusal(small.replace("tour", "inbox"), `two features are named "inbox"`)
-    expect_refusal(
-      small.replace(`"team": "maps"`, `"team": "map"`),
-      `feature "tour" belongs to the unknown team "map"`,
-    )
-    expect_refusal(
-      small.replace(`["video"]`, `["film"]`),
-      `feature "tour" needs the unknown component "film"`,
-    )
-    expect_refusal(
-      small.replace("100", "99"),
-      "the teams' allowances add up to more than the limit",
-    )
-  })
+  expect run_on(small.replace("70", "-70"))
+    == refusal(1, `"components[0].size": must be at least 0`)
+  expect run_on(small.replace(`90, "needs"`, `90, "need"`))
+    == refusal(1, `"components[1]": line 4: need isn't allowed here. Did you mean needs?`)
+  expect run_on(small.replace(`, "needs": ["video"]`, ""))
+    == refusal(1, `"features[1].needs": is needed`)
+  expect run_on(small.replace(`["video"]`, `["video"], "needs": []`))
+    == refusal(1, `"features[1].needs": appears twice`)
+  expect run_on(small.replace("tour", "inbox")) == refusal(1, `two features are named "inbox"`)
+  expect run_on(small.replace(`"team": "maps"`, `"team": "map"`))
+    == refusal(1, `feature "tour" belongs to the unknown team "map"`)
+  expect run_on(small.replace(`["video"]`, `["film"]`))
+    == refusal(1, `feature "tour" needs the unknown component "film"`)
+  expect run_on(small.replace("100", "99"))
+    == refusal(1, "the teams' allowances add up to more than the limit")
 }
 
 test "a missing file or a wrong option exits with 2" with scenarios {
   with_tool(() => {
-    expect run_command("x")
-      == CommandResult { exit_code: 2, stderr: "size-budget: \"x\": no such file or folder\n" }
+    expect run_command("x") == refusal(2, `"x": no such file or folder`)
     expect run_command("--fast").exit_code == 2
   })
 }
@@ -147,18 +147,9 @@ test "help that's lost exits with 3 too" with scenarios {
   })
 }
 
-fn expect_no_start(input: Str, message: Str) {
-  expect run_command("", input: input)
-    == CommandResult { exit_code: 4, stderr: "size-budget: {message}\n" }
-}
-
 test "required features that are over the limit exit with 4" with scenarios {
-  with_tool(
-    () => expect_no_start(
-      json.encode(messenger("shell search inbox")),
-      "the required features take 106 bytes, and the limit is 100",
-    )
-  )
+  expect run_on(json.encode(messenger("shell search inbox")))
+    == refusal(4, "the required features take 106 bytes, and the limit is 100")
 }
 
 test "required features that can't borrow exit with 4, and say who is over" with scenarios {
@@ -173,18 +164,16 @@ test "required features that can't borrow exit with 4, and say who is over" with
     `
 
   lead = "the required features can't borrow enough: "
-  with_tool(() => {
-    expect_no_start(
-      json.encode(messenger("shell", shell: 60)),
-      lead + `team "core" is 21 bytes over its allowance; in the way: "inbox", "stickers"`,
-    )
-    expect_no_start(
-      input,
-      lead
-        + `team "z" is 1 byte over its allowance, team "a" is 10 bytes over its allowance`
-        + `; in the way: "4"`,
-    )
-  })
+  expect run_on(json.encode(messenger("shell", shell: 60))) == refusal(
+    4,
+    lead + `team "core" is 21 bytes over its allowance; in the way: "inbox", "stickers"`,
+  )
+  expect run_on(input) == refusal(
+    4,
+    lead
+      + `team "z" is 1 byte over its allowance, team "a" is 10 bytes over its allowance`
+      + `; in the way: "4"`,
+  )
 }
 
 test "a higher limit that stops a release names the feature in the way" with scenarios {
@@ -200,12 +189,8 @@ test "a higher limit that stops a release names the feature in the way" with sce
 
   expect size_budget.plan(manifest).included == ["sign-in"]
   message = `the required features can't borrow enough: team "a" is 90 bytes over its allowance`
-  with_tool(() => {
-    expect_no_start(
-      json.encode(Manifest { ..manifest, limit: 110 }),
-      message + `; in the way: "video"`,
-    )
-  })
+  expect run_on(json.encode(Manifest { ..manifest, limit: 110 }))
+    == refusal(4, message + `; in the way: "video"`)
 }
 
 test "the features in the way end with the one that passes the limit" with scenarios {
@@ -228,32 +213,15 @@ test "the features in the way end with the one that passes the limit" with scena
 
   message = `the required features can't borrow enough: team "a" is 20 bytes over its allowance`
     + `; in the way: "mail", "chat"`
-  if each(false, true) {
-    expect_with_previous(`{"included": ["tips", "chat"]}`, manifest, CommandResult {
-      exit_code: 4,
-      stderr: "size-budget: {message}\n",
-    })
-  } else {
-    with_tool(() => expect_no_start(json.encode(manifest), message))
-  }
+  previous = each(none, some(`{"included": ["tips", "chat"]}`))
+  expect run_on(json.encode(manifest), previous) == refusal(4, message)
 }
 
 test "a feature's `required` is true or false, and nothing else" with scenarios {
   input = json.encode(messenger("shell"))
-  with_tool(() => {
-    expect_refusal(
-      input.replace("true", each(`"yes"`, `"true"`, "1")),
-      `"features[0].required": must be true or false`,
-    )
-    expect_refusal(input.replace("true", "null"), `"features[0].required": is null`)
-  })
-}
-
-// Runs the command with `previous` as the previous plan's file.
-fn expect_with_previous(previous: Str, manifest: Manifest, expected: CommandResult) {
-  scenarios.run(main, autostart: false, files: [("last.json", previous)], () => {
-    expect run_command("--previous last.json", input: json.encode(manifest)) == expected
-  })
+  expect run_on(input.replace("true", each(`"yes"`, `"true"`, "1")))
+    == refusal(1, `"features[0].required": must be true or false`)
+  expect run_on(input.replace("true", "null")) == refusal(1, `"features[0].required": is null`)
 }
 
 test "with a previous plan, it reads only `included`, and ends with the changes" with scenarios {
@@ -266,8 +234,7 @@ test "with a previous plan, it reads only `included`, and ends with the changes"
     "loans":[],"changes":{"added":[],"dropped":[],"removed":["fax"]}}
     `
 
-  stdout = json.pretty(plan.replace("\n", "")) + "\n"
-  expect_with_previous(previous, messenger(), CommandResult { stdout })
+  expect run_on(json.encode(messenger()), previous) == printed(plan)
 }
 
 test "a bad previous plan exits with 1, even if no start would stand" with scenarios {
@@ -281,17 +248,15 @@ test "a bad previous plan exits with 1, even if no start would stand" with scena
     (`{"included": [,]}`, "is bad: must be JSON, but has a syntax error at byte 14"),
   )
 
-  expect_with_previous(previous, messenger(each("", "shell search inbox")), CommandResult {
-    exit_code: 1,
-    stderr: "size-budget: the previous plan {message}\n",
-  })
+  expect run_on(json.encode(messenger(each("", "shell search inbox"))), previous)
+    == refusal(1, "the previous plan {message}")
 }
 
 test "a previous plan that can't be read exits with 2" with scenarios {
-  stderr = "size-budget: can't read the previous plan: \"x\": no such file or folder\n"
+  expected = refusal(2, `can't read the previous plan: "x": no such file or folder`)
   with_tool(() => {
-    expect run_command("app.json --previous x") == CommandResult { exit_code: 2, stderr }
-    expect run_command("--previous x", input: "\{}") == CommandResult { exit_code: 2, stderr }
+    expect run_command("app.json --previous x") == expected
+    expect run_command("--previous x", input: "\{}") == expected
   })
 }
 
@@ -303,21 +268,15 @@ test "a feature's `formerly` is a list of names, and nothing else" with scenario
   )
 
   input = json.encode(renamed_messenger()).replace(`["launcher","shell"]`, formerly)
-  with_tool(() => expect_refusal(input, message))
+  expect run_on(input) == refusal(1, message)
 }
 
 test "a former name that two features give exits with 1, and is named" with scenarios {
   var manifest = renamed_messenger()
   manifest.features[1].formerly = ["shell"]
-  stderr = "size-budget: two features were formerly named \"shell\"\n"
-  expected = CommandResult { exit_code: 1, stderr }
-  if each(false, true) {
-    expect_with_previous(`{"included": ["inbox"]}`, manifest, expected)
-  } else {
-    with_tool(() => {
-      expect run_command("", input: json.encode(manifest)) == expected
-    })
-  }
+  previous = each(none, some(`{"included": ["inbox"]}`))
+  expect run_on(json.encode(manifest), previous)
+    == refusal(1, `two features were formerly named "shell"`)
 }
 
 test "it reads a former name in the previous plan as today's, and prints no new field"
@@ -332,46 +291,34 @@ test "it reads a former name in the previous plan as today's, and prints no new 
     `
 
   previous = `{"included": ["inbox", "shell", "fax", "stickers", "launcher"]}`
-  stdout = json.pretty(plan.replace("\n", "")) + "\n"
-  expect_with_previous(previous, renamed_messenger(), CommandResult { stdout })
+  expect run_on(json.encode(renamed_messenger()), previous) == printed(plan)
 }
 
 test "the same former name twice in the previous plan exits with 1" with scenarios {
-  expect_with_previous(`{"included": ["shell", "shell"]}`, renamed_messenger(), CommandResult {
-    exit_code: 1,
-    stderr: "size-budget: the previous plan includes \"shell\" twice\n",
-  })
+  expect run_on(json.encode(renamed_messenger()), `{"included": ["shell", "shell"]}`)
+    == refusal(1, `the previous plan includes "shell" twice`)
 }
 
 // One team has the whole limit, which has room for only one of "classic" and "search".
 fn two_searches(formerly: Str) -> Manifest {
-  Manifest {
-    limit: 100,
-    teams: [team("app", 100)],
-    components: [component("classic", 60), component("search", 60)],
-    features: [
+  one_team(
+    100,
+    [component("classic", 60), component("search", 60)],
+    [
       Feature { ..feature("classic", "app", 9, "classic"), formerly: [formerly] },
       feature("search", "app", 1, "search"),
     ],
-  }
+  )
 }
 
 test "a name that one feature has and another had exits with 1, and is named" with scenarios {
   message = `a feature is named "search", which another lists as a former name`
-  if each(false, true) {
-    expect_with_previous(`{"included": ["search"]}`, two_searches("search"), CommandResult {
-      exit_code: 1,
-      stderr: "size-budget: {message}\n",
-    })
-  } else {
-    with_tool(() => expect_refusal(json.encode(two_searches("search")), message))
-  }
+  previous = each(none, some(`{"included": ["search"]}`))
+  expect run_on(json.encode(two_searches("search")), previous) == refusal(1, message)
 }
 
 test "a feature may list its own name as a former one" with scenarios {
-  with_tool(() => {
-    expect run_command("", input: json.encode(two_searches("classic"))).exit_code == 0
-  })
+  expect run_on(json.encode(two_searches("classic"))).exit_code == 0
 }
 
 test "making a shipped feature required can exit with 4, even given the plan that has it"
@@ -400,10 +347,7 @@ test "making a shipped feature required can exit with 4, even given the plan tha
   manifest.features[1].required = true
   message = `the required features can't borrow enough: team "a" is 32 bytes over its allowance`
     + `; in the way: "mail", "video"`
-  expect_with_previous(json.encode(last), manifest, CommandResult {
-    exit_code: 4,
-    stderr: "size-budget: {message}\n",
-  })
+  expect run_on(json.encode(manifest), json.encode(last)) == refusal(4, message)
 }
 
 test "a plan that includes nothing exits with 0" with scenarios {
@@ -415,7 +359,7 @@ test "a plan that includes nothing exits with 0" with scenarios {
     "loans":[]}
     `
 
-  with_tool(() => expect_plan(json.encode(shared_ui(51)), plan))
+  expect run_on(json.encode(shared_ui(51))) == printed(plan)
 }
 
 test "an unknown team is reported before a reused name" with scenarios {
@@ -423,17 +367,13 @@ test "an unknown team is reported before a reused name" with scenarios {
   manifest.features[0].formerly = ["mail"]
   manifest.features[3].team = "e"
   message = `feature "shop" belongs to the unknown team "e"`
-  with_tool(() => expect_refusal(json.encode(manifest), message))
+  expect run_on(json.encode(manifest)) == refusal(1, message)
 }
 
 test "a whole number is refused if it has a point or an exponent" with scenarios {
-  with_tool(() => {
-    expect_refusal(
-      small.replace("100", "100.0"),
-      `"limit": must be a whole number, without a point`,
-    )
-    expect_refusal(small.replace("100", "1e2"), `"limit": can't have an exponent`)
-  })
+  expect run_on(small.replace("100", "100.0"))
+    == refusal(1, `"limit": must be a whole number, without a point`)
+  expect run_on(small.replace("100", "1e2")) == refusal(1, `"limit": can't have an exponent`)
 }
 
 test "the previous plan can't be standard input, which exits with 2" with scenarios {

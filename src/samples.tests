@@ -17,6 +17,11 @@ pub fn shipped(features: Str) -> PreviousPlan { PreviousPlan { included: names(f
 
 pub fn names(words: Str) -> List<Text> { words.words().map(word => copy word) }
 
+// A manifest for one team, "app", that has the whole limit.
+pub fn one_team(limit: ByteCount, components: [Component], features: [Feature]) -> Manifest {
+  Manifest { limit, teams: [team("app", limit)], components, features }
+}
+
 // The manifest that the cases about a start begin from. `required` is a list of names too.
 pub fn messenger(required: Str = "", shell: ByteCount = 40, stickers: ByteCount = 20) -> Manifest {
   features = [
