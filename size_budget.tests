@@ -3,13 +3,29 @@ import ./src/samples {
   team,
 }
 
-fn plan_alone(limit: ByteCount, components: [Component], features: [Feature]) -> Plan {
-  plan(one_team(limit, components, features))
-}
+// --- Input ---
 
 test "an empty manifest gives an empty plan" {
   result = plan(Manifest { limit: 0, teams: [], components: [], features: [] })
   expect result.size == 0 and result.included.is_empty() and result.teams.is_empty()
+}
+
+test "names are compared exactly, and each kind has its own" {
+  result = plan(Manifest {
+    limit: 3,
+    teams: [team("a", 2), team("A", 1)],
+    components: [component("a", 1), component("A", 2), component("", 4)],
+    features: [feature("a", "A", 1, "a"), feature("A", "a", 1, "A")],
+  })
+
+  expect result.included == ["a", "A"] and result.components == ["a", "A"]
+  expect result.teams.map(each => (each.name, each.charge)) == [("a", 2), ("A", 1)]
+}
+
+// --- Ranking ---
+
+fn plan_alone(limit: ByteCount, components: [Component], features: [Feature]) -> Plan {
+  plan(one_team(limit, components, features))
 }
 
 test "value per byte decides, and not priority alone" {
@@ -75,6 +91,14 @@ test "values that a float can't tell apart are compared exactly" {
   expect result.included == ["better"]
 }
 
+// --- Allowances and loans ---
+
+// Plans for "maps" and "chat", whose allowances add up to the limit of 100.
+fn plan_pair(maps_allowance: ByteCount, components: [Component], features: [Feature]) -> Plan {
+  teams = [team("maps", maps_allowance), team("chat", 100 - maps_allowance)]
+  plan(Manifest { limit: 100, teams, components, features })
+}
+
 test "a team's allowance is safe from another team's better features" {
   result = plan(Manifest {
     limit: 100,
@@ -89,12 +113,6 @@ test "a team's allowance is safe from another team's better features" {
 
   expect result.included == ["map", "inbox"]
   expect result.teams.map(each => each.charge) == [50, 50]
-}
-
-// Plans for "maps" and "chat", whose allowances add up to the limit of 100.
-fn plan_pair(maps_allowance: ByteCount, components: [Component], features: [Feature]) -> Plan {
-  teams = [team("maps", maps_allowance), team("chat", 100 - maps_allowance)]
-  plan(Manifest { limit: 100, teams, components, features })
 }
 
 test "unused allowance is lent, even if its owner has a feature that's too large for it" {
@@ -144,6 +162,19 @@ test "a lender's feature that comes to fit goes before the next borrower" {
   expect result.included == ["inbox", "map"] and result.loans.is_empty()
 }
 
+test "a feature that's larger than the whole limit doesn't hold up a loan" {
+  // With "inbox" in, "map" would cost its team 45 + 15. But no package can hold its 105 bytes.
+  result = plan_pair(
+    60,
+    [component("ui", 90), component("tiles", 15, "ui")],
+    [feature("inbox", "chat", 9, "ui"), feature("map", "maps", 1, "tiles")],
+  )
+  expect result.included == ["inbox"]
+  expect result.loans == [Loan { lender: "maps", borrower: "chat", bytes: 50 }]
+}
+
+// --- Refused loans ---
+
 test "a loan is refused if it would leave out a lender's feature that fits" {
   // With "inbox" in, "map" would cost its team 30 + 40, but the package would be 101 bytes. By
   // itself it's just the size of the limit.
@@ -154,17 +185,6 @@ test "a loan is refused if it would leave out a lender's feature that fits" {
   )
   expect result.included == ["map"]
   expect result.deferred.map(each => each.reason) == [:over_limit]
-}
-
-test "a feature that's larger than the whole limit doesn't hold up a loan" {
-  // With "inbox" in, "map" would cost its team 45 + 15. But no package can hold its 105 bytes.
-  result = plan_pair(
-    60,
-    [component("ui", 90), component("tiles", 15, "ui")],
-    [feature("inbox", "chat", 9, "ui"), feature("map", "maps", 1, "tiles")],
-  )
-  expect result.included == ["inbox"]
-  expect result.loans == [Loan { lender: "maps", borrower: "chat", bytes: 50 }]
 }
 
 test "a feature that adds no bytes still needs allowance for its share" {
@@ -237,17 +257,76 @@ test "a feature whose loan was refused earlier doesn't lose the last room to a w
   expect result.included == ["map", "pins", "inbox"]
 }
 
-test "names are compared exactly, and each kind has its own" {
-  result = plan(Manifest {
-    limit: 3,
-    teams: [team("a", 2), team("A", 1)],
-    components: [component("a", 1), component("A", 2), component("", 4)],
-    features: [feature("a", "A", 1, "a"), feature("A", "a", 1, "A")],
-  })
+test "one odd byte can make two features refuse each other's loans, and leave the package empty" {
+  expect plan(shared_ui(50)).included == ["map", "mail"]
 
-  expect result.included == ["a", "A"] and result.components == ["a", "A"]
-  expect result.teams.map(each => (each.name, each.charge)) == [("a", 2), ("A", 1)]
+  empty = plan(shared_ui(51))
+  expect empty.included.is_empty()
+    and empty.deferred == [
+      Deferred { name: "map", team: "a", added_bytes: 76, reason: :lender_first },
+      Deferred { name: "mail", team: "b", added_bytes: 76, reason: :lender_first },
+    ]
+
+  result = plan(shared_ui(52))
+  expect result.included == ["map"]
+  expect result.loans == [Loan { lender: "b", borrower: "a", bytes: 27 }]
 }
+
+// --- The group ---
+
+test "teams join together before another borrows their allowances" {
+  result = plan(engine_app())
+  expect result.included == ["mail", "chat", "shop"] and result.size == 90
+  expect result.teams.map(each => each.charge) == [0, 30, 30, 30] and result.loans.is_empty()
+  expect result.deferred
+    == [Deferred { name: "map", team: "a", added_bytes: 11, reason: :over_limit }]
+
+  changes = Changes { added: result.included, dropped: [], removed: ["fax"] }
+  expect plan(engine_app(), shipped("fax")) == Plan { ..result, changes }
+}
+
+fn expect_only_map(result: Plan) {
+  expect result.included == ["map"] and result.size == 71
+  expect result.deferred.map(each => each.reason) == [:lender_first, :lender_first, :lender_first]
+}
+
+test "leaving one member out of a group can put the others over their allowances" {
+  expect_only_map(plan(engine_app(shop: 11)))
+}
+
+test "none of a group goes in if the package would pass the limit" {
+  var manifest = engine_app()
+  manifest.features[0].required = true
+  expect_only_map(plan(manifest))
+}
+
+test "no group is tried after a start that has a feature of the previous plan" {
+  expect_only_map(plan(engine_app(), shipped("map")))
+}
+
+// The engine app, in which d's best feature is "cart".
+fn with_cart(cart: ByteCount) -> Manifest {
+  var manifest = engine_app()
+  manifest.components.push(component("cart", cart))
+  manifest.features.push(feature("cart", "d", 9, "engine cart"))
+  manifest
+}
+
+test "a member that's left out of a group isn't replaced by its team's next best" {
+  result = plan(with_cart(11))
+  expect result.included == ["cart", "mail", "chat"] and result.size == 91
+  expect result.teams.map(each => each.charge) == [0, 30, 30, 31]
+  expect result.loans == [Loan { lender: "a", borrower: "d", bytes: 1 }]
+}
+
+test "a group is tried if the previous plan's only feature is left out of the start" {
+  result = plan(with_cart(41), shipped("cart"))
+  expect result.included == ["mail", "chat", "shop"] and result.size == 90
+  expect result.loans.is_empty()
+  expect result.changes == Changes { added: result.included, dropped: ["cart"], removed: [] }
+}
+
+// --- The start: required features ---
 
 test "a required feature goes in first, whatever its value per byte" {
   expect plan(messenger()).included == ["search", "inbox", "stickers"]
@@ -286,22 +365,11 @@ test "there's no plan if the required features are over the limit" {
   )
 }
 
+// --- The start: features that shipped ---
+
 test "what shipped last time is kept, and a name that's gone is skipped" {
   result = plan(messenger(), shipped("shell fax inbox stickers"))
   changes = Changes { added: [], dropped: [], removed: ["fax"] }
-  expect result == Plan { ..plan(messenger("shell")), changes }
-}
-
-test "the start loses its last feature if a lender's own would have no room" {
-  result = plan(messenger(), shipped("search shell"))
-  expect result.included == ["search", "inbox", "stickers"] and result.size == 86
-  expect result.teams.map(each => each.charge) == [36, 50]
-  expect result.changes == Changes { added: ["inbox", "stickers"], dropped: ["shell"], removed: [] }
-}
-
-test "features that were taken off compete like any other, and a required one stays" {
-  result = plan(messenger("shell"), shipped("search inbox stickers"))
-  changes = Changes { added: ["shell"], dropped: ["search"], removed: [] }
   expect result == Plan { ..plan(messenger("shell")), changes }
 }
 
@@ -310,143 +378,16 @@ test "a feature that's required and shipped before takes its place among the req
   expect result.included == ["shell", "stickers", "inbox"]
 }
 
-test "a start can stand though the required features alone don't" {
-  // With "stickers" in, "inbox" no longer fits in its team's allowance.
-  manifest = messenger("shell", shell: 65, stickers: 21)
-  expect plan(manifest) fails :required_over_allowances(
-    [Overrun { team: "core", bytes: 26 }],
-    ["inbox"],
-  )
-  expect plan(manifest, shipped("stickers")).included == ["shell", "stickers"]
-}
-
-test "a name that's repeated in the previous plan is refused, before any start is tried" {
-  manifest = messenger(each("", "shell search inbox"))
-  expect plan(manifest, shipped("inbox inbox")) fails :repeated_in_previous("inbox")
-  expect plan(manifest, shipped("fax shell fax")) fails :repeated_in_previous("fax")
-}
-
-test "a plan has changes only if there was a previous one, even an empty one" {
-  expect plan(messenger("shell")).changes is none
-  expect plan(messenger(), shipped("")).changes
-    == Changes { added: ["search", "inbox", "stickers"], dropped: [], removed: [] }
-}
-
 test "a plan with a loan stays the same when it's the previous one" {
   manifest = messenger("shell", shell: 60, stickers: 30)
   changes = Changes { added: [], dropped: [], removed: [] }
   expect plan(manifest, shipped("shell inbox")) == Plan { ..plan(manifest), changes }
 }
 
-test "dropped and removed features are in the previous plan's order" {
-  result = plan(messenger(shell: 90, stickers: 90), shipped("telex stickers fax shell"))
-  expect result.changes == Changes {
-    added: ["search", "inbox"],
-    dropped: ["stickers", "shell"],
-    removed: ["telex", "fax"],
-  }
-}
-
-test "one odd byte can decide whether a start stands" {
-  // If "map" is first, maps pays the odd byte of "ui", so "calls" fits, and there's no room for it.
-  manifest = Manifest {
-    limit: 31,
-    teams: [team("core", 0), team("maps", 11), team("chat", 20)],
-    components: [component("login", 10), component("ui", 11), component("calls", 15)],
-    features: [
-      Feature { ..feature("login", "core", 1, "login"), required: true },
-      feature("map", "maps", 5, "ui"),
-      feature("inbox", "chat", 9, "ui"),
-      feature("calls", "chat", 1, "calls"),
-    ],
-  }
-
-  expect plan(manifest, shipped("map")).included == ["login", "inbox", "map"]
-}
-
-test "without a previous plan, former names don't matter" {
-  result = plan(renamed_messenger(each("launcher shell", "shell shell", "home", "")))
-  expect result.included == ["search", "inbox", "stickers"] and result.size == 86
-  expect result.deferred
-    == [Deferred { name: "home", team: "core", added_bytes: 40, reason: :over_limit }]
-  expect result.changes is none
-}
-
-test "two features can't give the same former name, even if no start would stand" {
-  var manifest = renamed_messenger()
-  manifest.features[each(1, 3)].formerly = ["find", "shell"]
-  if each(false, true) {
-    for edit listed in manifest.features { listed.required = true }
-  }
-
-  expect plan(manifest) fails :shared_former_name("shell")
-  expect plan(manifest, shipped(each("", "shell"))) fails :shared_former_name("shell")
-}
-
-test "a renamed feature keeps its place, and is neither added nor removed" {
-  manifest = renamed_messenger(each("launcher shell", "shell shell", "home shell"))
-  result = plan(manifest, shipped("shell inbox stickers"))
-  expect result.included == ["home", "inbox", "stickers"] and result.size == 96
-  expect result.teams.map(each => each.charge) == [46, 50] and result.loans.is_empty()
-  expect result.deferred.map(each => each.name) == ["search"]
-  expect result.changes == Changes { added: [], dropped: [], removed: [] }
-}
-
-test "a renamed feature that's deferred is dropped once, under today's name" {
-  result = plan(renamed_messenger(), shipped(each("search shell", "search shell home launcher")))
-  expect result.included == ["search", "inbox", "stickers"]
-  expect result.changes == Changes { added: ["inbox", "stickers"], dropped: ["home"], removed: [] }
-}
-
-test "several names that lead to one feature count once, at the earliest" {
-  result = plan(
-    renamed_messenger(),
-    shipped(
-      each(
-        "inbox shell fax stickers launcher",
-        "inbox shell fax stickers home",
-        "inbox home fax stickers shell",
-      )
-    ),
-  )
-  expect result.included == ["inbox", "home", "stickers"] and result.size == 96
-  expect result.teams.map(each => each.charge) == [45, 51]
-  expect result.loans == [Loan { lender: "core", borrower: "chat", bytes: 1 }]
-  expect result.changes == Changes { added: [], dropped: [], removed: ["fax"] }
-}
-
-test "a renamed feature that's required comes earlier" {
-  var manifest = renamed_messenger()
-  manifest.features[0].required = true
-  result = plan(manifest, shipped("inbox launcher"))
-  expect result.included == ["home", "inbox", "stickers"]
-  expect result.changes == Changes { added: ["stickers"], dropped: [], removed: [] }
-}
-
-test "the very same former name twice in the previous plan is refused" {
-  expect plan(
-    renamed_messenger(),
-    shipped(each("shell shell", "shell home shell")),
-  ) fails :repeated_in_previous("shell")
-}
-
-test "one feature can't have a name that another lists, even if no start would stand" {
-  var manifest = renamed_messenger(each("search", "shell search"))
-  manifest.features[1].formerly = names(each("", "home"))
-  if each(false, true) {
-    for edit listed in manifest.features { listed.required = true }
-  }
-
-  expect plan(manifest) fails :reused_name("search")
-  expect plan(manifest, shipped(each("", "home", "search"))) fails :reused_name("search")
-}
-
-test "a name can be reused once the rename has shipped, and the name is out of `formerly`" {
-  first = plan(renamed_messenger("shell"), shipped("shell inbox stickers"))
-  var manifest = renamed_messenger("")
-  manifest.features.push(feature("shell", "core", 1, ""))
-  expect plan(manifest, PreviousPlan { included: first.included }).changes
-    == Changes { added: ["shell"], dropped: [], removed: [] }
+test "a name that's repeated in the previous plan is refused, before any start is tried" {
+  manifest = messenger(each("", "shell search inbox"))
+  expect plan(manifest, shipped("inbox inbox")) fails :repeated_in_previous("inbox")
+  expect plan(manifest, shipped("fax shell fax")) fails :repeated_in_previous("fax")
 }
 
 // One team has the whole limit, which has room for only one of "mail" and "news".
@@ -478,56 +419,17 @@ test "a feature is left out of the start just if the required ones leave no room
   expect result.changes == Changes { added: ["sign-in"], dropped: [dropped], removed: [] }
 }
 
-test "teams join together before another borrows their allowances" {
-  result = plan(engine_app())
-  expect result.included == ["mail", "chat", "shop"] and result.size == 90
-  expect result.teams.map(each => each.charge) == [0, 30, 30, 30] and result.loans.is_empty()
-  expect result.deferred
-    == [Deferred { name: "map", team: "a", added_bytes: 11, reason: :over_limit }]
-
-  changes = Changes { added: result.included, dropped: [], removed: ["fax"] }
-  expect plan(engine_app(), shipped("fax")) == Plan { ..result, changes }
+test "the start loses its last feature if a lender's own would have no room" {
+  result = plan(messenger(), shipped("search shell"))
+  expect result.included == ["search", "inbox", "stickers"] and result.size == 86
+  expect result.teams.map(each => each.charge) == [36, 50]
+  expect result.changes == Changes { added: ["inbox", "stickers"], dropped: ["shell"], removed: [] }
 }
 
-fn expect_only_map(result: Plan) {
-  expect result.included == ["map"] and result.size == 71
-  expect result.deferred.map(each => each.reason) == [:lender_first, :lender_first, :lender_first]
-}
-
-test "no group is tried after a start that has a feature of the previous plan" {
-  expect_only_map(plan(engine_app(), shipped("map")))
-}
-
-test "none of a group goes in if the package would pass the limit" {
-  var manifest = engine_app()
-  manifest.features[0].required = true
-  expect_only_map(plan(manifest))
-}
-
-test "leaving one member out of a group can put the others over their allowances" {
-  expect_only_map(plan(engine_app(shop: 11)))
-}
-
-// The engine app, in which d's best feature is "cart".
-fn with_cart(cart: ByteCount) -> Manifest {
-  var manifest = engine_app()
-  manifest.components.push(component("cart", cart))
-  manifest.features.push(feature("cart", "d", 9, "engine cart"))
-  manifest
-}
-
-test "a member that's left out of a group isn't replaced by its team's next best" {
-  result = plan(with_cart(11))
-  expect result.included == ["cart", "mail", "chat"] and result.size == 91
-  expect result.teams.map(each => each.charge) == [0, 30, 30, 31]
-  expect result.loans == [Loan { lender: "a", borrower: "d", bytes: 1 }]
-}
-
-test "a group is tried if the previous plan's only feature is left out of the start" {
-  result = plan(with_cart(41), shipped("cart"))
-  expect result.included == ["mail", "chat", "shop"] and result.size == 90
-  expect result.loans.is_empty()
-  expect result.changes == Changes { added: result.included, dropped: ["cart"], removed: [] }
+test "features that were taken off compete like any other, and a required one stays" {
+  result = plan(messenger("shell"), shipped("search inbox stickers"))
+  changes = Changes { added: ["shell"], dropped: ["search"], removed: [] }
+  expect result == Plan { ..plan(messenger("shell")), changes }
 }
 
 test "a lender's feature that never ships can still push out a shipped one" {
@@ -557,17 +459,133 @@ test "a lender's feature that never ships can still push out a shipped one" {
   ]
 }
 
-test "one odd byte can make two features refuse each other's loans, and leave the package empty" {
-  expect plan(shared_ui(50)).included == ["map", "mail"]
+test "a start can stand though the required features alone don't" {
+  // With "stickers" in, "inbox" no longer fits in its team's allowance.
+  manifest = messenger("shell", shell: 65, stickers: 21)
+  expect plan(manifest) fails :required_over_allowances(
+    [Overrun { team: "core", bytes: 26 }],
+    ["inbox"],
+  )
+  expect plan(manifest, shipped("stickers")).included == ["shell", "stickers"]
+}
 
-  empty = plan(shared_ui(51))
-  expect empty.included.is_empty()
-    and empty.deferred == [
-      Deferred { name: "map", team: "a", added_bytes: 76, reason: :lender_first },
-      Deferred { name: "mail", team: "b", added_bytes: 76, reason: :lender_first },
-    ]
+test "one odd byte can decide whether a start stands" {
+  // If "map" is first, maps pays the odd byte of "ui", so "calls" fits, and there's no room for it.
+  manifest = Manifest {
+    limit: 31,
+    teams: [team("core", 0), team("maps", 11), team("chat", 20)],
+    components: [component("login", 10), component("ui", 11), component("calls", 15)],
+    features: [
+      Feature { ..feature("login", "core", 1, "login"), required: true },
+      feature("map", "maps", 5, "ui"),
+      feature("inbox", "chat", 9, "ui"),
+      feature("calls", "chat", 1, "calls"),
+    ],
+  }
 
-  result = plan(shared_ui(52))
-  expect result.included == ["map"]
-  expect result.loans == [Loan { lender: "b", borrower: "a", bytes: 27 }]
+  expect plan(manifest, shipped("map")).included == ["login", "inbox", "map"]
+}
+
+// --- Changes ---
+
+test "a plan has changes only if there was a previous one, even an empty one" {
+  expect plan(messenger("shell")).changes is none
+  expect plan(messenger(), shipped("")).changes
+    == Changes { added: ["search", "inbox", "stickers"], dropped: [], removed: [] }
+}
+
+test "dropped and removed features are in the previous plan's order" {
+  result = plan(messenger(shell: 90, stickers: 90), shipped("telex stickers fax shell"))
+  expect result.changes == Changes {
+    added: ["search", "inbox"],
+    dropped: ["stickers", "shell"],
+    removed: ["telex", "fax"],
+  }
+}
+
+// --- Former names ---
+
+test "without a previous plan, former names don't matter" {
+  result = plan(renamed_messenger(each("launcher shell", "shell shell", "home", "")))
+  expect result.included == ["search", "inbox", "stickers"] and result.size == 86
+  expect result.deferred
+    == [Deferred { name: "home", team: "core", added_bytes: 40, reason: :over_limit }]
+  expect result.changes is none
+}
+
+test "a renamed feature keeps its place, and is neither added nor removed" {
+  manifest = renamed_messenger(each("launcher shell", "shell shell", "home shell"))
+  result = plan(manifest, shipped("shell inbox stickers"))
+  expect result.included == ["home", "inbox", "stickers"] and result.size == 96
+  expect result.teams.map(each => each.charge) == [46, 50] and result.loans.is_empty()
+  expect result.deferred.map(each => each.name) == ["search"]
+  expect result.changes == Changes { added: [], dropped: [], removed: [] }
+}
+
+test "a renamed feature that's deferred is dropped once, under today's name" {
+  result = plan(renamed_messenger(), shipped(each("search shell", "search shell home launcher")))
+  expect result.included == ["search", "inbox", "stickers"]
+  expect result.changes == Changes { added: ["inbox", "stickers"], dropped: ["home"], removed: [] }
+}
+
+test "a renamed feature that's required comes earlier" {
+  var manifest = renamed_messenger()
+  manifest.features[0].required = true
+  result = plan(manifest, shipped("inbox launcher"))
+  expect result.included == ["home", "inbox", "stickers"]
+  expect result.changes == Changes { added: ["stickers"], dropped: [], removed: [] }
+}
+
+test "several names that lead to one feature count once, at the earliest" {
+  result = plan(
+    renamed_messenger(),
+    shipped(
+      each(
+        "inbox shell fax stickers launcher",
+        "inbox shell fax stickers home",
+        "inbox home fax stickers shell",
+      )
+    ),
+  )
+  expect result.included == ["inbox", "home", "stickers"] and result.size == 96
+  expect result.teams.map(each => each.charge) == [45, 51]
+  expect result.loans == [Loan { lender: "core", borrower: "chat", bytes: 1 }]
+  expect result.changes == Changes { added: [], dropped: [], removed: ["fax"] }
+}
+
+test "the very same former name twice in the previous plan is refused" {
+  expect plan(
+    renamed_messenger(),
+    shipped(each("shell shell", "shell home shell")),
+  ) fails :repeated_in_previous("shell")
+}
+
+test "two features can't give the same former name, even if no start would stand" {
+  var manifest = renamed_messenger()
+  manifest.features[each(1, 3)].formerly = ["find", "shell"]
+  if each(false, true) {
+    for edit listed in manifest.features { listed.required = true }
+  }
+
+  expect plan(manifest) fails :shared_former_name("shell")
+  expect plan(manifest, shipped(each("", "shell"))) fails :shared_former_name("shell")
+}
+
+test "one feature can't have a name that another lists, even if no start would stand" {
+  var manifest = renamed_messenger(each("search", "shell search"))
+  manifest.features[1].formerly = names(each("", "home"))
+  if each(false, true) {
+    for edit listed in manifest.features { listed.required = true }
+  }
+
+  expect plan(manifest) fails :reused_name("search")
+  expect plan(manifest, shipped(each("", "home", "search"))) fails :reused_name("search")
+}
+
+test "a name can be reused once the rename has shipped, and the name is out of `formerly`" {
+  first = plan(renamed_messenger("shell"), shipped("shell inbox stickers"))
+  var manifest = renamed_messenger("")
+  manifest.features.push(feature("shell", "core", 1, ""))
+  expect plan(manifest, PreviousPlan { included: first.included }).changes
+    == Changes { added: ["shell"], dropped: [], removed: [] }
 }
