@@ -188,57 +188,83 @@ def check(manifest, plan):
     assert min(spare.values()) >= 0
 
 
-app = large_app(5_000, 20_000, 100)
-plan = run(app)
-check(app, plan)
-assert plan["loans"] and plan["deferred"]
+def checked_run(manifest, previous=None, timeout=None):
+    plan = run(manifest, previous, timeout)
+    check(manifest, plan)
+    return plan
 
-no_changes = {"added": [], "dropped": [], "removed": []}
-assert run(app, plan) == {**plan, "changes": no_changes}
-assert run(renamed(app), plan) == {
-    **plan,
-    "included": [f"new {name}" for name in plan["included"]],
-    "deferred": [{**each, "name": f"new {each['name']}"} for each in plan["deferred"]],
-    "changes": no_changes,
-}
-for moved in resized(app, 0.98, 1.02), resized(app, 1.02, 1.02):
-    next_plan = run(moved, plan)
-    check(moved, next_plan)
-    assert next_plan["included"][:1_500] == plan["included"][:1_500]
 
-app = crowded_app(5_000)
-plan = run(app)
-moved = resized(app, 1, 1.02)
-next_plan = run(moved, plan)
-check(moved, next_plan)
-assert 0 < len(next_plan["changes"]["dropped"]) < 100
+NO_CHANGES = {"added": [], "dropped": [], "removed": []}
 
-# The first feature is now larger than the limit, so it's dropped, and the others keep their places.
-kept = run(with_first(app, [app["limit"] + 1]), {"included": ["first0"] + next_plan["included"]})
-assert kept["included"][: len(next_plan["included"])] == next_plan["included"]
-assert kept["changes"]["dropped"] == ["first0"]
 
-# The first two features are over the limit together, so the whole start has to be taken off.
-grown = with_first(app, [app["limit"] // 2 + 1] * 2)
-everything = {"included": [feature["name"] for feature in grown["features"]]}
-assert run(grown, everything)["included"] == plan["included"]
+def expect_own_plan_is_kept(app, plan):
+    assert run(app, plan) == {**plan, "changes": NO_CHANGES}
 
-chain = long_chain(200_000)
-plan = run(chain)
-check(chain, plan)
-assert plan["included"] == ["all"]
 
-plans = {}
-for seed in range(1, 41):
-    app = engine_app(1_000, seed)
-    plans[seed] = run(app, timeout=10)
-    check(app, plans[seed])
+def expect_renaming_changes_only_names(app, plan):
+    assert run(renamed(app), plan) == {
+        **plan,
+        "included": [f"new {name}" for name in plan["included"]],
+        "deferred": [{**each, "name": f"new {each['name']}"} for each in plan["deferred"]],
+        "changes": NO_CHANGES,
+    }
 
-assert (len(plans[14]["included"]), plans[14]["size"]) == (609, 97_943_347)
-assert [team["name"] for team in plans[14]["teams"] if team["charge"] == 0] == ["t9"]
-assert (len(plans[19]["included"]), plans[19]["size"]) == (565, 100_004_839)
 
-app = shrinking_group(3_000)
-plan = run(app, timeout=10)
-check(app, plan)
-assert not plan["deferred"]
+def expect_resizing_keeps_the_first_features(app, plan):
+    for moved in resized(app, 0.98, 1.02), resized(app, 1.02, 1.02):
+        assert checked_run(moved, plan)["included"][:1_500] == plan["included"][:1_500]
+
+
+def expect_overgrown_feature_costs_no_other_its_place(app, shipped):
+    """The first feature is now larger than the limit, so it's the only one that's dropped."""
+    plan = run(with_first(app, [app["limit"] + 1]), {"included": ["first0"] + shipped})
+    assert plan["included"][: len(shipped)] == shipped
+    assert plan["changes"]["dropped"] == ["first0"]
+
+
+def expect_whole_start_is_taken_off(app, fresh_plan):
+    """The first two features are over the limit together, so no start that has both can stand."""
+    grown = with_first(app, [app["limit"] // 2 + 1] * 2)
+    everything = {"included": [feature["name"] for feature in grown["features"]]}
+    assert run(grown, everything)["included"] == fresh_plan["included"]
+
+
+def test_large_app_from_release_to_release():
+    app = large_app(5_000, 20_000, 100)
+    plan = checked_run(app)
+    assert plan["loans"] and plan["deferred"]
+    expect_own_plan_is_kept(app, plan)
+    expect_renaming_changes_only_names(app, plan)
+    expect_resizing_keeps_the_first_features(app, plan)
+
+
+def test_long_starts_that_do_not_stand():
+    app = crowded_app(5_000)
+    plan = run(app)
+    next_plan = checked_run(resized(app, 1, 1.02), plan)
+    assert 0 < len(next_plan["changes"]["dropped"]) < 100
+    expect_overgrown_feature_costs_no_other_its_place(app, next_plan["included"])
+    expect_whole_start_is_taken_off(app, plan)
+
+
+def test_long_chain_of_needs():
+    assert checked_run(long_chain(200_000))["included"] == ["all"]
+
+
+def test_engine_apps_are_quick_and_lenders_ship():
+    plans = {seed: checked_run(engine_app(1_000, seed), timeout=10) for seed in range(1, 41)}
+    assert (len(plans[14]["included"]), plans[14]["size"]) == (609, 97_943_347)
+    assert [team["name"] for team in plans[14]["teams"] if team["charge"] == 0] == ["t9"]
+    assert (len(plans[19]["included"]), plans[19]["size"]) == (565, 100_004_839)
+
+
+def test_group_that_shrinks_one_at_a_time_is_quick():
+    assert not checked_run(shrinking_group(3_000), timeout=10)["deferred"]
+
+
+if __name__ == "__main__":
+    test_large_app_from_release_to_release()
+    test_long_starts_that_do_not_stand()
+    test_long_chain_of_needs()
+    test_engine_apps_are_quick_and_lenders_ship()
+    test_group_that_shrinks_one_at_a_time_is_quick()
