@@ -22,16 +22,12 @@
 
 ## Other rules
 Ranking and lending:
-- A team pays one share of a component, however many of its features use it.
 - A feature of priority 10 is worth twice one of priority 5.
 - A tie in value per added byte goes to the higher priority, and then to the feature listed first.
 - A feature that adds no bytes ranks first, unless its priority is 0. Those rank last, but still go
   in if they fit.
-- A waiting feature "fits" in an allowance when its team's charge, with the feature included, would be
-  within that allowance.
-- Every team's fitting feature is protected, even if it fits only thanks to the borrower, or another
-  team could lend. So a feature that adds no bytes can wait as `lender_first`, and very rarely
-  features refuse each other's loans, no group goes in, and the package is empty.
+- Every team's fitting feature is protected, even if another team could lend. So a feature that adds no
+  bytes can wait as `lender_first`.
 - The part of the limit that's in no allowance is lent first, and then the teams' allowances, in the
   order that teams are listed. That order doesn't affect what's included.
 - A group's members are ranked once, before any goes in. One that's left out isn't replaced by its
@@ -42,7 +38,8 @@ Ranking and lending:
 Input and output:
 - Names are compared exactly. Teams, components and features each have their own set of names.
 - A need may be repeated. One feature may repeat a former name, or list its own name.
-- A previous plan is refused for the very same name twice, even one that's no longer in the manifest.
+- A previous plan's repeated name is refused even if it's no longer in the manifest. Two different names
+  for one feature aren't a repeat.
 - The command refuses a manifest with a field that's unknown, repeated or missing (a component may leave
   out `needs`, and a feature `required` and `formerly`), or with a number that's negative or has a point
   or an exponent, even `100.0`.
