@@ -171,11 +171,9 @@ fn makes_no_difference(start: Bundle, last: Size) -> Bool {
   var shorter = copy start, longer = copy start
   longer.include(last)  // allow(slow-guard): copying has just read the same list
   loop {
-    invariant shorter.catalog == start.catalog and longer.catalog == start.catalog
     invariant rules.stands(manifest, shorter.included) == rules.stands(manifest, start.included)
     invariant rules.stands(manifest, longer.included)
       == rules.stands(manifest, start.included + [last])
-    invariant longer.included.size == shorter.included.size + 1
     invariant every feature in 0..manifest.features.size {
       longer.included.has(feature) == (shorter.included.has(feature) or feature == last)
     }
@@ -192,6 +190,8 @@ fn makes_no_difference(start: Bundle, last: Size) -> Bool {
     }
 
     if best == last or admit_best_fit(edit longer) != best { return false }
+
+    // Both have admitted the same best fit, which changes neither's outcome.
     proof rules.best_fit_keeps_standing(manifest, longer_before, best)
   }
 }

@@ -34,8 +34,6 @@ proof fn size_ignores_names(ours: Manifest, theirs: Manifest, chosen: [Int]) {
 
   prove every at in 0..ours.components.size {
     shipped_bytes(ours, chosen, at) == shipped_bytes(theirs, chosen, at)
-  } by {
-    payers_ignore_names(ours, theirs, chosen, at)
   }
 }
 
@@ -73,8 +71,6 @@ proof fn ranks_ignore_names(ours: Manifest, theirs: Manifest, chosen: [Int]) {
     fits(ours, chosen, feature) == fits(theirs, chosen, feature)
       and added_bytes(ours, chosen, feature) == added_bytes(theirs, chosen, feature)
   } by {
-    size_ignores_names(ours, theirs, [feature])
-    size_ignores_names(ours, theirs, chosen + [feature])
     charge_ignores_names(ours, theirs, chosen + [feature], team_of(ours, feature))
   }
 }
