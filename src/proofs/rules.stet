@@ -122,7 +122,8 @@ proof fn alike_rank_alike(manifest: Manifest, ours: [Int], theirs: [Int]) {
     charges_are_alike(manifest, ours + [feature], theirs + [feature], team_of(manifest, feature))
   }
 
-  prove waiting(manifest, ours) == waiting(manifest, theirs)
+  // Without this step, the proof needs a long search.
+  filter_same(range_list(0, count), each => not ours.has(each), each => not theirs.has(each))
 }
 
 proof fn sizes_are_alike(manifest: Manifest, ours: [Int], theirs: [Int]) {
